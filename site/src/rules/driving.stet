@@ -1,0 +1,41 @@
+// How one car covers the family's days.
+import ./car { Car }
+import ./household { Day, Household, Season }
+import ./miles { Distance, Split }
+
+pub fn range_in(season: Season, car: Car, home: Household) -> Distance {
+  claim result <= car.range * miles.per_mile
+  claim car.plugs_in or result == 0
+
+  if not car.plugs_in { return 0 }
+  percent_left = if season == :winter { 100 - home.winter_loss } else { 100 }
+  car.range * percent_left  // A percent of a mile is the unit of distance.
+}
+
+pub fn split_day(car: Car, home: Household, day: Day, season: Season) -> Split {
+  claim result.electric <= home.charges(day) * range_in(season, car, home)
+  claim result.electric + result.fuel == home.distance(day)
+  claim result.fuel == 0 or result.electric == home.charges(day) * range_in(season, car, home)
+
+  miles.split_drive(home.distance(day), home.charges(day), range_in(season, car, home))
+}
+
+// All the days of one kind in one season.
+fn split_days(car: Car, home: Household, day: Day, season: Season) -> Split {
+  claim result.total() == home.days_in(day, season) * home.distance(day)
+
+  split_day(car, home, day, season).times(home.days_in(day, season))
+}
+
+pub fn split_season(car: Car, home: Household, season: Season) -> Split {
+  split_days(car, home, :commute, season)
+    .plus(split_days(car, home, :other, season))
+    .plus(split_days(car, home, :trip, season))
+}
+
+pub fn split_year(car: Car, home: Household) -> Split {
+  claim result.electric + result.fuel == home.yearly_distance()
+  claim car.plugs_in or result.electric == 0
+
+  split_season(car, home, :mild).plus(split_season(car, home, :winter))
+}

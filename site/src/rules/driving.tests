@@ -1,0 +1,31 @@
+import ./car { example_gasoline, example_plug_in }
+
+test "the example's year has 260 commutes, 6 trips and 99 other days" {
+  home = Household {}
+  expect Day.all.map(day => home.days_in(day, :mild)) == [173, 66, 4]
+  expect Day.all.map(day => home.days_in(day, :winter)) == [87, 33, 2]
+  expect home.yearly_distance() == 1_324_500
+}
+
+test "trips take the place of commutes once there are no days off left" {
+  home = Household { commute_days: 7, trips: 10 }
+  expect Day.all.map(day => home.days_a_year(day)) == [355, 0, 10]
+}
+
+test "a commute that fits the battery in mild weather needs fuel in winter" {
+  home = Household {}
+  expect split_day(example_plug_in, home, :commute, :mild) == Split { electric: 3600, fuel: 0 }
+  expect split_day(example_plug_in, home, :commute, :winter) == Split { electric: 3150, fuel: 450 }
+}
+
+test "charging at work or on a trip gives that season's range again" {
+  home = Household { commute_miles: 70, commute_charges: 2, other_miles: 70, trip_stops: 2 }
+  electric = Day.all.map(day => split_day(example_plug_in, home, day, :winter).electric)
+  expect electric == [6300, 3150, 9450]
+}
+
+// Mild: 173 × 36 + 66 × 15 + 4 × 42 = 7,386. Winter: 87 × 31.5 + 33 × 15 + 2 × 31.5 = 3,298.5.
+test "a year adds up its days" {
+  expect split_year(example_plug_in, Household {}) == Split { electric: 1_068_450, fuel: 256_050 }
+  expect split_year(example_gasoline, Household {}) == Split { electric: 0, fuel: 1_324_500 }
+}

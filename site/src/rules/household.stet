@@ -1,0 +1,88 @@
+// What's the same whichever car the family buys: its driving, its prices and its winter.
+import ./miles { Distance, Percent }
+
+pub const days_per_year = 365
+const weeks_per_year = 52
+
+// A car's age, in tenths of a year.
+pub type Age = Int where 0 <= it <= 200
+
+// The defaults are the example that a first visit shows.
+pub data Household {
+  commute_miles: Int where 0 <= it <= 200 = 36,
+  commute_days: Int where 0 <= it <= 7 = 5,     // A week
+  commute_charges: Int where 1 <= it <= 2 = 1,  // A day
+  other_miles: Int where 0 <= it <= 200 = 15,
+  trips: Int where 0 <= it <= 52 = 6,  // A year
+  trip_miles: Int where 0 <= it <= 2000 = 400,
+  trip_stops: Int where 0 <= it <= 10 = 0,      // To charge, on each trip
+  fuel_price: Int where 0 <= it <= 1000 = 360,  // Cents a gallon
+  home_price: Int where 0 <= it <= 800 = 130,   // Tenths of a cent a kWh
+  away_price: Int where 0 <= it <= 1200 = 420,  // The same
+  home_share: Percent = 90,
+  winter_months: Int where 0 <= it <= 12 = 4,
+  winter_loss: Int where 0 <= it <= 80 = 25,  // Percent of the range
+  years_kept: Age where it >= 10 = 100,
+  resale_year: Int where 1 <= it <= 20 = 5,  // When the cars have their resale values
+}
+
+pub table Day | label: Str {
+  commute     | "Commuting days"
+  other       | "Other days"
+  trip        | "Long trips"
+}
+
+pub table Season | label: Str {
+  mild           | "Mild"
+  winter         | "Winter"
+}
+
+// A long trip counts as one day. It takes the place of a day off while there are any left, and then
+// of a commute.
+pub fn Household.days_a_year(self, day: Day) -> Int {
+  claim 0 <= result <= days_per_year
+
+  commutes = min(@commute_days * weeks_per_year, days_per_year - @trips)
+  match day {
+    :commute => commutes
+    :other => days_per_year - commutes - @trips
+    :trip => @trips
+  }
+}
+
+// Winter gets its share of each kind of day, to the nearest whole day.
+pub fn Household.days_in(self, day: Day, season: Season) -> Int {
+  claim 0 <= result <= @days_a_year(day)
+
+  all_year = @days_a_year(day)
+  in_winter = (all_year * @winter_months + 6) / 12
+  if season == :winter { in_winter } else { all_year - in_winter }
+}
+
+pub proof fn each_day_counts_once(household: Household) {
+  claim Day.all.sum(day => household.days_a_year(day)) == 365
+  claim every day: Day {
+    household.days_in(day, :mild) + household.days_in(day, :winter) == household.days_a_year(day)
+  }
+}
+
+pub fn Household.distance(self, day: Day) -> Distance {
+  miles.per_mile * match day {
+    :commute => @commute_miles
+    :other => @other_miles
+    :trip => @trip_miles
+  }
+}
+
+pub fn Household.yearly_distance(self) -> Distance {
+  Day.all.sum(day => @days_a_year(day) * @distance(day))
+}
+
+// Every day begins with a full battery, which counts as its first charge.
+pub fn Household.charges(self, day: Day) -> Int {
+  match day {
+    :commute => @commute_charges
+    :other => 1
+    :trip => 1 + @trip_stops
+  }
+}
