@@ -1,0 +1,77 @@
+// Two cars, and the family that's choosing between them.
+import ./car { Car, example_gasoline, example_plug_in }
+import ./costs { Costs }
+import ./household { Household }
+import ./inputs { CarInput, HomeInput, Input, Side }
+
+pub data Comparison {
+  home: Household = Household {},
+  first: Car = example_gasoline,
+  second: Car = example_plug_in,
+  is_swapped: Bool = false,  // This only lets each car keep its color when they change places.
+}
+
+pub fn Comparison.car(self, side: Side) -> edit Car {
+  if side == :first { @first } else { @second }
+}
+
+pub fn Comparison.swapped(self) -> Comparison {
+  Comparison { home: @home, first: @second, second: @first, is_swapped: not @is_swapped }
+}
+
+// A car that doesn't plug in has no battery to ask about.
+pub fn Comparison.inputs_of(self, side: Side) -> List<Input> {
+  CarInput.all
+    .filter(input => @car(side).plugs_in or input is not (:range | :consumption))
+    .map(input => Input.car(side, input))
+}
+
+pub fn Comparison.inputs(self) -> List<Input> {
+  HomeInput.all.map(input => Input.home(input)) + @inputs_of(:first) + @inputs_of(:second)
+}
+
+pub fn Comparison.get(self, input: Input) -> Int {
+  match input {
+    :home(field) => field.get(@home)
+    :car(side, field) => field.get(@car(side))
+  }
+}
+
+// This comparison, with one input changed.
+pub fn Comparison.having(take self, input: Input, value: Int) -> Comparison {
+  require input.allows(value)
+  claim result.get(input) == value
+  claim every other: Input { other == input or result.get(other) == (old self).get(other) }
+
+  match input {
+    :home(field) => field.set(edit @home, value)
+    :car(side, field) => field.set(edit @car(side), value)
+  }
+
+  self
+}
+
+// What a car costs over the years that the family keeps it.
+pub fn Comparison.costs(self, side: Side) -> Costs {
+  costs.costs_at(@home.years_kept, @car(side), @home)
+}
+
+// What the first car saves, in millionths of a dollar. It's negative if the second is cheaper.
+pub fn Comparison.gap(self) -> Int { @costs(:second).total() - @costs(:first).total() }
+
+// Returns none if they cost exactly the same.
+pub fn Comparison.cheaper(self) -> Side? {
+  claim every side: Side {
+    (result == side) == (@costs(side).total() < @costs(side.other()).total())
+  }
+
+  gap = @gap()
+  if gap > 0 { :first } else if gap < 0 { :second } else { none }
+}
+
+pub proof fn order_changes_no_cost(pair: Comparison, side: Side) {
+  claim pair.swapped().home == pair.home and pair.swapped().car(side.other()) == pair.car(side)
+  claim pair.swapped().costs(side.other()) == pair.costs(side)
+  claim pair.swapped().gap() == -pair.gap()
+  claim (pair.swapped().cheaper() == side.other()) == (pair.cheaper() == side)
+}

@@ -1,0 +1,83 @@
+// What one car costs. Nothing here sees the other car, or knows which of them comes first.
+import ./car { Car, Price }
+import ./driving
+import ./household { Age, Household }
+import ./miles { Distance }
+
+// Money is counted in millionths of a dollar, so that rounding is far too small to move a tie.
+pub type Money = Int where it >= 0
+pub const per_dollar = 1_000_000
+
+pub fn to_dollars(amount: Money) -> Int { (amount + per_dollar / 2) / per_dollar }
+
+pub data Costs { lost_value: Money, upkeep: Money, fuel: Money, electricity: Money }
+
+pub fn Costs.total(self) -> Money { @lost_value + @upkeep + @fuel + @electricity }
+
+// The same costs in whole dollars, as the page shows them.
+pub data Bill { lost_value: Int, upkeep: Int, fuel: Int, electricity: Int, total: Int }
+
+// Rounds the running total and not each line, so that the lines still add up.
+pub fn Costs.bill(self) -> Bill {
+  claim result.total == to_dollars(@total())
+  claim result.total == result.lost_value + result.upkeep + result.fuel + result.electricity
+  claim (result.lost_value * per_dollar - @lost_value).abs() < per_dollar
+  claim (result.upkeep * per_dollar - @upkeep).abs() < per_dollar
+  claim (result.fuel * per_dollar - @fuel).abs() < per_dollar
+  claim (result.electricity * per_dollar - @electricity).abs() < per_dollar
+
+  lost_value = to_dollars(@lost_value)
+  with_upkeep = to_dollars(@lost_value + @upkeep)
+  with_fuel = to_dollars(@lost_value + @upkeep + @fuel)
+  total = to_dollars(@total())
+  Bill {
+    lost_value,
+    upkeep: with_upkeep - lost_value,
+    fuel: with_fuel - with_upkeep,
+    electricity: total - with_fuel,
+    total,
+  }
+}
+
+// What it has cost to buy the car, drive it and sell it at this age.
+pub fn costs_at(age: Age, car: Car, home: Household) -> Costs {
+  claim car.plugs_in or result.electricity == 0
+
+  mild = driving.split_season(car, home, :mild)
+  winter = driving.split_season(car, home, :winter)
+  yearly_fuel = fuel_cost(mild.fuel + winter.fuel, car, home)
+
+  // In winter a full battery costs the same and covers fewer miles, so each of them costs more.
+  in_winter = charging_cost(winter.electric, car, home) * 100 / (100 - home.winter_loss)
+  yearly_electricity = charging_cost(mild.electric, car, home) + in_winter
+
+  Costs {
+    lost_value: (car.price - value_at(age, car, home)) * per_dollar,
+    upkeep: car.upkeep * per_dollar * age / 10,
+    fuel: yearly_fuel * age / 10,
+    electricity: yearly_electricity * age / 10,
+  }
+}
+
+// A car loses the same share of its value each year, at the rate that leaves its resale value in
+// the resale year. It never gains value.
+pub fn value_at(age: Age, car: Car, home: Household) -> Price {
+  claim result <= car.price
+
+  if car.resale >= car.price { return car.price }
+  share_kept = F64(car.resale) / F64(car.price)
+  value = F64(car.price) * share_kept.pow(F64(age) / F64(home.resale_year * 10))
+  value.round().to_int_clamped(0, car.price)
+}
+
+// Hundredths of a mile, times cents a gallon, over tenths of an mpg, are thousandths of a dollar.
+fn fuel_cost(distance: Distance, car: Car, home: Household) -> Money {
+  distance * home.fuel_price * 1000 / car.mpg
+}
+
+// The energy is in 100,000ths of a kWh, and its price in 100,000ths of a dollar.
+fn charging_cost(distance: Distance, car: Car, home: Household) -> Money {
+  energy = distance * car.consumption
+  price = home.home_price * home.home_share + home.away_price * (100 - home.home_share)
+  energy * price / 10_000
+}
