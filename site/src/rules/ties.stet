@@ -1,0 +1,119 @@
+// Solves one input for a tie, while all the others stay as they are.
+import ./comparison { Comparison }
+import ./inputs { Input, Side }
+
+part ties_order
+
+// A run of an input's values, with both ends included, over which the same car is cheaper.
+pub data Zone { from: Int, to: Int, cheaper: Side? }
+
+// If a tie is exact, the cars cost the same from `from` to `to`. Otherwise those are one step
+// apart, and a different car is cheaper at each.
+pub data Tie { from: Int, to: Int, is_exact: Bool }
+
+pub data Solution { input: Input, zones: List<Zone>, ties: List<Tie> }
+
+pub fn gap_at(pair: Comparison, input: Input, value: Int) -> Int { pair.having(input, value).gap() }
+
+fn cheaper_at(pair: Comparison, input: Input, value: Int) -> Side? {
+  require input.allows(value)
+  claim never panics
+
+  pair.having(input, value).cheaper()
+}
+
+spec fn is_real(pair: Comparison, input: Input, tie: Tie) -> Bool {
+  (before, after) = (cheaper_at(pair, input, tie.from), cheaper_at(pair, input, tie.to))
+  if tie.is_exact { return before is none and after is none }
+  tie.to == tie.from + 1 and before is not none and after is not none and before != after
+}
+
+// The cars cost the same at this value, or change places between it and the next.
+spec fn ties_at(pair: Comparison, input: Input, value: Int) -> Bool {
+  require input.allows(value)
+
+  side = cheaper_at(pair, input, value) else return true
+  value < input.limits().high and cheaper_at(pair, input, value + 1) == side.other()
+}
+
+// The list has every tie that the input has below `end`.
+spec fn has_ties_below(end: Int, pair: Comparison, input: Input, ties: [Tie]) -> Bool {
+  require end <= input.limits().high + 1
+
+  every value in input.limits().low..end {
+    if ties_at(pair, input, value) {
+      any tie in ties { tie.from <= value <= tie.to }
+    }
+  }
+}
+
+pub fn solve(pair: Comparison, input: Input) -> Solution {
+  claim every tie in result.ties {
+    input.limits().low <= tie.from <= tie.to <= input.limits().high
+  }
+
+  claim every tie in result.ties { is_real(pair, input, tie) }
+
+  // Where an input can have several ties, none is missed.
+  claim input.limits().is_steady
+    or has_ties_below(input.limits().high + 1, pair, input, result.ties)
+
+  // For any input, there's a tie if its two ends disagree about which car is cheaper.
+  spec at_low = cheaper_at(pair, input, input.limits().low)
+  claim at_low == cheaper_at(pair, input, input.limits().high) or not result.ties.is_empty()
+  claim result.ties == ties_from(pair, input, input.limits().low)
+
+  var zones = List<Zone>(), ties = List<Tie>(), from = input.limits().low
+  while from <= input.limits().high {
+    invariant ties + ties_from(pair, input, from) == ties_from(pair, input, input.limits().low)
+    invariant if ties.is_empty() and from > input.limits().low {
+      cheaper_at(pair, input, from - 1) == at_low and not ties_at(pair, input, from - 1)
+    }
+
+    invariant input.limits().is_steady or has_ties_below(from, pair, input, ties)
+
+    zone = zone_from(pair, input, from)
+    if tie_at_end(pair, input, zone) is some(tie) { ties.push(tie) }
+    zones.push(zone)
+    from = zone.to + 1
+  }
+
+  Solution { input, zones, ties }
+}
+
+fn tie_at_end(pair: Comparison, input: Input, zone: Zone) -> Tie? {
+  require input.allows(zone.to)
+
+  if zone.cheaper is none { return Tie { from: zone.from, to: zone.to, is_exact: true } }
+  if zone.to == input.limits().high { return none }
+
+  // If an exact tie comes next, its own zone reports it.
+  if cheaper_at(pair, input, zone.to + 1) is none { return none }
+  Tie { from: zone.to, to: zone.to + 1, is_exact: false }
+}
+
+// Finds the end of the zone by halving if the input is steady, and otherwise tries every value.
+fn zone_from(pair: Comparison, input: Input, from: Int) -> Zone {
+  require input.allows(from)
+  claim result.from == from and from <= result.to <= input.limits().high
+  claim cheaper_at(pair, input, from) == result.cheaper
+  claim cheaper_at(pair, input, result.to) == result.cheaper
+  claim result.to == input.limits().high or cheaper_at(pair, input, result.to + 1) != result.cheaper
+  claim if not input.limits().is_steady {
+    every value in from..=result.to { cheaper_at(pair, input, value) == result.cheaper }
+  }
+
+  claim result.to == zone_end(pair, input, from, input.limits().high + 1)
+
+  limits = input.limits()
+  cheaper = cheaper_at(pair, input, from)
+  var inside = from, outside = limits.high + 1
+  while outside - inside > 1 {
+    invariant zone_end(pair, input, inside, outside) == zone_end(pair, input, from, limits.high + 1)
+
+    next = if limits.is_steady { (inside + outside) / 2 } else { inside + 1 }
+    if cheaper_at(pair, input, next) == cheaper { inside = next } else { outside = next }
+  }
+
+  Zone { from, to: inside, cheaper }
+}

@@ -1,0 +1,58 @@
+import ./car { Car, example_gasoline, example_plug_in }
+import ./household { Household }
+import ./inputs { HomeInput }
+
+fn between(value: Int) -> Tie { Tie { from: value, to: value + 1, is_exact: false } }
+
+// Over ten years the hybrid saves 4,056.5 gallons, and costs $12,053 more in other ways.
+test "the example ties when fuel costs $2.971" {
+  solution = solve(Comparison {}, :home(:fuel_price))
+  expect solution.ties == [between(297)]
+  expect solution.zones
+    == [Zone { from: 0, to: 297, cheaper: :first }, Zone { from: 298, to: 1000, cheaper: :second }]
+}
+
+// The gasoline car would need to be paid $145 a year for its upkeep.
+test "a tie that lies outside the allowed range isn't reported" {
+  pair = Comparison {}.having(:car(:second, :upkeep), 110)
+  expect solve(pair, :car(:first, :upkeep)).ties == []
+}
+
+test "an exact tie is reported once, even at an end of the range" {
+  upkeep = each(0, 1, 900, 9999, 10_000)
+  twin = Car { ..example_gasoline, upkeep }
+  expect solve(Comparison { first: twin, second: twin }, :car(:first, :upkeep)).ties
+    == [Tie { from: upkeep, to: upkeep, is_exact: true }]
+}
+
+test "identical cars tie over the whole range" {
+  pair = Comparison { first: example_plug_in, second: example_plug_in }
+  expect solve(pair, :home(:fuel_price)).ties == [Tie { from: 0, to: 1000, is_exact: true }]
+}
+
+// The hybrid has $1 to make up on each commute. It gains 4.58¢ a mile for 42 miles, and then loses
+// 5.4¢ a mile. So it draws level at 21.8 miles, and again at 59.1.
+test "a hybrid that's thirsty on fuel ties at two lengths of commute" {
+  pair = Comparison {
+    home: Household { other_miles: 0, trips: 0, winter_months: 0, home_share: 100 },
+    first: Car { ..example_gasoline, mpg: 400 },
+    second: Car { ..example_gasoline, plugs_in: true, mpg: 250, upkeep: 1160 },
+  }
+
+  expect solve(pair, :home(:commute_miles)).ties == [between(21), between(59)]
+}
+
+// This covers the steady inputs too, where the search skips most values.
+test "each zone names the car that's cheaper all through it" (pair: Comparison, pick: Size) {
+  input = pair.inputs()[pick % pair.inputs().size]
+  var next = input.limits().low
+  for zone in solve(pair, input).zones {
+    expect zone.from == next
+    next = zone.to + 1
+    for part in 0..=50 {
+      expect cheaper_at(pair, input, zone.from + (zone.to - zone.from) * part / 50) == zone.cheaper
+    }
+  }
+
+  expect next == input.limits().high + 1
+}
