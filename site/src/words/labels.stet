@@ -1,0 +1,97 @@
+// What the page calls each car and each input.
+import ../rules/comparison { Comparison }
+import ../rules/inputs { CarInput, HomeInput, Input, Side }
+import ./numbers
+
+// `places` is how many decimals an input's whole number stands for. `beside` goes after a field,
+// and `one` or `many` after a value in a sentence.
+pub table Unit | places: Int | prefix: Str | beside: Str | one: Str  | many: Str {
+  miles        | 0           | ""          | "mi"        | " mile"   | " miles"
+  days         | 0           | ""          | "days"      | " day"    | " days"
+  charges      | 0           | ""          | "a day"     | " charge" | " charges"
+  trips        | 0           | ""          | "trips"     | " trip"   | " trips"
+  stops        | 0           | ""          | "stops"     | " stop"   | " stops"
+  months       | 0           | ""          | "months"    | " month"  | " months"
+  whole_years  | 0           | ""          | "years"     | " year"   | " years"
+  years        | 1           | ""          | "years"     | " year"   | " years"
+  percent      | 0           | ""          | "%"         | "%"       | "%"
+  dollars      | 0           | "$"         | ""          | ""        | ""
+  per_gallon   | 2           | "$"         | "/gal"      | "/gal"    | "/gal"
+  per_kwh      | 1           | ""          | "¢/kWh"     | "¢/kWh"   | "¢/kWh"
+  mpg          | 1           | ""          | "mpg"       | " mpg"    | " mpg"
+  kwh          | 1           | ""          | "kWh"       | " kWh"    | " kWh"
+}
+
+// A value as it's written in a field.
+pub fn Unit.digits(self, value: Int) -> Text {
+  if self == :per_gallon { numbers.fixed(value, @places) } else { numbers.trimmed(value, @places) }
+}
+
+// A value as it's written in a sentence.
+pub fn Unit.show(self, value: Int) -> Text {
+  digits = @digits(value)
+  "{@prefix}{digits}{if digits == "1" { @one } else { @many }}"
+}
+
+table home_wording(input: HomeInput) -> (Str, Unit) {
+  :commute_miles   => ("Daily commute", :miles)
+  :commute_days    => ("Commutes a week", :days)
+  :commute_charges => ("Charges on a commute", :charges)
+  :other_miles     => ("Driving on other days", :miles)
+  :trips           => ("Long trips a year", :trips)
+  :trip_miles      => ("Length of a trip", :miles)
+  :trip_stops      => ("Charging stops on a trip", :stops)
+  :fuel_price      => ("Fuel price", :per_gallon)
+  :home_price      => ("Electricity at home", :per_kwh)
+  :away_price      => ("Electricity elsewhere", :per_kwh)
+  :home_share      => ("Share charged at home", :percent)
+  :winter_months   => ("Length of winter", :months)
+  :winter_loss     => ("Winter range loss", :percent)
+  :years_kept      => ("Years you’ll keep it", :years)
+  :resale_year     => ("Age for resale values", :whole_years)
+}
+
+table car_wording(input: CarInput) -> (Str, Unit) {
+  :price       => ("Price", :dollars)
+  :resale      => ("Resale value", :dollars)
+  :upkeep      => ("Yearly upkeep", :dollars)
+  :mpg         => ("Fuel economy", :mpg)
+  :range       => ("Electric range", :miles)
+  :consumption => ("Energy per 100 miles", :kwh)
+}
+
+fn wording(input: Input) -> (Str, Unit) {
+  match input {
+    :home(field) => home_wording(field)
+    :car(_, field) => car_wording(field)
+  }
+}
+
+pub fn unit(input: Input) -> Unit { wording(input).1 }
+
+pub fn short_label(input: Input) -> Text { wording(input).0 }
+
+// A label that says whose input it is.
+pub fn label(pair: Comparison, input: Input) -> Text {
+  :car(side, _) = input else return short_label(input)
+  "{car_name(pair, side)}: {short_label(input)}"
+}
+
+// A car keeps its color when the two change places.
+pub type Paint = orange | teal
+
+pub fn paint(pair: Comparison, side: Side) -> Paint {
+  if (side == :first) != pair.is_swapped { :orange } else { :teal }
+}
+
+// Two cars that have the same name are told apart by their colors.
+pub fn car_name(pair: Comparison, side: Side) -> Text {
+  name = own_name(pair, side)
+  if name == own_name(pair, side.other()) { "{name} ({paint(pair, side).name})" } else { name }
+}
+
+fn own_name(pair: Comparison, side: Side) -> Text {
+  car = pair.car(side)
+  if not car.name.is_blank() { return car.name.trim() }
+  if car.plugs_in { "Plug-in hybrid" } else { "Gasoline car" }
+}

@@ -1,0 +1,13 @@
+test "a value is shown with its unit" {
+  expect Unit.per_gallon.show(300) == "$3.00/gal"
+  expect Unit.years.show(10) == "1 year" and Unit.years.show(65) == "6.5 years"
+  expect Unit.dollars.show(31_000) == "$31,000"
+}
+
+test "two cars with one name are told apart, in either order" {
+  var pair = Comparison {}
+  pair.first.plugs_in = true
+  expect car_name(pair, :first) == "Plug-in hybrid (orange)"
+  expect car_name(pair.swapped(), :second) == "Plug-in hybrid (orange)"
+  expect label(pair, :car(:second, :price)) == "Plug-in hybrid (teal): Price"
+}

@@ -1,0 +1,44 @@
+// Writes numbers as the page shows them, and reads them as people type them. A number with decimal
+// places is kept as a whole count of its last place, so 3.60 is 360.
+
+pub fn fixed(value: Int, places: Int) -> Text {
+  scale = Int(10).pow(places)
+  whole = (value / scale).with_commas()
+  if places == 0 { whole } else { "{whole}.{(value % scale).zero_pad(places)}" }
+}
+
+// Leaves out any zeros at the end of the fraction.
+pub fn trimmed(value: Int, places: Int) -> Text {
+  if places > 0 and value % 10 == 0 { return trimmed(value / 10, places - 1) }
+  fixed(value, places)
+}
+
+pub fn dollars(amount: Int) -> Text { "${amount.with_commas()}" }
+
+// For the axis of a chart, where $25,000 is $25k.
+pub fn short_dollars(amount: Int) -> Text {
+  if amount >= 1000 { "${trimmed(amount, 3)}k" } else { dollars(amount) }
+}
+
+// A distance is never rounded, so the miles that are shown add up exactly.
+pub fn miles(distance: Int) -> Text { trimmed(distance, 2) }
+
+// Reads "31,000", "$3.5" or ".75". Extra decimals are rounded, since fuel is sold at $3.599.
+pub fn parse(text: Str, places: Int) -> Int? {
+  bare = text.trim().strip_prefix("$") else text.trim().strip_suffix("%") else text.trim()
+  (before_point, after_point) = bare.cut('.')
+  whole = try without_commas(before_point)
+  fraction = after_point else ""
+  if whole.is_empty() and fraction.is_empty() { return none }
+  if not fraction.bytes.all(byte => byte.is_digit()) { return none }
+
+  digits = whole + fraction.pad_end(places + 1, fill: '0').first_bytes(places + 1)
+  with_extra_place = try digits.parse_digits(10)
+  with_extra_place / 10 + if with_extra_place % 10 >= 5 { 1 } else { 0 }
+}
+
+// A comma has to mark thousands, so that "3,5" isn't taken for 35.
+fn without_commas(text: Str) -> Text? {
+  groups = text.split(',').list()
+  if groups[1..].all(group => group.size == 3) { groups.join("") } else { none }
+}
