@@ -77,10 +77,26 @@ pub fn label(pair: Comparison, input: Input) -> Text {
   "{car_name(pair, side)}: {short_label(input)}"
 }
 
-// A car keeps its color when the two change places.
-pub type Paint = orange | teal
+pub table hint(input: Input) -> Str {
+  :home(:commute_miles)   => "There and back, with that day’s errands"
+  :home(:commute_charges) => "2 if you also plug in at work"
+  :home(:other_miles)     => "Each day with no commute or long trip"
+  :home(:trip_miles)      => "There and back, leaving with a full battery"
+  :home(:away_price)      => "At work and at public chargers"
+  :home(:home_share)      => "Of all the energy that goes into the battery"
+  :home(:winter_loss)     => "The same charge covers fewer miles in the cold"
+  :home(:resale_year)     => "The age at which the resale values below apply"
+  :car(_, :price)         => "With taxes, and after any rebates"
+  :car(_, :upkeep)        => "Servicing and fees, and insurance if it differs"
+  :car(_, :mpg)           => "While it runs on fuel"
+  else                    => ""
+}
 
-pub fn paint(pair: Comparison, side: Side) -> Paint {
+// A car keeps its color when the two change places. Gray is for neither car.
+pub type Paint = orange | teal | gray
+
+pub fn paint(pair: Comparison, side: Side?) -> Paint {
+  if side is none { return :gray }
   if (side == :first) != pair.is_swapped { :orange } else { :teal }
 }
 

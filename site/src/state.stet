@@ -1,0 +1,11 @@
+// The comparison that the page shows, and the ways to change it.
+import ./rules/comparison { Comparison }
+import ./rules/inputs { Input, Side }
+
+pub var pair = Comparison {}
+
+pub fn set(input: Input, value: Int) { @pair = @pair.having(input, value) }
+
+pub fn rename(side: Side, name: Str) { @pair.car(side).name = name }
+
+pub fn set_plugs_in(side: Side, plugs_in: Bool) { @pair.car(side).plugs_in = plugs_in }

@@ -1,0 +1,1 @@
+b { color: var(--paint-text); font-weight: 700; overflow-wrap: anywhere }

@@ -1,0 +1,5 @@
+.entry { display: grid; gap: 0.1rem }
+
+label { display: flex; gap: 0.5rem; align-items: center; justify-content: space-between }
+.input { flex: none; width: 7.6rem; gap: 0.3rem; font-weight: 400; white-space: nowrap }
+.input input { min-width: 0; width: 100%; text-align: end; font-weight: 600 }

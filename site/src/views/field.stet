@@ -1,0 +1,78 @@
+// One input, which can be typed or slid.
+import widgets/toasts
+import ../rules/inputs { Input }
+import ../state
+import ../words/labels
+import ../words/numbers
+
+// What's being typed, and the value that the input had when the typing began.
+data Draft { text: Text, value_before: Int, is_valid: Bool }
+
+fn read_entry(text: Str, input: Input) -> Int? {
+  number = try numbers.parse(text, labels.unit(input).places)
+  if input.allows(number) { number } else { none }
+}
+
+pub view Field(input: Input) {
+  var draft: Draft? = none
+  live current = state.pair.get(input)
+  live label = labels.label(state.pair, input)
+  live unit = labels.unit(input)
+  live limits = input.limits()
+  live allowed = "{@unit.show(@limits.low)} to {@unit.show(@limits.high)}"
+  live is_invalid = @draft?.is_valid == false
+
+  // Typing 500 passes through 50, which mustn't be left behind if 500 is refused.
+  fn type_in(text: Str) {
+    value_before = @draft?.value_before else @current
+    typed = read_entry(text, input)
+    @draft = Draft { text, value_before, is_valid: typed is not none }
+    state.set(input, typed else value_before)
+  }
+
+  fn finish_typing() {
+    if @is_invalid {
+      toasts.show("{@label} can be {@allowed}, so it’s still {@unit.show(@current)}.")
+    }
+
+    @draft = none
+  }
+
+  <div class="entry">
+    <label>
+      <span>{labels.short_label(input)}</span>
+      <span class="input">
+        if not @unit.prefix.is_empty() { <span class="muted">{@unit.prefix}</span> }
+        <input
+          inputmode="decimal"
+          autocomplete="off"
+          aria-label={@label}
+          aria-invalid={@is_invalid}
+          value={@draft?.text else @unit.digits(@current)}
+          on.input={type_in(value)}
+          on.blur={finish_typing()}
+          on.keydown.enter={finish_typing()}
+        />
+        if not @unit.beside.is_empty() { <span class="muted">{@unit.beside}</span> }
+      </span>
+    </label>
+    <input
+      type="range"
+      aria-label="{@label} slider"
+      aria-valuetext={@unit.show(@current)}
+      min={@limits.low}
+      max={@limits.high}
+      step={if @unit == :dollars { 50 } else { 1 }}
+      value={@current}
+      on.input={
+        @draft = none
+        state.set(input, value)
+      }
+    />
+    if @is_invalid {
+      <small class="danger" role="alert">"Enter {@allowed}."</small>
+    } else {
+      <small class="muted">{labels.hint(input)}</small>
+    }
+  </div>
+}

@@ -1,0 +1,5 @@
+.fields { display: grid; grid-template-columns: minmax(0, 1fr); gap: 1rem; padding-top: 1rem }
+
+h2 { padding-bottom: 0.3rem; border-bottom: 2px solid var(--paint) }
+
+.identity { display: grid; grid-template-columns: minmax(0, 1fr) auto; gap: 1rem; align-items: center }

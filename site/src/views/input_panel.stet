@@ -1,0 +1,87 @@
+// All of the inputs, in three tabs.
+import icons { Icon }
+import widgets/tabs
+import ../rules/inputs { HomeInput, Side }
+import ../state
+import ../words/labels
+import ./car_name { CarName }
+import ./field { Field }
+
+table Topic | label: Str {
+  driving   | "Driving"
+  energy    | "Energy"
+  cars      | "Cars"
+}
+
+fn Topic.inputs(self) -> List<HomeInput> {
+  match self {
+    :driving => [
+      :commute_miles, :commute_days, :other_miles, :trips, :trip_miles, :commute_charges,
+      :trip_stops,
+    ]
+    :energy => [:fuel_price, :home_price, :away_price, :home_share, :winter_loss, :winter_months]
+    :cars => [:years_kept, :resale_year]
+  }
+}
+
+pub view InputPanel() {
+  var topic = Topic.driving
+
+  <tabs.Tabs
+    id="topics"
+    aria-label="Inputs"
+    items={Topic.all}
+    selected={@topic}
+    on.select={@topic = value}
+  >
+    view label(tab) {
+      match tab {
+        :driving => <Icon name={icons.route}/>
+        :energy => <Icon name={icons.zap}/>
+        :cars => <Icon name={icons.car}/>
+      }
+      {tab.label}
+    }
+  </tabs.Tabs>
+  <tabs.Panel id="topics">
+    <div class="fields">
+      for input in @topic.inputs() { <Field input={:home(input)}/> }
+      if @topic == :cars {
+        for side in Side.all { <CarFields side={side}/> }
+      }
+    </div>
+  </tabs.Panel>
+}
+
+view CarFields(side: Side) {
+  car = state.pair.car(side)
+
+  <section class="fields paint-{labels.paint(state.pair, side).name}">
+    <h2><CarName side={side}/></h2>
+    <div class="identity">
+      <input
+        aria-label="Name of the {side.name} car"
+        placeholder="Give it a name"
+        maxlength="30"
+        value={car.name}
+        on.input={state.rename(side, value)}
+      />
+      <label>
+        <input
+          type="checkbox"
+          role="switch"
+          aria-label="The {side.name} car plugs in"
+          checked={car.plugs_in}
+          on.change={state.set_plugs_in(side, checked)}
+        />
+        "Plugs in"
+      </label>
+    </div>
+    for input in state.pair.inputs_of(side) key labels.short_label(input) {
+      <Field input={input}/>
+      if input is :car(_, :resale) and car.resale > car.price {
+        <p class="alert warning">"That’s more than its price, so it’s counted as its price."</p>
+      }
+    }
+  </section>
+}

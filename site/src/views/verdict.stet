@@ -1,0 +1,56 @@
+// Which car is cheaper, and where each one's money goes.
+import ../rules/inputs { Side }
+import ../state
+import ../words/labels { Unit }
+import ../words/numbers { dollars }
+import ./car_name { CarName }
+
+pub view Verdict() {
+  <section id="verdict" class="card stack">
+    <h2><Headline/></h2>
+    <div class="bills">
+      for side in Side.all { <CarBill side={side}/> }
+    </div>
+  </section>
+}
+
+pub view Headline() {
+  period = Unit.years.show(state.pair.home.years_kept)
+
+  if state.pair.cheaper() is some(side) {
+    // This is the difference between the totals as they're shown.
+    saving = total_of(side.other()) - total_of(side)
+    <CarName side={side}/>
+    " saves {if saving == 0 { "less than $1" } else { dollars(saving) }} over {period}"
+  } else {
+    "Both cars cost the same over {period}"
+  }
+}
+
+fn total_of(side: Side) -> Int { state.pair.costs(side).bill().total }
+
+view CarBill(side: Side) {
+  bill = state.pair.costs(side).bill()
+  lines = [
+    ("Price less resale", bill.lost_value),
+    ("Upkeep", bill.upkeep),
+    ("Fuel", bill.fuel),
+    ("Electricity", bill.electricity),
+  ]
+
+  // Both cars' bars are drawn to one scale.
+  largest = max(1, max(total_of(:first), total_of(:second)))
+
+  <article class="paint-{labels.paint(state.pair, side).name}">
+    <h3><CarName side={side}/><span class="total">{dollars(bill.total)}</span></h3>
+    <dl>
+      for (name, amount) in lines key name {
+        <dt>{name}</dt>
+        <dd>
+          <span class="bar" style.width="{100.0 * F64(amount) / F64(largest)}%"></span>
+          {dollars(amount)}
+        </dd>
+      }
+    </dl>
+  </article>
+}
