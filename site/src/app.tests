@@ -28,11 +28,11 @@ test "a refused entry leaves the value that was there before the typing began" {
   tab = open_tab("/")
   tab.type("Daily commute", "50")
   tab.type("Daily commute", each("500", "", "50x"))
-  expect tab.is_visible("Enter 0 miles to 200 miles.")
+  expect tab.is_visible("Enter 0 to 200 miles.")
   expect tab.texts(css("#verdict h2")) == [example_headline]
   tab.focus("Long trips a year")
   expect tab.value("Daily commute") == "36"
-  expect tab.is_visible("Daily commute can be 0 miles to 200 miles, so it’s still 36 miles.")
+  expect tab.is_visible("Daily commute can be 0 to 200 miles, so it’s still 36 miles.")
 }
 
 test "two cars with the same numbers cost the same" {

@@ -117,3 +117,10 @@ fn zone_from(pair: Comparison, input: Input, from: Int) -> Zone {
 
   Zone { from, to: inside, cheaper }
 }
+
+// The value that can be entered to come closest to the tie.
+pub fn Tie.nearest(self, pair: Comparison, input: Input) -> Int {
+  claim result == @from or result == @to
+
+  if gap_at(pair, input, @to).abs() < gap_at(pair, input, @from).abs() { @to } else { @from }
+}

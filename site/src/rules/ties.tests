@@ -1,6 +1,5 @@
 import ./car { Car, example_gasoline, example_plug_in }
 import ./household { Household }
-import ./inputs { HomeInput }
 
 fn between(value: Int) -> Tie { Tie { from: value, to: value + 1, is_exact: false } }
 

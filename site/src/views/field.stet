@@ -4,6 +4,7 @@ import ../rules/inputs { Input }
 import ../state
 import ../words/labels
 import ../words/numbers
+import ./tie_slider { TieLinks, TieSlider }
 
 // What's being typed, and the value that the input had when the typing began.
 data Draft { text: Text, value_before: Int, is_valid: Bool }
@@ -18,8 +19,7 @@ pub view Field(input: Input) {
   live current = state.pair.get(input)
   live label = labels.label(state.pair, input)
   live unit = labels.unit(input)
-  live limits = input.limits()
-  live allowed = "{@unit.show(@limits.low)} to {@unit.show(@limits.high)}"
+  live allowed = labels.allowed_range(input)
   live is_invalid = @draft?.is_valid == false
 
   // Typing 500 passes through 50, which mustn't be left behind if 500 is refused.
@@ -30,6 +30,11 @@ pub view Field(input: Input) {
     state.set(input, typed else value_before)
   }
 
+  fn pick(value: Int) {
+    @draft = none
+    state.set(input, value)
+  }
+
   fn finish_typing() {
     if @is_invalid {
       toasts.show("{@label} can be {@allowed}, so it’s still {@unit.show(@current)}.")
@@ -38,9 +43,11 @@ pub view Field(input: Input) {
     @draft = none
   }
 
+  solution = state.solutions.get(input) else return
+
   <div class="entry">
     <label>
-      <span>{labels.short_label(input)}</span>
+      <span>{labels.short_label(input)}<small class="muted">{labels.hint(input)}</small></span>
       <span class="input">
         if not @unit.prefix.is_empty() { <span class="muted">{@unit.prefix}</span> }
         <input
@@ -56,23 +63,13 @@ pub view Field(input: Input) {
         if not @unit.beside.is_empty() { <span class="muted">{@unit.beside}</span> }
       </span>
     </label>
-    <input
-      type="range"
-      aria-label="{@label} slider"
-      aria-valuetext={@unit.show(@current)}
-      min={@limits.low}
-      max={@limits.high}
-      step={if @unit == :dollars { 50 } else { 1 }}
-      value={@current}
-      on.input={
-        @draft = none
-        state.set(input, value)
+    <TieSlider solution={solution} on.pick={pick(value)}/>
+    <small class="ties">
+      if @is_invalid {
+        <span class="danger" role="alert">"Enter {@allowed}."</span>
+      } else {
+        <TieLinks solution={solution} on.pick={pick(value)}/>
       }
-    />
-    if @is_invalid {
-      <small class="danger" role="alert">"Enter {@allowed}."</small>
-    } else {
-      <small class="muted">{labels.hint(input)}</small>
-    }
+    </small>
   </div>
 }

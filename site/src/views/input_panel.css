@@ -1,4 +1,4 @@
-.fields { display: grid; grid-template-columns: minmax(0, 1fr); gap: 1rem; padding-top: 1rem }
+.fields { display: grid; grid-template-columns: minmax(0, 1fr); gap: 0.85rem; padding-top: 1rem }
 
 h2 { padding-bottom: 0.3rem; border-bottom: 2px solid var(--paint) }
 

@@ -33,6 +33,8 @@ pub fn Unit.show(self, value: Int) -> Text {
   "{@prefix}{digits}{if digits == "1" { @one } else { @many }}"
 }
 
+pub fn Unit.span(self, from: Int, to: Int) -> Text { "{@prefix}{@digits(from)} to {@show(to)}" }
+
 table home_wording(input: HomeInput) -> (Str, Unit) {
   :commute_miles   => ("Daily commute", :miles)
   :commute_days    => ("Commutes a week", :days)
@@ -69,6 +71,10 @@ fn wording(input: Input) -> (Str, Unit) {
 
 pub fn unit(input: Input) -> Unit { wording(input).1 }
 
+pub fn allowed_range(input: Input) -> Text {
+  unit(input).span(input.limits().low, input.limits().high)
+}
+
 pub fn short_label(input: Input) -> Text { wording(input).0 }
 
 // A label that says whose input it is.
@@ -78,16 +84,15 @@ pub fn label(pair: Comparison, input: Input) -> Text {
 }
 
 pub table hint(input: Input) -> Str {
-  :home(:commute_miles)   => "There and back, with that day’s errands"
+  :home(:commute_miles)   => "There and back, with errands"
   :home(:commute_charges) => "2 if you also plug in at work"
-  :home(:other_miles)     => "Each day with no commute or long trip"
-  :home(:trip_miles)      => "There and back, leaving with a full battery"
-  :home(:away_price)      => "At work and at public chargers"
-  :home(:home_share)      => "Of all the energy that goes into the battery"
-  :home(:winter_loss)     => "The same charge covers fewer miles in the cold"
-  :home(:resale_year)     => "The age at which the resale values below apply"
-  :car(_, :price)         => "With taxes, and after any rebates"
-  :car(_, :upkeep)        => "Servicing and fees, and insurance if it differs"
+  :home(:other_miles)     => "On each day off"
+  :home(:trip_miles)      => "There and back"
+  :home(:away_price)      => "At work and public chargers"
+  :home(:home_share)      => "Of all the energy you charge"
+  :home(:resale_year)     => "When the values below apply"
+  :car(_, :price)         => "With taxes, after rebates"
+  :car(_, :upkeep)        => "Servicing, fees and so on"
   :car(_, :mpg)           => "While it runs on fuel"
   else                    => ""
 }
