@@ -16,3 +16,5 @@ body { background: var(--paper); font-variant-numeric: tabular-nums }
 
 h2 { font-size: 1.2rem; letter-spacing: -0.01em }
 .card { padding: clamp(1rem, 2.4vw, 1.5rem); min-width: 0 }
+
+.readout { display: flex; flex-wrap: wrap; column-gap: 1rem }

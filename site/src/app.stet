@@ -2,6 +2,7 @@ import site
 import widgets/toasts
 import ./views/input_panel { InputPanel }
 import ./views/verdict { Verdict }
+import ./views/years { Years }
 
 const config = site.Config { base: "./" }
 
@@ -16,6 +17,9 @@ view Page() {
     <main>
       <div class="answer"><Verdict/></div>
       <aside class="card" aria-label="Your numbers"><InputPanel/></aside>
+      <div class="results">
+        <Years/>
+      </div>
     </main>
     <toasts.ToastList/>
   </div>

@@ -1,7 +1,7 @@
 // Two cars, and the family that's choosing between them.
 import ./car { Car, example_gasoline, example_plug_in }
 import ./costs { Costs }
-import ./household { Household }
+import ./household { Age, Household }
 import ./inputs { CarInput, HomeInput, Input, Side }
 
 pub data Comparison {
@@ -54,6 +54,11 @@ pub fn Comparison.having(take self, input: Input, value: Int) -> Comparison {
 // What a car costs over the years that the family keeps it.
 pub fn Comparison.costs(self, side: Side) -> Costs {
   costs.costs_at(@home.years_kept, @car(side), @home)
+}
+
+// A car's total in whole dollars, if it were sold at some other age.
+pub fn Comparison.dollars_at(self, age: Age, side: Side) -> Int {
+  costs.costs_at(age, @car(side), @home).bill().total
 }
 
 // What the first car saves, in millionths of a dollar. It's negative if the second is cheaper.

@@ -1,0 +1,36 @@
+import test_tabs { css, open_tab }
+
+with test_tabs
+
+// The plot is 15 years wide and $80,000 high, so $47,706 is 40.37% of the way down.
+test "each car's line passes through its totals" {
+  tab = open_tab("/")
+  expect tab.texts(css("#years .level")) == ["$0", "$20k", "$40k", "$60k", "$80k"]
+  orange = (tab.attribute(css("#years polyline.paint-orange"), "points") else "").words().list()
+  teal = (tab.attribute(css("#years polyline.paint-teal"), "points") else "").words().list()
+  expect [orange[0], orange[100], orange[150]] == ["0.00,100.00", "66.67,40.37", "100.00,18.83"]
+  expect [teal[0], teal[10], teal[150]] == ["0.00,100.00", "6.67,92.03", "100.00,26.35"]
+}
+
+test "the tie is marked at 4.6 years, and pointing reads off any year" {
+  tab = open_tab("/")
+  chart = tab.bounding_box(css("#years .chart"))
+  mark = tab.bounding_box(css("#years .tie-mark"))
+  expect ((mark.x + mark.width / 2.0 - chart.x) / chart.width * 15.0 - 4.6).abs() < 0.01
+
+  tab.point_at(css("#years .chart"), chart.width / 5.0, 50.0)
+  expect tab.texts(css("#years .readout"))
+    == ["If you sell after 3 years: Gasoline car $17,191 Plug-in hybrid $17,509"]
+  tab.hover(css("h1"))
+  expect tab.texts(css("#years .readout"))
+    == ["If you sell after 10 years: Gasoline car $47,706 Plug-in hybrid $45,156"]
+}
+
+test "the table has both totals for each of twenty years" {
+  tab = open_tab("/")
+  tab.click("Year by year")
+  cells = tab.texts(css("#years td"))
+  expect cells.size == 80
+  expect cells[..4] == ["1 year", "$6,113", "$6,377", "$264"]
+  expect cells[36..40] == ["10 years", "$47,706", "$45,156", "$2,550"]
+}
