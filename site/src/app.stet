@@ -1,5 +1,6 @@
 import site
 import widgets/toasts
+import ./views/days { Days }
 import ./views/input_panel { InputPanel }
 import ./views/verdict { Verdict }
 import ./views/years { Years }
@@ -19,6 +20,7 @@ view Page() {
       <aside class="card" aria-label="Your numbers"><InputPanel/></aside>
       <div class="results">
         <Years/>
+        <Days/>
       </div>
     </main>
     <toasts.ToastList/>
