@@ -2,6 +2,7 @@ import site
 import widgets/toasts
 import ./views/days { Days }
 import ./views/input_panel { InputPanel }
+import ./views/tipping { Tipping }
 import ./views/verdict { Verdict }
 import ./views/years { Years }
 
@@ -20,6 +21,7 @@ view Page() {
       <aside class="card" aria-label="Your numbers"><InputPanel/></aside>
       <div class="results">
         <Years/>
+        <Tipping/>
         <Days/>
       </div>
     </main>

@@ -27,7 +27,7 @@ pub view Chart(plot: Plot, unit: Unit, label: Str, shapes: view(), marks: view()
     }
     ticks = plot.across.ticks()
     for tick in ticks {
-      <span class="tick" class.at-end={tick == plot.across.high} style.left="{plot.x(tick)}%">
+      <span class="tick" class.at-end={tick == plot.across.high} style.left="{plot.x(F64(tick))}%">
         "{unit.prefix}{unit.digits(tick)}"
         if tick == ticks.last() { <small>{unit.many}</small> }
       </span>
@@ -61,7 +61,7 @@ pub view TieMark(plot: Plot, point: Point) {
 
 // An upright line through one value, with a few words at its top.
 pub view Rule(plot: Plot, at: Int, text: Str) {
-  x = plot.x(at)
+  x = plot.x(F64(at))
 
   <span class="rule" style.left="{x}%"><span style.translate="{-x}%">{text}</span></span>
 }

@@ -32,11 +32,11 @@ pub fn Axis.ticks(self) -> List<Int> {
 fn Axis.percent(self, value: F64) -> F64 { 100.0 * (value - F64(@low)) / F64(@high - @low) }
 
 // An input's value, and a sum of dollars that goes with it.
-pub data Point { at: Int, dollars: F64 }
+pub data Point { at: F64, dollars: F64 }
 
 pub data Plot { across: Axis, up: Axis }
 
-pub fn Plot.x(self, at: Int) -> F64 { @across.percent(F64(at)) }
+pub fn Plot.x(self, at: F64) -> F64 { @across.percent(at) }
 pub fn Plot.y(self, dollars: F64) -> F64 { 100.0 - @up.percent(dollars) }
 
 // The `points` of an SVG line or polygon.

@@ -1,4 +1,5 @@
 // Which car is cheaper, and where each one's money goes.
+import ../rules/comparison { Comparison }
 import ../rules/inputs { Side }
 import ../state
 import ../words/labels { Unit }
@@ -7,19 +8,19 @@ import ./car_name { CarName }
 
 pub view Verdict() {
   <section id="verdict" class="card stack">
-    <h2><Headline/></h2>
+    <h2><Headline pair={state.pair}/></h2>
     <div class="bills">
       for side in Side.all { <CarBill side={side}/> }
     </div>
   </section>
 }
 
-pub view Headline() {
-  period = Unit.years.show(state.pair.home.years_kept)
+pub view Headline(pair: Comparison) {
+  period = Unit.years.show(pair.home.years_kept)
 
-  if state.pair.cheaper() is some(side) {
+  if pair.cheaper() is some(side) {
     // This is the difference between the totals as they're shown.
-    saving = total_of(side.other()) - total_of(side)
+    saving = total_of(pair, side.other()) - total_of(pair, side)
     <CarName side={side}/>
     " saves {if saving == 0 { "less than $1" } else { dollars(saving) }} over {period}"
   } else {
@@ -27,7 +28,7 @@ pub view Headline() {
   }
 }
 
-fn total_of(side: Side) -> Int { state.pair.costs(side).bill().total }
+fn total_of(pair: Comparison, side: Side) -> Int { pair.costs(side).bill().total }
 
 view CarBill(side: Side) {
   bill = state.pair.costs(side).bill()
@@ -39,7 +40,7 @@ view CarBill(side: Side) {
   ]
 
   // Both cars' bars are drawn to one scale.
-  largest = max(1, max(total_of(:first), total_of(:second)))
+  largest = max(1, max(total_of(state.pair, :first), total_of(state.pair, :second)))
 
   <article class="paint-{labels.paint(state.pair, side).name}">
     <h3><CarName side={side}/><span class="total">{dollars(bill.total)}</span></h3>

@@ -15,7 +15,7 @@ import ./plot { Axis, Plot, Point }
 const years_kept = Input.home(:years_kept)
 
 fn point(pair: Comparison, side: Side, age: Age) -> Point {
-  Point { at: age, dollars: F64(pair.dollars_at(age, side)) }
+  Point { at: F64(age), dollars: F64(pair.dollars_at(age, side)) }
 }
 
 fn curve(pair: Comparison, side: Side, from: Age, to: Age) -> List<Point> {

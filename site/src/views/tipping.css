@@ -1,0 +1,29 @@
+.tiles { display: grid; grid-template-columns: repeat(2, minmax(0, 1fr)); gap: 0.6rem }
+
+@media (min-width: 76rem) {
+  .tiles { grid-template-columns: repeat(4, minmax(0, 1fr)) }
+}
+
+.tile {
+  display: grid;
+  grid-template-columns: minmax(0, 1fr);
+  gap: 0.15rem;
+  align-content: space-between;
+  height: auto;
+  padding: 0.7rem 0.85rem;
+  border: 2px solid transparent;
+  border-radius: var(--radius);
+  background: var(--paper);
+  font-weight: 400;
+  text-align: start;
+  white-space: normal;
+}
+
+button.tile:hover { border-color: var(--input) }
+button.tile[aria-pressed="true"] { border-color: var(--foreground) }
+.tile strong { font-size: 1.15rem; line-height: 1.25 }
+.tile select { width: 100%; text-overflow: ellipsis }
+
+.findings { display: flex; flex-wrap: wrap; gap: 0 0.4rem; margin: 0; padding: 0; list-style: none }
+.findings li { margin: 0 }
+.caption { text-align: center }
