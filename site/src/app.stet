@@ -3,6 +3,7 @@ import widgets/toasts
 import ./views/days { Days }
 import ./views/input_panel { InputPanel }
 import ./views/tipping { Tipping }
+import ./views/toolbar { Toolbar }
 import ./views/verdict { Verdict }
 import ./views/years { Years }
 
@@ -15,6 +16,7 @@ view Page() {
         <h1>"Drive, Charge or Refuel"</h1>
         <p>"Which car costs your family less, and what would it take to change that?"</p>
       </hgroup>
+      <Toolbar/>
     </header>
     <main>
       <div class="answer"><Verdict/></div>

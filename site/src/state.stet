@@ -1,14 +1,62 @@
-// The comparison that the page shows, and the ways to change it.
+// The comparison that the page shows, and the ways to change it. It's saved in the browser.
+import storage
+import extra/undo
 import ./rules/comparison { Comparison }
 import ./rules/inputs { Input, Side }
 import ./rules/ties
 
-pub var pair = Comparison {}
+var history = undo.History<Comparison>.new()
 
+// The comparison as it was before the drag or the typing that's under way. All of that is one step
+// for Undo, which lasts until `finish_step`.
+var step_start: Comparison? = none
+
+live saved = storage.slot("comparison", Comparison {}, on.outside_change: forget_steps())
+
+pub live pair = @saved.value
 pub live solutions = Map.of(@pair.inputs(), input => (input, ties.solve(@pair, input)))
+pub live can_undo = @history.can_undo() or (@step_start is some(start) and start != @pair)
+pub live is_example = @pair == Comparison {}
 
-pub fn set(input: Input, value: Int) { @pair = @pair.having(input, value) }
+pub fn set(input: Input, value: Int) { change(it => it = it.having(input, value)) }
 
-pub fn rename(side: Side, name: Str) { @pair.car(side).name = name }
+pub fn rename(side: Side, name: Str) { change(it => it.car(side).name = name) }
 
-pub fn set_plugs_in(side: Side, plugs_in: Bool) { @pair.car(side).plugs_in = plugs_in }
+pub fn set_plugs_in(side: Side, plugs_in: Bool) {
+  take_step(it => it.car(side).plugs_in = plugs_in)
+}
+
+pub fn swap_cars() { take_step(it => it = it.swapped()) }
+
+pub fn start_over() { take_step(it => it = Comparison {}) }
+
+pub fn finish_step() {
+  start = @step_start.take() else return
+  if start != @pair { @history.record(start) }
+}
+
+pub fn undo_step() {
+  finish_step()
+  var earlier = copy @pair
+  if @history.undo(edit earlier) { store(earlier) }
+}
+
+fn take_step(make_change: fn(edit Comparison)) {
+  finish_step()
+  change(make_change)
+  finish_step()
+}
+
+fn change(make_change: fn(edit Comparison)) {
+  if @step_start is none { @step_start = @pair }
+  var next = copy @pair
+  make_change(edit next)
+  store(next)
+}
+
+fn store(next: Comparison) { @saved.set(next) }
+
+fn forget_steps() {
+  @history.clear()
+  @step_start = none
+}

@@ -1,4 +1,5 @@
 // Two cars, and the family that's choosing between them.
+import json { Json }
 import ./car { Car, example_gasoline, example_plug_in }
 import ./costs { Costs }
 import ./household { Age, Household }
@@ -10,6 +11,8 @@ pub data Comparison {
   second: Car = example_plug_in,
   is_swapped: Bool = false,  // This only lets each car keep its color when they change places.
 }
+
+pub Comparison is Json
 
 pub fn Comparison.car(self, side: Side) -> edit Car {
   if side == :first { @first } else { @second }

@@ -41,6 +41,7 @@ pub view Field(input: Input) {
     }
 
     @draft = none
+    state.finish_step()
   }
 
   solution = state.solutions.get(input) else return

@@ -65,6 +65,7 @@ view CarFields(side: Side) {
         maxlength="30"
         value={car.name}
         on.input={state.rename(side, value)}
+        on.blur={state.finish_step()}
       />
       <label>
         <input

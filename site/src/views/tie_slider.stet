@@ -19,6 +19,7 @@ pub view TieSlider(solution: Solution, on.pick: Int) {
       step={if unit == :dollars { 50 } else { 1 }}
       value={state.pair.get(input)}
       on.input={on.pick(value)}
+      on.change={state.finish_step()}
     />
   </div>
 }
@@ -49,7 +50,10 @@ pub view TieLinks(solution: Solution, on.pick: Int) {
     <button
       class="link"
       title="Set it to {labels.unit(input).show(nearest)}"
-      on.click={on.pick(nearest)}
+      on.click={
+        on.pick(nearest)
+        state.finish_step()
+      }
     >
       "Tie {tie_words.place(state.pair, input, tie)}"
     </button>

@@ -1,0 +1,64 @@
+import test_tabs { css, open_blank_tab, open_tab }
+
+with test_tabs
+
+test "swapping the cars moves their columns, and changes no figure or drawing" {
+  tab = open_tab("/")
+  tab.type(css("select"), "Plug-in hybrid: Price")
+  figures = css("#verdict h2, .entry .ties, .tile strong, .findings li, .caption, #days .miles")
+  texts = tab.texts(figures)
+  lines = ["#tipping polyline.paint-teal", "#years polyline.paint-teal"]
+  drawings = lines.map(line => tab.attribute(css(line), "points"))
+
+  tab.click("Swap cars")
+  expect tab.texts(css("#verdict h3 b")) == ["Plug-in hybrid", "Gasoline car"]
+  expect tab.texts(css("#verdict .total")) == ["$45,156", "$47,706"]
+  expect tab.texts(figures) == texts
+  expect lines.map(line => tab.attribute(css(line), "points")) == drawings
+}
+
+test "a burst of typing is one step to undo, and a refused entry is none" {
+  tab = open_tab("/")
+  expect tab.is_disabled("Undo")
+  for text in ["1", "12", "120"] { tab.type("Daily commute", text) }
+  for text in ["9", "99"] { tab.type("Long trips a year", text) }
+  tab.click("Undo")
+  expect tab.value("Daily commute") == "36" and tab.value("Long trips a year") == "6"
+  expect tab.is_disabled("Undo")
+}
+
+test "Undo takes back a reset, a tie and a slide, one at a time" {
+  tab = open_tab("/")
+  tab.type("Daily commute slider", "80")
+  tab.click(css("button.link", text: "Tie near 21 miles"))
+  tab.click("Reset")
+  for miles in ["36", "21", "80"] {
+    expect tab.value("Daily commute") == miles
+    tab.click("Undo")
+  }
+
+  expect tab.is_disabled("Undo") and tab.is_disabled("Reset")
+}
+
+test "entries outlast a reload" {
+  tab = open_tab("/")
+  tab.type("Daily commute", "80")
+  tab.reload()
+  expect tab.value("Daily commute") == "80"
+}
+
+test "two tabs share their entries, and one's Undo can't erase the other's" {
+  (one, other) = (open_tab("/"), open_tab("/"))
+  one.type("Daily commute", "80")
+  other.type("Long trips a year", "9")
+  expect one.value("Long trips a year") == "9" and other.value("Daily commute") == "80"
+  expect one.is_disabled("Undo")
+}
+
+test "saved numbers are used only if they're within range" {
+  (miles, shown) = each((200, "200"), (201, "36"))
+  tab = open_tab("/")
+  tab.store(:local, "comparison", "\{\"home\": \{\"commute_miles\": {miles}}}")
+  tab.reload()
+  expect tab.value("Daily commute") == shown
+}
