@@ -3,7 +3,7 @@ import widgets/toasts
 import ./views/days { Days }
 import ./views/input_panel { InputPanel }
 import ./views/tipping { Tipping }
-import ./views/toolbar { Toolbar }
+import ./views/toolbar { LinkNotice, Toolbar }
 import ./views/verdict { Verdict }
 import ./views/years { Years }
 
@@ -18,6 +18,7 @@ view Page() {
       </hgroup>
       <Toolbar/>
     </header>
+    <LinkNotice/>
     <main>
       <div class="answer"><Verdict/></div>
       <aside class="card" aria-label="Your numbers"><InputPanel/></aside>

@@ -1,6 +1,8 @@
 // The comparison that the page shows, and the ways to change it. It's saved in the browser.
+import router
 import storage
 import extra/undo
+import ./link
 import ./rules/comparison { Comparison }
 import ./rules/inputs { Input, Side }
 import ./rules/ties
@@ -13,10 +15,39 @@ var step_start: Comparison? = none
 
 live saved = storage.slot("comparison", Comparison {}, on.outside_change: forget_steps())
 
-pub live pair = @saved.value
+// A comparison that came from a link. It's shown and edited in place of the saved one, which it
+// doesn't replace unless the person says so.
+var shared = link.parse(router.fragment())
+
+pub live is_shared = @shared is not none
+pub live is_link_broken = not router.fragment().is_empty() and link.parse(router.fragment()) is none
+
+pub live pair = @shared else @saved.value
 pub live solutions = Map.of(@pair.inputs(), input => (input, ties.solve(@pair, input)))
 pub live can_undo = @history.can_undo() or (@step_start is some(start) and start != @pair)
 pub live is_example = @pair == Comparison {}
+
+task follow_link {
+  restart on router.fragment()
+
+  linked = link.parse(router.fragment())
+  if linked != @shared {
+    @shared = linked
+    forget_steps()
+  }
+}
+
+// Undo brings back the comparison that this replaces.
+pub fn keep_shared() {
+  kept = copy @pair
+  close_shared()
+  take_step(it => it = copy kept)
+}
+
+pub fn close_shared() {
+  if @shared.take() is not none { forget_steps() }
+  router.replace("/")
+}
 
 pub fn set(input: Input, value: Int) { change(it => it = it.having(input, value)) }
 
@@ -54,7 +85,9 @@ fn change(make_change: fn(edit Comparison)) {
   store(next)
 }
 
-fn store(next: Comparison) { @saved.set(next) }
+fn store(next: Comparison) {
+  if @is_shared { @shared = next } else { @saved.set(next) }
+}
 
 fn forget_steps() {
   @history.clear()

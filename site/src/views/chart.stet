@@ -17,7 +17,6 @@ pub view Chart(plot: Plot, unit: Unit, label: Str, shapes: view(), marks: view()
     role="img"
     aria-label={label}
     on.pointermove={point_at(event)}
-    on.click={point_at(event)}
     on.pointerleave={on.point(none)}
   >
     for tick in plot.up.ticks() {

@@ -6,8 +6,11 @@ import ../words/labels
 import ../words/numbers
 import ./tie_slider { TieLinks, TieSlider }
 
-// What's being typed, and the value that the input had when the typing began.
-data Draft { text: Text, value_before: Int, is_valid: Bool }
+// What's being typed, what it reads as if it's allowed, and the value from before the typing began.
+data Draft { text: Text, typed: Int?, value_before: Int }
+
+// Typing 500 passes through 50, which mustn't be left behind if 500 is refused.
+fn Draft.value(self) -> Int { @typed else @value_before }
 
 fn read_entry(text: Str, input: Input) -> Int? {
   number = try numbers.parse(text, labels.unit(input).places)
@@ -20,14 +23,20 @@ pub view Field(input: Input) {
   live label = labels.label(state.pair, input)
   live unit = labels.unit(input)
   live allowed = labels.allowed_range(input)
-  live is_invalid = @draft?.is_valid == false
+  live is_invalid = @draft is some(draft) and draft.typed is none
 
-  // Typing 500 passes through 50, which mustn't be left behind if 500 is refused.
+  // A link or another tab may change the value in the middle of the typing.
+  task drop_stale_draft {
+    restart on @current
+
+    if @draft?.value() != @current { @draft = none }
+  }
+
   fn type_in(text: Str) {
     value_before = @draft?.value_before else @current
-    typed = read_entry(text, input)
-    @draft = Draft { text, value_before, is_valid: typed is not none }
-    state.set(input, typed else value_before)
+    next = Draft { text, typed: read_entry(text, input), value_before }
+    state.set(input, next.value())
+    @draft = next
   }
 
   fn pick(value: Int) {

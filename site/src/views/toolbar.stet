@@ -1,5 +1,19 @@
+import browser
 import icons { Icon }
+import widgets/toasts
+import ../link
 import ../state
+
+action copy_link() {
+  skip if running
+
+  address = "{window.origin}{window.location.pathname}#{link.write(state.pair)}"
+  if await Clipboard.write(address) {
+    toasts.show("Copied a link with all of these numbers.", kind: :success)
+  } else {
+    toasts.show("This browser wouldn’t copy the link.", kind: :error)
+  }
+}
 
 pub view Toolbar() {
   <div class="row">
@@ -12,5 +26,21 @@ pub view Toolbar() {
     <button class="ghost" disabled={state.is_example} on.click={state.start_over()}>
       <Icon name={icons.rotate_ccw}/>"Reset"
     </button>
+    <button class="primary" on.click={copy_link()}><Icon name={icons.link}/>"Copy link"</button>
   </div>
+}
+
+pub view LinkNotice() {
+  if state.is_shared {
+    <div class="card row notice" role="status">
+      <p>"This comparison came from a link. Try anything: nothing is saved unless you keep it."</p>
+      <button on.click={state.keep_shared()}>"Keep it as mine"</button>
+      <button on.click={state.close_shared()}>"Go to my own"</button>
+    </div>
+  } else if state.is_link_broken {
+    <div class="card row notice" role="alert">
+      <p>"That link is incomplete or damaged, so these aren’t its numbers."</p>
+      <button on.click={state.close_shared()}>"OK"</button>
+    </div>
+  }
 }
