@@ -2,6 +2,7 @@ import site
 import widgets/toasts
 import ./views/days { Days }
 import ./views/input_panel { InputPanel }
+import ./views/method { Method }
 import ./views/tipping { Tipping }
 import ./views/toolbar { LinkNotice, Toolbar }
 import ./views/verdict { Verdict }
@@ -23,9 +24,10 @@ view Page() {
       <div class="answer"><Verdict/></div>
       <aside class="card" aria-label="Your numbers"><InputPanel/></aside>
       <div class="results">
-        <Years/>
         <Tipping/>
+        <Years/>
         <Days/>
+        <Method/>
       </div>
     </main>
     <toasts.ToastList/>

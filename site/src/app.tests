@@ -11,6 +11,8 @@ test "the first screen has the example's verdict and both bills" {
   expect tab.texts(css("#verdict .total")) == ["$47,706", "$45,156"]
   expect tab.texts(css("#verdict .paint-orange dd")) == ["$21,677", "$9,000", "$17,029", "$0"]
   expect tab.texts(css("#verdict .paint-teal dd")) == ["$27,360", "$9,000", "$2,426", "$6,370"]
+  expect tab.texts(css("#verdict small"))
+    == ["Bought for $31,000, and sold for $9,323", "Bought for $37,500, and sold for $10,140"]
 }
 
 // At $2.00, the fuel costs $9,461 and $1,348, and the totals are $40,138 and $44,078.

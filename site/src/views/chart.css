@@ -38,7 +38,6 @@ polyline {
 .tie-mark span {
   bottom: calc(100% + 0.45rem);
   left: 50%;
-  translate: -50%;
   padding: 0 0.45rem;
   border-radius: 1rem;
   background: var(--foreground);

@@ -52,9 +52,10 @@ pub view Dot(plot: Plot, point: Point, paint: Paint) {
   ></span>
 }
 
-pub view TieMark(plot: Plot, point: Point) {
+// The further right a mark is, the further left its words are shifted, so they stay on the chart.
+pub view TieMark(plot: Plot, point: Point, text: Str = "Tie") {
   <span class="tie-mark" style.left="{plot.x(point.at)}%" style.top="{plot.y(point.dollars)}%">
-    <span>"Tie"</span>
+    <span style.translate="{-plot.x(point.at)}%">{text}</span>
   </span>
 }
 

@@ -44,6 +44,9 @@ pub view InputPanel() {
     }
   </tabs.Tabs>
   <tabs.Panel id="topics">
+    <small class="key muted">
+      "A slider’s color shows which car is cheaper there. Press a tie to try it."
+    </small>
     <div class="fields">
       for input in @topic.inputs() { <Field input={:home(input)}/> }
       if @topic == :cars {

@@ -30,7 +30,7 @@ pub view Tipping() {
   <section id="tipping" class="card stack">
     <hgroup>
       <h2>"Where the answer changes"</h2>
-      <p>"Each tie moves one input, and leaves the others as they are."</p>
+      <p>"What the cheaper car saves as one input moves, and the others stay as they are"</p>
     </hgroup>
     <div class="tiles">
       for i, input in featured key i {

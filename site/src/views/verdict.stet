@@ -1,5 +1,6 @@
 // Which car is cheaper, and where each one's money goes.
 import ../rules/comparison { Comparison }
+import ../rules/costs
 import ../rules/inputs { Side }
 import ../state
 import ../words/labels { Unit }
@@ -31,9 +32,11 @@ pub view Headline(pair: Comparison) {
 fn total_of(pair: Comparison, side: Side) -> Int { pair.costs(side).bill().total }
 
 view CarBill(side: Side) {
+  (car, home) = (state.pair.car(side), state.pair.home)
+  sold_for = costs.value_at(home.years_kept, car, home)
   bill = state.pair.costs(side).bill()
   lines = [
-    ("Price less resale", bill.lost_value),
+    ("Lost value", bill.lost_value),
     ("Upkeep", bill.upkeep),
     ("Fuel", bill.fuel),
     ("Electricity", bill.electricity),
@@ -53,5 +56,6 @@ view CarBill(side: Side) {
         </dd>
       }
     </dl>
+    <small class="muted">"Bought for {dollars(car.price)}, and sold for {dollars(sold_for)}"</small>
   </article>
 }

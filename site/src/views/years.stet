@@ -8,6 +8,7 @@ import ../rules/inputs { Input, Side }
 import ../state
 import ../words/labels { Unit }
 import ../words/numbers { dollars }
+import ../words/tie_words
 import ./car_name { CarName }
 import ./chart { Area, Chart, Dot, Line, Rule, TieMark }
 import ./plot { Axis, Plot, Point }
@@ -16,6 +17,11 @@ const years_kept = Input.home(:years_kept)
 
 fn point(pair: Comparison, side: Side, age: Age) -> Point {
   Point { at: F64(age), dollars: F64(pair.dollars_at(age, side)) }
+}
+
+fn halfway(pair: Comparison, age: Age) -> Point {
+  both = pair.dollars_at(age, :first) + pair.dollars_at(age, :second)
+  Point { at: F64(age), dollars: F64(both) / 2.0 }
 }
 
 fn curve(pair: Comparison, side: Side, from: Age, to: Age) -> List<Point> {
@@ -72,11 +78,15 @@ view YearsChart(pair: Comparison, age: Age, on.point: Int?) {
 
     view marks() {
       <Rule plot={plot} at={pair.home.years_kept} text="You sell"/>
-      for side in Side.all {
+      for side in Side.all if age <= end {
         <Dot plot={plot} point={point(pair, side, age)} paint={labels.paint(pair, side)}/>
       }
       for i, tie in solution.ties key i {
-        <TieMark plot={plot} point={point(pair, :first, tie.nearest(pair, years_kept))}/>
+        <TieMark
+          plot={plot}
+          point={halfway(pair, tie.nearest(pair, years_kept))}
+          text="Tie {tie_words.place(pair, years_kept, tie)}"
+        />
       }
     }
   </Chart>

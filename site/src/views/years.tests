@@ -15,6 +15,7 @@ test "each car's line passes through its totals" {
 test "the tie is marked at 4.6 years, and pointing reads off any year" {
   tab = open_tab("/")
   chart = tab.bounding_box(css("#years .chart"))
+  expect tab.texts(css("#years .tie-mark")) == ["Tie near 4.6 years"]
   mark = tab.bounding_box(css("#years .tie-mark"))
   expect ((mark.x + mark.width / 2.0 - chart.x) / chart.width * 15.0 - 4.6).abs() < 0.01
 

@@ -1,0 +1,3 @@
+dl { display: grid; grid-template-columns: repeat(auto-fit, minmax(15rem, 1fr)); gap: 1rem 2rem; margin: 0 }
+dt { color: var(--foreground); font-weight: 600 }
+dd { margin: 0; color: var(--muted-foreground); font-size: 0.82rem }

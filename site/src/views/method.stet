@@ -1,0 +1,36 @@
+// The assumptions behind the figures.
+
+pub view Method() {
+  <section class="card stack">
+    <h2>"How it’s worked out"</h2>
+    <dl>
+      <Note topic="The year">
+        "It has 365 days, and 52 weeks of commuting. A long trip counts as one day, and replaces a "
+        "day off if there is one. Winter gets its share of each kind of day, in whole days."
+      </Note>
+      <Note topic="Charging">
+        "Each day starts with a full battery, and any other charges are evenly spaced. The share "
+        "charged at home prices all of that energy, so lower it if you add charges elsewhere."
+      </Note>
+      <Note topic="Winter">
+        "A full battery costs the same and covers fewer miles, so each electric mile costs more. "
+        "Fuel economy is the same all year."
+      </Note>
+      <Note topic="Resale">
+        "A car loses the same share of its value each year, at the rate that gives its resale "
+        "value. To enter what you’ll sell it for, set “Age for resale values” to the years you’ll "
+        "keep it."
+      </Note>
+      <Note topic="Money">
+        "Prices stay as they are, with no inflation or interest. A line of the bill may be rounded "
+        "either way, so that the lines add up. The starting numbers are only an example."
+      </Note>
+      <Note topic="Ties">
+        "A tie is looked for only within an input’s range. It usually falls between two values that "
+        "you can enter, so a small saving may be left when you try it."
+      </Note>
+    </dl>
+  </section>
+}
+
+view Note(topic: Str, children: view()) { <div><dt>{topic}</dt><dd>children()</dd></div> }
