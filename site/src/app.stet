@@ -1,11 +1,12 @@
 import site
 import widgets/toasts
+import ./state
 import ./views/days { Days }
 import ./views/input_panel { InputPanel }
 import ./views/method { Method }
 import ./views/tipping { Tipping }
 import ./views/toolbar { LinkNotice, Toolbar }
-import ./views/verdict { Verdict }
+import ./views/verdict { Headline, Verdict }
 import ./views/years { Years }
 
 const config = site.Config { base: "./" }
@@ -22,7 +23,10 @@ view Page() {
     <LinkNotice/>
     <main>
       <div class="answer"><Verdict/></div>
-      <aside class="card" aria-label="Your numbers"><InputPanel/></aside>
+      <aside class="card" aria-label="Your numbers">
+        <InputPanel/>
+        <p class="running-answer" aria-hidden="true"><Headline pair={state.pair}/></p>
+      </aside>
       <div class="results">
         <Tipping/>
         <Years/>

@@ -1,5 +1,7 @@
 // The figures here are worked out in the comments of rules/costs.tests.
-import test_tabs { css, open_tab, role }
+import test_tabs { css, open_tab }
+import ./link
+import ./rules/comparison { Comparison }
 
 with test_tabs
 
@@ -56,4 +58,36 @@ test "a resale value above the price is counted as the price, and says so" {
   tab.type("Gasoline car: Price", "10000")
   expect tab.is_visible("That’s more than its price, so it’s counted as its price.")
   expect tab.texts(css("#verdict dd"))[0] == "$0"
+}
+
+test "the whole page draws with every input at an end of its range" {
+  is_highest = each(false, true)
+  var pair = Comparison {}
+  for input in Comparison {}.inputs() {
+    pair = pair.having(input, if is_highest { input.limits().high } else { input.limits().low })
+  }
+
+  tab = open_tab("/#{link.write(pair)}")
+  choices = tab.texts(css("option"))
+  expect choices.size == 25
+  for choice in choices {
+    tab.type(css("select"), choice)
+    expect tab.count(css(".chart")) == 2 and tab.count(css("#days .summary")) == 2
+  }
+}
+
+test "the page fits a phone, and keeps the verdict in sight of the sliders" {
+  tab = open_tab("/")
+  tab.resize(360, 700)
+  tab.click("Year by year")
+  tab.click("Cars")
+  tab.type("Name of the second car", "W".repeat(30))
+  expect not tab.overflows_horizontally(css("html"))
+  answer = tab.bounding_box(css(".running-answer"))
+  expect answer.y > 0.0 and answer.y + answer.height <= 700.0
+}
+
+test "random use never breaks the page" {
+  set_time_limit(120s)
+  open_tab("/").run_random_steps(150)
 }

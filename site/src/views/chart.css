@@ -36,7 +36,7 @@ polyline {
 .tie-mark { border: 2.5px solid var(--foreground); background: var(--card) }
 
 .tie-mark span {
-  bottom: calc(100% + 0.45rem);
+  top: calc(100% + 0.6rem);
   left: 50%;
   padding: 0 0.45rem;
   border-radius: 1rem;

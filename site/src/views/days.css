@@ -21,3 +21,4 @@ h3 small { display: block; font-weight: 400 }
 .bar { display: flex; height: 1rem; border-radius: 4px; overflow: hidden; background: var(--border) }
 .bar .electric { background: currentColor }
 .bar .fuel { background: repeating-linear-gradient(135deg, currentColor 0 2px, transparent 2px 5px) }
+.season p { margin: 0 }

@@ -33,7 +33,8 @@ view CarDays(side: Side, car: Car, home: Household) {
 
   <p class="summary">
     <CarName side={side}/>
-    " covers {numbers.miles(year.electric)} on its battery and {numbers.miles(year.fuel)} on fuel."
+    " covers {numbers.miles(year.electric)} miles on its battery"
+    " and {numbers.miles(year.fuel)} on fuel."
     " A charge lasts {numbers.miles(driving.range_in(:mild, car, home))} miles,"
     " or {numbers.miles(driving.range_in(:winter, car, home))} in winter."
   </p>

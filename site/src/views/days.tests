@@ -7,7 +7,7 @@ test "each kind of day is split for both seasons" {
   expect tab.is_visible("You drive 13,245 miles a year.")
   expect tab.texts(css("#days .summary")) == [
     "Gasoline car covers every mile on fuel.",
-    "Plug-in hybrid covers 10,684.5 on its battery and 2,560.5 on fuel. "
+    "Plug-in hybrid covers 10,684.5 miles on its battery and 2,560.5 on fuel. "
       + "A charge lasts 42 miles, or 31.5 in winter.",
   ]
   expect tab.texts(css("#days .when")) == [

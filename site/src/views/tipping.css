@@ -8,7 +8,7 @@
   display: grid;
   grid-template-columns: minmax(0, 1fr);
   gap: 0.15rem;
-  align-content: space-between;
+  align-content: start;
   height: auto;
   padding: 0.7rem 0.85rem;
   border: 2px solid transparent;
@@ -27,3 +27,10 @@ button.tile[aria-pressed="true"] { border-color: var(--foreground) }
 .findings { display: flex; flex-wrap: wrap; gap: 0 0.4rem; margin: 0; padding: 0; list-style: none }
 .findings li { margin: 0 }
 .caption { text-align: center }
+
+@media (max-width: 30rem) {
+  .tiles { grid-template-columns: minmax(0, 1fr); gap: 0.4rem }
+  button.tile { grid-template-columns: 1fr auto; padding-block: 0.45rem }
+  .tile strong { grid-column: 1 / 3 }
+  .tile small { grid-area: 1 / 2 }
+}

@@ -9,7 +9,7 @@ import ./car_name { CarName }
 
 pub view Verdict() {
   <section id="verdict" class="card stack">
-    <h2><Headline pair={state.pair}/></h2>
+    <h2 aria-live="polite" aria-atomic="true"><Headline pair={state.pair}/></h2>
     <div class="bills">
       for side in Side.all { <CarBill side={side}/> }
     </div>

@@ -103,10 +103,10 @@ fn year_row(pair: Comparison, year: Int) -> YearRow {
 view YearsTable(pair: Comparison) {
   live rows = List.filled_by(years_kept.limits().high / 10, i => year_row(pair, i + 1))
   live columns = [
-    data_table.column("year", "Sold after"),
+    data_table.column("year", "Age"),
     data_table.column("first", labels.car_name(pair, :first)),
     data_table.column("second", labels.car_name(pair, :second)),
-    data_table.column("difference", "Difference"),
+    data_table.column("difference", "Gap"),
   ]
   live table = data_table.table(@rows, row => "{row.year}", @columns)
 
