@@ -6,6 +6,10 @@ import ./miles { Distance, Split }
 pub fn range_in(season: Season, car: Car, home: Household) -> Distance {
   claim result <= car.range * miles.per_mile
   claim car.plugs_in or result == 0
+  claim if car.plugs_in {
+    lost = if season == :winter { car.range * miles.per_mile * home.winter_loss / 100 } else { 0 }
+    result + lost == car.range * miles.per_mile
+  }
 
   if not car.plugs_in { return 0 }
   percent_left = if season == :winter { 100 - home.winter_loss } else { 100 }

@@ -24,7 +24,14 @@ fn cheaper_at(pair: Comparison, input: Input, value: Int) -> Side? {
 
 spec fn is_real(pair: Comparison, input: Input, tie: Tie) -> Bool {
   (before, after) = (cheaper_at(pair, input, tie.from), cheaper_at(pair, input, tie.to))
-  if tie.is_exact { return before is none and after is none }
+  if tie.is_exact {
+    is_level_throughout = every value in tie.from..=tie.to {
+      cheaper_at(pair, input, value) is none
+    }
+
+    return before is none and after is none and (input.limits().is_steady or is_level_throughout)
+  }
+
   tie.to == tie.from + 1 and before is not none and after is not none and before != after
 }
 
@@ -48,6 +55,7 @@ spec fn has_ties_below(end: Int, pair: Comparison, input: Input, ties: [Tie]) ->
 }
 
 pub fn solve(pair: Comparison, input: Input) -> Solution {
+  // A tie is reported only within the allowed range, and only where there really is one.
   claim every tie in result.ties {
     input.limits().low <= tie.from <= tie.to <= input.limits().high
   }
@@ -61,6 +69,8 @@ pub fn solve(pair: Comparison, input: Input) -> Solution {
   // For any input, there's a tie if its two ends disagree about which car is cheaper.
   spec at_low = cheaper_at(pair, input, input.limits().low)
   claim at_low == cheaper_at(pair, input, input.limits().high) or not result.ties.is_empty()
+
+  // The proof about the cars' order starts from this.
   claim result.ties == ties_from(pair, input, input.limits().low)
 
   var zones = List<Zone>(), ties = List<Tie>(), from = input.limits().low
@@ -109,6 +119,9 @@ fn zone_from(pair: Comparison, input: Input, from: Int) -> Zone {
   cheaper = cheaper_at(pair, input, from)
   var inside = from, outside = limits.high + 1
   while outside - inside > 1 {
+    // The zone reaches at least as far as `inside`, and ends before `outside`.
+    invariant from <= inside < outside <= limits.high + 1
+      and cheaper_at(pair, input, inside) == cheaper
     invariant zone_end(pair, input, inside, outside) == zone_end(pair, input, from, limits.high + 1)
 
     next = if limits.is_steady { (inside + outside) / 2 } else { inside + 1 }
