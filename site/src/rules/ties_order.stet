@@ -68,9 +68,6 @@ proof fn same_cheaper_car(pair: Comparison, input: Input, value: Int) {
     == cheaper_at(pair, input, value)?.other()
 
   prove pair.swapped().having(input.swapped(), value) == pair.having(input, value).swapped()
-
-  comparison.order_changes_no_cost(pair.having(input, value), :first)
-  comparison.order_changes_no_cost(pair.having(input, value), :second)
 }
 
 pub proof fn order_changes_no_tie(pair: Comparison, input: Input) {
