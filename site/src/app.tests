@@ -91,3 +91,10 @@ test "random use never breaks the page" {
   set_time_limit(120s)
   open_tab("/").run_random_steps(150)
 }
+
+test "both bills' bars are drawn to one scale" {
+  tab = open_tab("/")
+  orange = tab.bounding_box(css("#verdict .paint-orange dd:first-of-type .bar"))
+  teal = tab.bounding_box(css("#verdict .paint-teal dd:first-of-type .bar"))
+  expect (orange.width / teal.width - 21_677.0 / 27_360.0).abs() < 0.001
+}

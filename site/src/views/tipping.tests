@@ -51,3 +51,26 @@ test "solving for a battery that's then taken away falls back to the commute" {
   tab.click("The second car plugs in")
   expect tab.attribute("Solve for Daily commute", "aria-pressed") == "true"
 }
+
+// The plot runs down from a saving of $20,000 to a loss of $5,000.
+test "the dot stands at today's commute and saving" {
+  tab = open_tab("/")
+  (chart, dot) = (tab.bounding_box(css("#tipping .chart")), tab.bounding_box(css("#tipping .dot")))
+  miles = (dot.x + dot.width / 2.0 - chart.x) / chart.width * 200.0
+  saving = 20_000.0 - (dot.y + dot.height / 2.0 - chart.y) / chart.height * 25_000.0
+  expect (miles - 36.0).abs() < 0.1 and (saving - 2550.0).abs() < 10.0
+}
+
+test "both ties are shown when a commute has two" {
+  tab = open_tab("/")
+  tab.click("Cars")
+  tab.type("Gasoline car: Fuel economy", "40")
+  tab.type("Plug-in hybrid: Fuel economy", "25")
+  tab.type("Plug-in hybrid: Price", "33,000")
+  expect tab.texts(css(".findings li"))[..3] == [
+    "Gasoline car is cheaper from 0 to 5 miles.",
+    "Plug-in hybrid is cheaper from 6 to 57 miles.",
+    "Gasoline car is cheaper from 58 to 200 miles.",
+  ]
+  expect tab.count(css("#tipping .tie-mark")) == 2
+}

@@ -35,3 +35,16 @@ test "the table has both totals for each of twenty years" {
   expect cells[..4] == ["1 year", "$6,113", "$6,377", "$264"]
   expect cells[36..40] == ["10 years", "$47,706", "$45,156", "$2,550"]
 }
+
+test "the sale is marked where it happens, and the gap is shaded for the cheaper car" {
+  tab = open_tab("/")
+  tab.click("Cars")
+  tab.type("Years you’ll keep it", "8")
+  expect tab.texts(css("#years .tick")) == ["0", "2", "4", "6", "8", "10 years"]
+  chart = tab.bounding_box(css("#years .chart"))
+  expect ((tab.bounding_box(css("#years .rule")).x - chart.x) / chart.width - 0.8).abs() < 0.001
+
+  // The orange car is cheaper from the first year, and the teal one from 4.7 years.
+  expect (tab.attribute(css("#years polygon.paint-orange"), "points") else "").starts_with("10.00,")
+  expect (tab.attribute(css("#years polygon.paint-teal"), "points") else "").starts_with("47.00,")
+}
