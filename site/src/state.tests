@@ -49,6 +49,8 @@ test "entries outlast a reload" {
 
 test "two tabs share their entries, and one's Undo can't erase the other's" {
   (one, other) = (open_tab("/"), open_tab("/"))
+  one.type("Daily commute", "70")
+  one.press("enter")
   one.type("Daily commute", "80")
   other.type("Long trips a year", "9")
   expect one.value("Long trips a year") == "9" and other.value("Daily commute") == "80"
