@@ -1,4 +1,5 @@
 import ./car { example_gasoline, example_plug_in }
+import ./slow_model
 
 // 13,245 miles at 28 mpg and $3.60 cost $1,702.93 a year. The car is worth 17,000² / 31,000.
 test "ten years of the gasoline car" {
@@ -21,31 +22,13 @@ test "a car starts at its price, and is worth its resale value in the resale yea
   expect value_at(home.resale_year * 10, car, home) == min(car.resale, car.price)
 }
 
-// A slow model, which drives through the year one charge at a time with a battery measured in kWh.
-fn yearly_energy_dollars(car: Car, home: Household) -> F64 {
-  kwh_per_mile = F64(car.consumption) / 1000.0
-  battery = if car.plugs_in { F64(car.range) * kwh_per_mile } else { 0.0 }
-  var kwh = 0.0, gallons = 0.0
-  for day in household.Day.all {
-    stretch = F64(home.distance(day)) / 100.0 / F64(home.charges(day))
-    for season in household.Season.all {
-      loss = if season == :winter { F64(home.winter_loss) / 100.0 } else { 0.0 }
-      draw = kwh_per_mile / (1.0 - loss)
-      for _ in 0..home.days_in(day, season) * home.charges(day) {
-        used = min(battery, stretch * draw)
-        kwh += used
-        gallons += (stretch - used / draw) / (F64(car.mpg) / 10.0)
-      }
-    }
-  }
-
-  at_home = kwh * F64(home.home_share) / 100.0
-  charging = (at_home * F64(home.home_price) + (kwh - at_home) * F64(home.away_price)) / 1000.0
-  charging + gallons * F64(home.fuel_price) / 100.0
-}
-
 test "energy costs match a model that drives every day" (car: Car, home: Household, age: Age) {
   found = costs_at(age, car, home)
-  dollars = F64(found.fuel + found.electricity) / 1e6
-  expect (dollars - yearly_energy_dollars(car, home) * F64(age) / 10.0).abs() < 0.001
+  year = slow_model.drive_year(car, home)
+  (fuel, charging) = (year.fuel_dollars(car, home), year.charging_dollars(home))
+  expect is_close(found.fuel, fuel * F64(age) / 10.0)
+  expect is_close(found.electricity, charging * F64(age) / 10.0)
+  expect is_close(found.fuel + found.electricity, (fuel + charging) * F64(age) / 10.0)
 }
+
+fn is_close(amount: Money, dollars: F64) -> Bool { (F64(amount) / 1e6 - dollars).abs() < 0.001 }

@@ -24,6 +24,16 @@ pub fn split_day(car: Car, home: Household, day: Day, season: Season) -> Split {
   miles.split_drive(home.distance(day), home.charges(day), range_in(season, car, home))
 }
 
+// The range rule in the numbers that were entered, so that it rests on none of the helpers above.
+// A family is never promised electric miles that would take a charge it didn't ask for.
+pub proof fn no_day_outruns_its_charges(car: Car, home: Household, season: Season) {
+  spec percent_lost = if season == :winter { home.winter_loss } else { 0 }
+  spec range = car.range * miles.per_mile * (100 - percent_lost) / 100
+  claim split_day(car, home, :commute, season).electric <= range * home.commute_charges
+  claim split_day(car, home, :other, season).electric <= range
+  claim split_day(car, home, :trip, season).electric <= range + range * home.trip_stops
+}
+
 // All the days of one kind in one season.
 fn split_days(car: Car, home: Household, day: Day, season: Season) -> Split {
   claim result.total() == home.days_in(day, season) * home.distance(day)

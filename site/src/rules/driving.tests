@@ -1,4 +1,5 @@
 import ./car { example_gasoline, example_plug_in }
+import ./slow_model
 
 test "the example's year has 260 commutes, 6 trips and 99 other days" {
   home = Household {}
@@ -28,4 +29,10 @@ test "charging at work or on a trip gives that season's range again" {
 test "a year adds up its days" {
   expect split_year(example_plug_in, Household {}) == Split { electric: 1_068_450, fuel: 256_050 }
   expect split_year(example_gasoline, Household {}) == Split { electric: 0, fuel: 1_324_500 }
+}
+
+test "a year's miles match a model that drives every day" (car: Car, home: Household) {
+  (found, year) = (split_year(car, home), slow_model.drive_year(car, home))
+  expect (F64(found.electric) / 100.0 - year.electric_miles).abs() < 0.001
+  expect (F64(found.fuel) / 100.0 - year.fuel_miles).abs() < 0.001
 }

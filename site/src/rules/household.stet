@@ -54,6 +54,10 @@ pub fn Household.days_a_year(self, day: Day) -> Int {
 pub fn Household.days_in(self, day: Day, season: Season) -> Int {
   claim 0 <= result <= @days_a_year(day)
 
+  // It's within half a day of the season's share of the year.
+  spec months = if season == :winter { @winter_months } else { 12 - @winter_months }
+  claim (result * 12 - @days_a_year(day) * months).abs() <= 6
+
   all_year = @days_a_year(day)
   in_winter = (all_year * @winter_months + 6) / 12
   if season == :winter { in_winter } else { all_year - in_winter }
@@ -66,7 +70,19 @@ pub proof fn each_day_counts_once(household: Household) {
   }
 }
 
+// Every trip is taken, and a commute is given up only if there's no day off left.
+pub proof fn days_are_as_entered(household: Household) {
+  claim household.days_a_year(:trip) == household.trips
+  claim household.days_a_year(:commute) <= 52 * household.commute_days
+  claim household.days_a_year(:commute) == 52 * household.commute_days
+    or household.days_a_year(:other) == 0
+}
+
 pub fn Household.distance(self, day: Day) -> Distance {
+  claim if day == :commute { result == @commute_miles * miles.per_mile }
+  claim if day == :other { result == @other_miles * miles.per_mile }
+  claim if day == :trip { result == @trip_miles * miles.per_mile }
+
   miles.per_mile * match day {
     :commute => @commute_miles
     :other => @other_miles
@@ -80,6 +96,11 @@ pub fn Household.yearly_distance(self) -> Distance {
 
 // Every day begins with a full battery, which counts as its first charge.
 pub fn Household.charges(self, day: Day) -> Int {
+  claim result >= 1
+  claim if day == :commute { result == @commute_charges }
+  claim if day == :other { result == 1 }
+  claim if day == :trip { result - 1 == @trip_stops }
+
   match day {
     :commute => @commute_charges
     :other => 1
