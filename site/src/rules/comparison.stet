@@ -64,7 +64,7 @@ pub fn Comparison.dollars_at(self, age: Age, side: Side) -> Int {
   costs.costs_at(age, @car(side), @home).bill().total
 }
 
-// What the first car saves, in millionths of a dollar. It's negative if the second is cheaper.
+// What the first car saves, in billionths of a dollar. It's negative if the second is cheaper.
 pub fn Comparison.gap(self) -> Int { @costs(:second).total() - @costs(:first).total() }
 
 // Returns none if they cost exactly the same.

@@ -2,11 +2,11 @@
 import ./car { Car, Price }
 import ./driving
 import ./household { Age, Household }
-import ./miles { Distance }
+import ./miles
 
-// Money is counted in millionths of a dollar, so that rounding is far too small to move a tie.
+// Money is counted in billionths of a dollar, so that an amount of energy can be priced exactly.
 pub type Money = Int where it >= 0
-pub const per_dollar = 1_000_000
+pub const per_dollar = 1_000_000_000
 
 pub fn to_dollars(amount: Money) -> Int { (amount + per_dollar / 2) / per_dollar }
 
@@ -41,21 +41,19 @@ pub fn Costs.bill(self) -> Bill {
 
 // What it has cost to buy the car, drive it and sell it at this age.
 pub fn costs_at(age: Age, car: Car, home: Household) -> Costs {
+  claim never panics
   claim car.plugs_in or result.electricity == 0
 
   mild = driving.split_season(car, home, :mild)
   winter = driving.split_season(car, home, :winter)
-  yearly_fuel = fuel_cost(mild.fuel + winter.fuel, car, home)
 
-  // In winter a full battery costs the same and covers fewer miles, so each of them costs more.
-  in_winter = charging_cost(winter.electric, car, home) * 100 / (100 - home.winter_loss)
-  yearly_electricity = charging_cost(mild.electric, car, home) + in_winter
-
+  // The energy is rounded before it's priced, and never after. So each cost is a straight line in
+  // its price, and rounding can't make two cars change places more than once.
   Costs {
     lost_value: (car.price - value_at(age, car, home)) * per_dollar,
     upkeep: car.upkeep * per_dollar * age / 10,
-    fuel: yearly_fuel * age / 10,
-    electricity: yearly_electricity * age / 10,
+    fuel: gallons(mild.fuel + winter.fuel, age, car) * home.fuel_price,
+    electricity: kwh(mild.electric, winter.electric, age, car, home) * kwh_price(home),
   }
 }
 
@@ -70,14 +68,20 @@ pub fn value_at(age: Age, car: Car, home: Household) -> Price {
   value.round().to_int_clamped(0, car.price)
 }
 
-// Hundredths of a mile, times cents a gallon, over tenths of an mpg, are thousandths of a dollar.
-fn fuel_cost(distance: Distance, car: Car, home: Household) -> Money {
-  distance * home.fuel_price * 1000 / car.mpg
+// No year is longer than the longest trip on each of its days. This shows that no cost overflows.
+type YearlyDistance = Int where 0 <= it <= household.days_per_year * 2000 * miles.per_mile
+
+// The fuel burned by this age, in ten-millionths of a gallon. Times cents a gallon, that's Money.
+fn gallons(yearly: YearlyDistance, age: Age, car: Car) -> Int { yearly * age * 100_000 / car.mpg }
+
+// The energy charged by this age, in 10,000ths of a kWh. In winter a full battery holds the same
+// and covers fewer miles, so each of them takes more.
+fn kwh(mild: YearlyDistance, winter: YearlyDistance, age: Age, car: Car, home: Household) -> Int {
+  percent_left = 100 - home.winter_loss
+  (mild * percent_left + winter * 100) * age * car.consumption / (percent_left * 100)
 }
 
-// The energy is in 100,000ths of a kWh, and its price in 100,000ths of a dollar.
-fn charging_cost(distance: Distance, car: Car, home: Household) -> Money {
-  energy = distance * car.consumption
-  price = home.home_price * home.home_share + home.away_price * (100 - home.home_share)
-  energy * price / 10_000
+// In 100,000ths of a dollar.
+fn kwh_price(home: Household) -> Int {
+  home.home_price * home.home_share + home.away_price * (100 - home.home_share)
 }

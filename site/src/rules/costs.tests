@@ -31,4 +31,4 @@ test "energy costs match a model that drives every day" (car: Car, home: Househo
   expect is_close(found.fuel + found.electricity, (fuel + charging) * F64(age) / 10.0)
 }
 
-fn is_close(amount: Money, dollars: F64) -> Bool { (F64(amount) / 1e6 - dollars).abs() < 0.001 }
+fn is_close(amount: Money, dollars: F64) -> Bool { (F64(amount) / 1e9 - dollars).abs() < 0.001 }

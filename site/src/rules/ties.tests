@@ -55,3 +55,35 @@ test "each zone names the car that's cheaper all through it" (pair: Comparison, 
 
   expect next == input.limits().high + 1
 }
+
+// In the next two, the cars' costs differ by under a millionth of a dollar for each step. When each
+// cost was rounded after it was priced, the rounding chose the cheaper car, and made up ties.
+test "a car that uses a little more energy ties only where charging is free" {
+  pair = Comparison {
+    home: Household {
+      commute_miles: 0,
+      other_miles: 0,
+      trips: 1,
+      trip_miles: 1,
+      home_price: 0,
+      away_price: 1,
+    },
+    first: example_plug_in,
+    second: Car { ..example_plug_in, consumption: 341 },
+  }
+
+  expect solve(pair, :home(:home_share)).zones
+    == [Zone { from: 0, to: 99, cheaper: :first }, Zone { from: 100, to: 100, cheaper: none }]
+}
+
+// 13,765 miles at 72.7 mpg are 189.3397524 gallons, and 12,761.5 at 67.4 mpg are 189.3397626.
+test "a car that burns a little more fuel ties only where fuel is free" {
+  pair = Comparison {
+    home: Household { commute_miles: 38, home_price: 0, home_share: 100 },
+    first: Car { ..example_gasoline, mpg: 727 },
+    second: Car { ..example_gasoline, plugs_in: true, range: 3, mpg: 674 },
+  }
+
+  expect solve(pair, :home(:fuel_price)).zones
+    == [Zone { from: 0, to: 0, cheaper: none }, Zone { from: 1, to: 1000, cheaper: :first }]
+}
