@@ -41,8 +41,27 @@ pub fn Costs.bill(self) -> Bill {
 
 // What it has cost to buy the car, drive it and sell it at this age.
 pub fn costs_at(age: Age, car: Car, home: Household) -> Costs {
+  // Even a billion dollars fits in Money, so the costs can be added up and compared.
   claim never panics
+  claim result.lost_value + result.upkeep + result.fuel + result.electricity
+    <= 1_000_000_000 * per_dollar
+
   claim car.plugs_in or result.electricity == 0
+  claim result.lost_value + value_at(age, car, home) * per_dollar == car.price * per_dollar
+  claim result.upkeep * 10 == car.upkeep * age * per_dollar
+
+  // It pays for just the miles that the page shows.
+  spec year = driving.split_year(car, home)
+  spec in_winter = driving.split_season(car, home, :winter).electric
+  claim result.fuel == gallons(year.fuel, age, car) * home.fuel_price
+  claim result.electricity
+    == kwh(year.electric - in_winter, in_winter, age, car, home) * kwh_price(home)
+
+  // Nobody pays for a kind of energy that they don't use, and no mile is free unless its energy is.
+  claim if year.fuel == 0 { result.fuel == 0 }
+  claim if year.electric == 0 { result.electricity == 0 }
+  claim if age > 0 and year.fuel > 0 and home.fuel_price > 0 { result.fuel > 0 }
+  claim if age > 0 and year.electric > 0 and kwh_price(home) > 0 { result.electricity > 0 }
 
   mild = driving.split_season(car, home, :mild)
   winter = driving.split_season(car, home, :winter)
@@ -72,16 +91,34 @@ pub fn value_at(age: Age, car: Car, home: Household) -> Price {
 type YearlyDistance = Int where 0 <= it <= household.days_per_year * 2000 * miles.per_mile
 
 // The fuel burned by this age, in ten-millionths of a gallon. Times cents a gallon, that's Money.
-fn gallons(yearly: YearlyDistance, age: Age, car: Car) -> Int { yearly * age * 100_000 / car.mpg }
+fn gallons(yearly: YearlyDistance, age: Age, car: Car) -> Int {
+  // At the car's mpg it covers the distance, to within its last place.
+  spec driven = yearly * age * 100_000  // In 100-millionths of a mile
+  claim result * car.mpg <= driven < (result + 1) * car.mpg
+
+  yearly * age * 100_000 / car.mpg
+}
 
 // The energy charged by this age, in 10,000ths of a kWh. In winter a full battery holds the same
 // and covers fewer miles, so each of them takes more.
 fn kwh(mild: YearlyDistance, winter: YearlyDistance, age: Age, car: Car, home: Household) -> Int {
+  // What's left after the mild miles covers the winter ones, to within its last place.
+  spec per_distance = age * car.consumption  // These two are in millionths of a kWh.
+  spec left = result * 100 - mild * per_distance
+  claim left * (100 - home.winter_loss) <= winter * per_distance * 100
+  claim (left + 100) * (100 - home.winter_loss) > winter * per_distance * 100
+  claim if age > 0 and mild + winter > 0 { result > 0 }
+
   percent_left = 100 - home.winter_loss
   (mild * percent_left + winter * 100) * age * car.consumption / (percent_left * 100)
 }
 
 // In 100,000ths of a dollar.
 fn kwh_price(home: Household) -> Int {
+  claim min(home.home_price, home.away_price) * 100 <= result
+  claim result <= max(home.home_price, home.away_price) * 100
+  claim if home.home_share == 100 { result == home.home_price * 100 }
+  claim if home.home_share == 0 { result == home.away_price * 100 }
+
   home.home_price * home.home_share + home.away_price * (100 - home.home_share)
 }

@@ -37,11 +37,19 @@ pub proof fn no_day_outruns_its_charges(car: Car, home: Household, season: Seaso
 // All the days of one kind in one season.
 fn split_days(car: Car, home: Household, day: Day, season: Season) -> Split {
   claim result.total() == home.days_in(day, season) * home.distance(day)
+  claim result.electric == home.days_in(day, season) * split_day(car, home, day, season).electric
+  claim result.fuel == home.days_in(day, season) * split_day(car, home, day, season).fuel
 
   split_day(car, home, day, season).times(home.days_in(day, season))
 }
 
 pub fn split_season(car: Car, home: Household, season: Season) -> Split {
+  // It adds up the same days that the page shows.
+  claim result.electric
+    == Day.all.sum(day => home.days_in(day, season) * split_day(car, home, day, season).electric)
+  claim result.fuel
+    == Day.all.sum(day => home.days_in(day, season) * split_day(car, home, day, season).fuel)
+
   split_days(car, home, :commute, season)
     .plus(split_days(car, home, :other, season))
     .plus(split_days(car, home, :trip, season))
@@ -50,6 +58,8 @@ pub fn split_season(car: Car, home: Household, season: Season) -> Split {
 pub fn split_year(car: Car, home: Household) -> Split {
   claim result.electric + result.fuel == home.yearly_distance()
   claim car.plugs_in or result.electric == 0
+  claim result.electric == Season.all.sum(season => split_season(car, home, season).electric)
+  claim result.fuel == Season.all.sum(season => split_season(car, home, season).fuel)
 
   split_season(car, home, :mild).plus(split_season(car, home, :winter))
 }
