@@ -45,6 +45,11 @@ pub fn Comparison.having(take self, input: Input, value: Int) -> Comparison {
   require input.allows(value)
   claim result.get(input) == value
   claim every other: Input { other == input or result.get(other) == (old self).get(other) }
+  claim result.is_swapped == old @is_swapped
+  claim every side: Side {
+    result.car(side).plugs_in == (old self).car(side).plugs_in
+      and result.car(side).name == (old self).car(side).name
+  }
 
   match input {
     :home(field) => field.set(edit @home, value)

@@ -13,7 +13,14 @@ pub data Tie { from: Int, to: Int, is_exact: Bool }
 
 pub data Solution { input: Input, zones: List<Zone>, ties: List<Tie> }
 
-pub fn gap_at(pair: Comparison, input: Input, value: Int) -> Int { pair.having(input, value).gap() }
+pub fn gap_at(pair: Comparison, input: Input, value: Int) -> Int {
+  require input.allows(value)
+  claim never panics
+  claim (result > 0) == (cheaper_at(pair, input, value) == :first)
+  claim (result < 0) == (cheaper_at(pair, input, value) == :second)
+
+  pair.having(input, value).gap()
+}
 
 fn cheaper_at(pair: Comparison, input: Input, value: Int) -> Side? {
   require input.allows(value)
@@ -35,6 +42,11 @@ spec fn is_real(pair: Comparison, input: Input, tie: Tie) -> Bool {
   tie.to == tie.from + 1 and before is not none and after is not none and before != after
 }
 
+// A tie that isn't exact lies between its ends, and so before the second of them.
+spec fn is_before(tie: Tie, value: Int) -> Bool {
+  if tie.is_exact { tie.to < value } else { tie.to <= value }
+}
+
 // The cars cost the same at this value, or change places between it and the next.
 spec fn ties_at(pair: Comparison, input: Input, value: Int) -> Bool {
   require input.allows(value)
@@ -54,13 +66,41 @@ spec fn has_ties_below(end: Int, pair: Comparison, input: Input, ties: [Tie]) ->
   }
 }
 
+// The zones follow one another from `start` to just below `end`, and neighbors differ.
+spec fn tile(zones: [Zone], start: Int, end: Int) -> Bool {
+  if zones.is_empty() { return start == end }
+  zones[0].from == start and zones[zones.size - 1].to + 1 == end and every i in 1..zones.size {
+    zones[i].from == zones[i - 1].to + 1 and zones[i].cheaper != zones[i - 1].cheaper
+  }
+}
+
+spec fn names_cheaper_car(pair: Comparison, input: Input, zone: Zone) -> Bool {
+  input.limits().low <= zone.from <= zone.to <= input.limits().high
+    and cheaper_at(pair, input, zone.from) == zone.cheaper
+    and cheaper_at(pair, input, zone.to) == zone.cheaper
+    and if not input.limits().is_steady {
+      every value in zone.from..=zone.to { cheaper_at(pair, input, value) == zone.cheaper }
+    }
+}
+
 pub fn solve(pair: Comparison, input: Input) -> Solution {
+  claim never panics
+  claim terminates
+  claim result.input == input
+
+  // Each allowed value is in one zone, which names the car that's cheaper there.
+  claim tile(result.zones, input.limits().low, input.limits().high + 1)
+  claim every zone in result.zones { names_cheaper_car(pair, input, zone) }
+
   // A tie is reported only within the allowed range, and only where there really is one.
   claim every tie in result.ties {
     input.limits().low <= tie.from <= tie.to <= input.limits().high
   }
 
   claim every tie in result.ties { is_real(pair, input, tie) }
+
+  // The ties are in order, and none is reported twice.
+  claim every i in 1..result.ties.size { is_before(result.ties[i - 1], result.ties[i].from) }
 
   // Where an input can have several ties, none is missed.
   claim input.limits().is_steady
@@ -81,6 +121,11 @@ pub fn solve(pair: Comparison, input: Input) -> Solution {
     }
 
     invariant input.limits().is_steady or has_ties_below(from, pair, input, ties)
+    invariant every tie in ties { is_before(tie, from) }
+    invariant tile(zones, input.limits().low, from)
+    invariant if zones.size > 0 and from <= input.limits().high {
+      cheaper_at(pair, input, from) != zones[zones.size - 1].cheaper
+    }
 
     zone = zone_from(pair, input, from)
     if tie_at_end(pair, input, zone) is some(tie) { ties.push(tie) }
@@ -105,6 +150,8 @@ fn tie_at_end(pair: Comparison, input: Input, zone: Zone) -> Tie? {
 // Finds the end of the zone by halving if the input is steady, and otherwise tries every value.
 fn zone_from(pair: Comparison, input: Input, from: Int) -> Zone {
   require input.allows(from)
+  claim never panics
+  claim terminates
   claim result.from == from and from <= result.to <= input.limits().high
   claim cheaper_at(pair, input, from) == result.cheaper
   claim cheaper_at(pair, input, result.to) == result.cheaper
@@ -134,6 +181,9 @@ fn zone_from(pair: Comparison, input: Input, from: Int) -> Zone {
 // The value that can be entered to come closest to the tie.
 pub fn Tie.nearest(self, pair: Comparison, input: Input) -> Int {
   claim result == @from or result == @to
+  claim gap_at(pair, input, result).abs() <= gap_at(pair, input, @from).abs()
+  claim gap_at(pair, input, result).abs() <= gap_at(pair, input, @to).abs()
+  claim if gap_at(pair, input, @from).abs() == gap_at(pair, input, @to).abs() { result == @from }
 
   if gap_at(pair, input, @to).abs() < gap_at(pair, input, @from).abs() { @to } else { @from }
 }
