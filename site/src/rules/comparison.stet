@@ -82,9 +82,11 @@ pub fn Comparison.cheaper(self) -> Side? {
   if gap > 0 { :first } else if gap < 0 { :second } else { none }
 }
 
-pub proof fn order_changes_no_cost(pair: Comparison, side: Side) {
+pub proof fn order_changes_no_cost(pair: Comparison, side: Side, age: Age) {
+  claim pair.swapped().first == pair.second and pair.swapped().second == pair.first
   claim pair.swapped().home == pair.home and pair.swapped().car(side.other()) == pair.car(side)
   claim pair.swapped().costs(side.other()) == pair.costs(side)
+  claim pair.swapped().dollars_at(age, side.other()) == pair.dollars_at(age, side)
   claim pair.swapped().gap() == -pair.gap()
   claim (pair.swapped().cheaper() == side.other()) == (pair.cheaper() == side)
 }

@@ -110,11 +110,13 @@ pub fn solve(pair: Comparison, input: Input) -> Solution {
   spec at_low = cheaper_at(pair, input, input.limits().low)
   claim at_low == cheaper_at(pair, input, input.limits().high) or not result.ties.is_empty()
 
-  // The proof about the cars' order starts from this.
+  // The proof about the cars' order starts from these.
+  claim result.zones == zones_from(pair, input, input.limits().low)
   claim result.ties == ties_from(pair, input, input.limits().low)
 
   var zones = List<Zone>(), ties = List<Tie>(), from = input.limits().low
   while from <= input.limits().high {
+    invariant zones + zones_from(pair, input, from) == zones_from(pair, input, input.limits().low)
     invariant ties + ties_from(pair, input, from) == ties_from(pair, input, input.limits().low)
     invariant if ties.is_empty() and from > input.limits().low {
       cheaper_at(pair, input, from - 1) == at_low and not ties_at(pair, input, from - 1)
@@ -180,6 +182,8 @@ fn zone_from(pair: Comparison, input: Input, from: Int) -> Zone {
 
 // The value that can be entered to come closest to the tie.
 pub fn Tie.nearest(self, pair: Comparison, input: Input) -> Int {
+  require input.allows(@from) and input.allows(@to)
+  claim never panics
   claim result == @from or result == @to
   claim gap_at(pair, input, result).abs() <= gap_at(pair, input, @from).abs()
   claim gap_at(pair, input, result).abs() <= gap_at(pair, input, @to).abs()

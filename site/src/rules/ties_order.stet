@@ -1,7 +1,7 @@
-// The proof that the cars' order changes no tie.
+// The proof that the cars' order changes no zone and no tie.
 part of ties
 
-// These two are the solver's loops written as recursion, so that a lemma can follow both orders
+// These three are the solver's loops written as recursion, so that a lemma can follow both orders
 // step by step.
 spec fn zone_end(pair: Comparison, input: Input, inside: Int, outside: Int) -> Int {
   require input.limits().low <= inside < outside <= input.limits().high + 1
@@ -17,6 +17,15 @@ spec fn zone_end(pair: Comparison, input: Input, inside: Int, outside: Int) -> I
   }
 }
 
+spec fn zones_from(pair: Comparison, input: Input, from: Int) -> [Zone] {
+  require input.limits().low <= from <= input.limits().high + 1
+  decreases input.limits().high + 1 - from
+
+  if from > input.limits().high { return [] }
+  to = zone_end(pair, input, from, input.limits().high + 1)
+  [Zone { from, to, cheaper: cheaper_at(pair, input, from) }] + zones_from(pair, input, to + 1)
+}
+
 spec fn ties_from(pair: Comparison, input: Input, from: Int) -> [Tie] {
   require input.limits().low <= from <= input.limits().high + 1
   decreases input.limits().high + 1 - from
@@ -27,6 +36,9 @@ spec fn ties_from(pair: Comparison, input: Input, from: Int) -> [Tie] {
   zone = Zone { from, to, cheaper: cheaper_at(pair, input, from) }
   if tie_at_end(pair, input, zone) is some(tie) { [tie] + later } else { later }
 }
+
+// The same zone with the same cheaper car, once the cars have changed places.
+spec fn swapped_zone(zone: Zone) -> Zone { Zone { ..zone, cheaper: zone.cheaper?.other() } }
 
 // At every value, the same car is cheaper in both orders.
 spec fn is_mirrored(pair: Comparison, input: Input) -> Bool {
@@ -50,6 +62,19 @@ proof fn same_zone_end(pair: Comparison, input: Input, inside: Int, outside: Int
   }
 }
 
+proof fn same_zones_from(pair: Comparison, input: Input, from: Int) {
+  require is_mirrored(pair, input)
+  require input.limits().low <= from <= input.limits().high + 1
+  decreases input.limits().high + 1 - from
+  claim zones_from(pair.swapped(), input.swapped(), from)
+    == zones_from(pair, input, from).map(swapped_zone)
+
+  if from <= input.limits().high {
+    same_zone_end(pair, input, from, input.limits().high + 1)
+    same_zones_from(pair, input, zone_end(pair, input, from, input.limits().high + 1) + 1)
+  }
+}
+
 proof fn same_ties_from(pair: Comparison, input: Input, from: Int) {
   require is_mirrored(pair, input)
   require input.limits().low <= from <= input.limits().high + 1
@@ -62,22 +87,33 @@ proof fn same_ties_from(pair: Comparison, input: Input, from: Int) {
   }
 }
 
-proof fn same_cheaper_car(pair: Comparison, input: Input, value: Int) {
+proof fn same_saving(pair: Comparison, input: Input, value: Int) {
   require input.allows(value)
+  claim gap_at(pair.swapped(), input.swapped(), value) == -gap_at(pair, input, value)
   claim cheaper_at(pair.swapped(), input.swapped(), value)
     == cheaper_at(pair, input, value)?.other()
 
   prove pair.swapped().having(input.swapped(), value) == pair.having(input, value).swapped()
 }
 
-pub proof fn order_changes_no_tie(pair: Comparison, input: Input) {
+pub proof fn order_changes_no_solution(pair: Comparison, input: Input) {
   claim solve(pair.swapped(), input.swapped()).ties == solve(pair, input).ties
+  claim solve(pair.swapped(), input.swapped()).zones == solve(pair, input).zones.map(swapped_zone)
 
   prove every value in input.limits().low..=input.limits().high {
     cheaper_at(pair.swapped(), input.swapped(), value) == cheaper_at(pair, input, value)?.other()
   } by {
-    same_cheaper_car(pair, input, value)
+    same_saving(pair, input, value)
   }
 
+  same_zones_from(pair, input, input.limits().low)
   same_ties_from(pair, input, input.limits().low)
+}
+
+pub proof fn order_changes_no_nearest_value(pair: Comparison, input: Input, tie: Tie) {
+  require input.allows(tie.from) and input.allows(tie.to)
+  claim tie.nearest(pair.swapped(), input.swapped()) == tie.nearest(pair, input)
+
+  same_saving(pair, input, tie.from)
+  same_saving(pair, input, tie.to)
 }

@@ -116,3 +116,12 @@ fn own_name(pair: Comparison, side: Side) -> Text {
   if not car.name.is_blank() { return car.name.trim() }
   if car.plugs_in { "Plug-in hybrid" } else { "Gasoline car" }
 }
+
+pub proof fn order_changes_no_name_or_color(pair: Comparison, side: Side) {
+  claim paint(pair.swapped(), side.other()) == paint(pair, side)
+  claim car_name(pair.swapped(), side.other()) == car_name(pair, side)
+}
+
+pub proof fn each_car_has_its_own_color(pair: Comparison, side: Side) {
+  claim paint(pair, side) != paint(pair, side.other()) and paint(pair, side) != paint(pair, none)
+}
