@@ -74,6 +74,7 @@ pub fn Comparison.gap(self) -> Int { @costs(:second).total() - @costs(:first).to
 
 // Returns none if they cost exactly the same.
 pub fn Comparison.cheaper(self) -> Side? {
+  claim never panics
   claim every side: Side {
     (result == side) == (@costs(side).total() < @costs(side.other()).total())
   }

@@ -1,8 +1,7 @@
 // What one car costs. Nothing here sees the other car, or knows which of them comes first.
 import ./car { Car, Price }
-import ./driving
+import ./driving { YearlyDistance }
 import ./household { Age, Household }
-import ./miles
 
 // Money is counted in billionths of a dollar, so that an amount of energy can be priced exactly.
 pub type Money = Int where it >= 0
@@ -43,6 +42,7 @@ pub fn Costs.bill(self) -> Bill {
 pub fn costs_at(age: Age, car: Car, home: Household) -> Costs {
   // Even a billion dollars fits in Money, so the costs can be added up and compared.
   claim never panics
+  claim terminates
   claim result.lost_value + result.upkeep + result.fuel + result.electricity
     <= 1_000_000_000 * per_dollar
 
@@ -79,6 +79,8 @@ pub fn costs_at(age: Age, car: Car, home: Household) -> Costs {
 // A car loses the same share of its value each year, at the rate that leaves its resale value in
 // the resale year. It never gains value.
 pub fn value_at(age: Age, car: Car, home: Household) -> Price {
+  claim never panics
+  claim terminates
   claim result <= car.price
 
   if car.resale >= car.price { return car.price }
@@ -87,11 +89,8 @@ pub fn value_at(age: Age, car: Car, home: Household) -> Price {
   value.round().to_int_clamped(0, car.price)
 }
 
-// No year is longer than the longest trip on each of its days. This shows that no cost overflows.
-type YearlyDistance = Int where 0 <= it <= household.days_per_year * 2000 * miles.per_mile
-
 // The fuel burned by this age, in ten-millionths of a gallon. Times cents a gallon, that's Money.
-fn gallons(yearly: YearlyDistance, age: Age, car: Car) -> Int {
+pub fn gallons(yearly: YearlyDistance, age: Age, car: Car) -> Int {
   // At the car's mpg it covers the distance, to within its last place.
   spec driven = yearly * age * 100_000  // In 100-millionths of a mile
   claim result * car.mpg <= driven < (result + 1) * car.mpg
@@ -101,7 +100,13 @@ fn gallons(yearly: YearlyDistance, age: Age, car: Car) -> Int {
 
 // The energy charged by this age, in 10,000ths of a kWh. In winter a full battery holds the same
 // and covers fewer miles, so each of them takes more.
-fn kwh(mild: YearlyDistance, winter: YearlyDistance, age: Age, car: Car, home: Household) -> Int {
+pub fn kwh(
+  mild: YearlyDistance,
+  winter: YearlyDistance,
+  age: Age,
+  car: Car,
+  home: Household,
+) -> Int {
   // What's left after the mild miles covers the winter ones, to within its last place.
   spec per_distance = age * car.consumption  // These two are in millionths of a kWh.
   spec left = result * 100 - mild * per_distance
@@ -114,7 +119,7 @@ fn kwh(mild: YearlyDistance, winter: YearlyDistance, age: Age, car: Car, home: H
 }
 
 // In 100,000ths of a dollar.
-fn kwh_price(home: Household) -> Int {
+pub fn kwh_price(home: Household) -> Int {
   claim min(home.home_price, home.away_price) * 100 <= result
   claim result <= max(home.home_price, home.away_price) * 100
   claim if home.home_share == 100 { result == home.home_price * 100 }

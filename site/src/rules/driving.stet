@@ -3,6 +3,10 @@ import ./car { Car }
 import ./household { Day, Household, Season }
 import ./miles { Distance, Split }
 
+// No year is longer than the longest trip on each of its days. This shows that no cost overflows.
+const longest_year = household.days_per_year * 2000 * miles.per_mile
+pub type YearlyDistance = Int where 0 <= it <= longest_year
+
 pub fn range_in(season: Season, car: Car, home: Household) -> Distance {
   claim result <= car.range * miles.per_mile
   claim car.plugs_in or result == 0
@@ -44,6 +48,8 @@ fn split_days(car: Car, home: Household, day: Day, season: Season) -> Split {
 }
 
 pub fn split_season(car: Car, home: Household, season: Season) -> Split {
+  claim result.electric + result.fuel <= longest_year
+
   // It adds up the same days that the page shows.
   claim result.electric
     == Day.all.sum(day => home.days_in(day, season) * split_day(car, home, day, season).electric)
@@ -57,6 +63,7 @@ pub fn split_season(car: Car, home: Household, season: Season) -> Split {
 
 pub fn split_year(car: Car, home: Household) -> Split {
   claim result.electric + result.fuel == home.yearly_distance()
+  claim result.electric + result.fuel <= longest_year
   claim car.plugs_in or result.electric == 0
   claim result.electric == Season.all.sum(season => split_season(car, home, season).electric)
   claim result.fuel == Season.all.sum(season => split_season(car, home, season).fuel)

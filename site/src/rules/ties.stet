@@ -1,6 +1,7 @@
 // Solves one input for a tie, while all the others stay as they are.
 import ./comparison { Comparison }
 import ./inputs { Input, Side }
+import ./steady
 
 part ties_order
 
