@@ -15,6 +15,7 @@ import ./inputs { CarInput, HomeInput, Input, Side }
 fn loses_steadily_at(value: Int, field: CarInput, car: Car, home: Household) -> Bool {
   require field.low <= value < field.high
   claim never panics
+  claim terminates
 
   match field {
     :price => dollars_lost(Car { ..car, price: value }, home)
@@ -299,4 +300,29 @@ proof fn gap_follows_one_car(pair: Comparison, side: Side, field: CarInput, low:
   } else {
     better_car_costs_no_more(before.car(side), after.car(side), pair.home)
   }
+}
+
+// The proofs about values that the solver skips need to know that those have a cost too.
+proof fn has_a_total(car: Car, home: Household) {
+  claim costs.costs_at(home.years_kept, car, home) returns _
+
+  spec mild = driving.split_season(car, home, :mild)
+  spec winter = driving.split_season(car, home, :winter)
+  prove driving.split_season(car, home, :mild) returns _
+  prove driving.split_season(car, home, :winter) returns _
+  prove costs.value_at(home.years_kept, car, home) returns _
+  prove mild.fuel + winter.fuel <= 73_000_000
+  prove costs.gallons(mild.fuel + winter.fuel, home.years_kept, car) returns _
+  prove costs.kwh(mild.electric, winter.electric, home.years_kept, car, home) returns _
+  prove 0 <= costs.gallons(mild.fuel + winter.fuel, home.years_kept, car) <= 30_000_000_000_000
+  prove 0
+    <= costs.kwh(mild.electric, winter.electric, home.years_kept, car, home)
+    <= 1_000_000_000_000
+}
+
+pub proof fn has_an_answer(pair: Comparison) {
+  claim pair.cheaper() returns _
+
+  has_a_total(pair.first, pair.home)
+  has_a_total(pair.second, pair.home)
 }

@@ -1,8 +1,9 @@
 // Solves one input for a tie, while all the others stay as they are.
 import ./comparison { Comparison }
 import ./inputs { Input, Side }
-import ./steady
+import ./steady { has_steady_resale_curve }
 
+part ties_halving
 part ties_order
 
 // A run of an input's values, with both ends included, over which the same car is cheaper.
@@ -26,20 +27,30 @@ pub fn gap_at(pair: Comparison, input: Input, value: Int) -> Int {
 fn cheaper_at(pair: Comparison, input: Input, value: Int) -> Side? {
   require input.allows(value)
   claim never panics
+  claim terminates
 
   pair.having(input, value).cheaper()
 }
 
-spec fn is_real(pair: Comparison, input: Input, tie: Tie) -> Bool {
-  (before, after) = (cheaper_at(pair, input, tie.from), cheaper_at(pair, input, tie.to))
-  if tie.is_exact {
-    is_level_throughout = every value in tie.from..=tie.to {
-      cheaper_at(pair, input, value) is none
+// Here and below, `has_steady_resale_curve` is proved for every input but a car's price and its
+// resale value. For those two it's tested.
+spec fn names_cheaper_car(pair: Comparison, input: Input, zone: Zone) -> Bool {
+  input.limits().low <= zone.from <= zone.to <= input.limits().high
+    and cheaper_at(pair, input, zone.from) == zone.cheaper
+    and cheaper_at(pair, input, zone.to) == zone.cheaper
+    and if has_steady_resale_curve(pair, input) {
+      every value in zone.from..=zone.to { cheaper_at(pair, input, value) == zone.cheaper }
     }
+}
 
-    return before is none and after is none and (input.limits().is_steady or is_level_throughout)
+spec fn is_real(pair: Comparison, input: Input, tie: Tie) -> Bool {
+  if tie.is_exact {
+    is_whole = tie.to == input.limits().high or cheaper_at(pair, input, tie.to + 1) is not none
+    return names_cheaper_car(pair, input, Zone { from: tie.from, to: tie.to, cheaper: none })
+      and is_whole
   }
 
+  (before, after) = (cheaper_at(pair, input, tie.from), cheaper_at(pair, input, tie.to))
   tie.to == tie.from + 1 and before is not none and after is not none and before != after
 }
 
@@ -75,15 +86,6 @@ spec fn tile(zones: [Zone], start: Int, end: Int) -> Bool {
   }
 }
 
-spec fn names_cheaper_car(pair: Comparison, input: Input, zone: Zone) -> Bool {
-  input.limits().low <= zone.from <= zone.to <= input.limits().high
-    and cheaper_at(pair, input, zone.from) == zone.cheaper
-    and cheaper_at(pair, input, zone.to) == zone.cheaper
-    and if not input.limits().is_steady {
-      every value in zone.from..=zone.to { cheaper_at(pair, input, value) == zone.cheaper }
-    }
-}
-
 pub fn solve(pair: Comparison, input: Input) -> Solution {
   claim never panics
   claim terminates
@@ -103,9 +105,14 @@ pub fn solve(pair: Comparison, input: Input) -> Solution {
   // The ties are in order, and none is reported twice.
   claim every i in 1..result.ties.size { is_before(result.ties[i - 1], result.ties[i].from) }
 
-  // Where an input can have several ties, none is missed.
-  claim input.limits().is_steady
-    or has_ties_below(input.limits().high + 1, pair, input, result.ties)
+  // No tie is missed, and a steady input has no second one.
+  claim if has_steady_resale_curve(pair, input) {
+    has_ties_below(input.limits().high + 1, pair, input, result.ties)
+  }
+
+  claim if input.limits().is_steady and has_steady_resale_curve(pair, input) {
+    result.ties.size <= 1
+  }
 
   // For any input, there's a tie if its two ends disagree about which car is cheaper.
   spec at_low = cheaper_at(pair, input, input.limits().low)
@@ -123,7 +130,7 @@ pub fn solve(pair: Comparison, input: Input) -> Solution {
       cheaper_at(pair, input, from - 1) == at_low and not ties_at(pair, input, from - 1)
     }
 
-    invariant input.limits().is_steady or has_ties_below(from, pair, input, ties)
+    invariant if has_steady_resale_curve(pair, input) { has_ties_below(from, pair, input, ties) }
     invariant every tie in ties { is_before(tie, from) }
     invariant tile(zones, input.limits().low, from)
     invariant if zones.size > 0 and from <= input.limits().high {
@@ -136,6 +143,7 @@ pub fn solve(pair: Comparison, input: Input) -> Solution {
     from = zone.to + 1
   }
 
+  proof no_second_tie(pair, input, ties)
   Solution { input, zones, ties }
 }
 
@@ -159,7 +167,7 @@ fn zone_from(pair: Comparison, input: Input, from: Int) -> Zone {
   claim cheaper_at(pair, input, from) == result.cheaper
   claim cheaper_at(pair, input, result.to) == result.cheaper
   claim result.to == input.limits().high or cheaper_at(pair, input, result.to + 1) != result.cheaper
-  claim if not input.limits().is_steady {
+  claim if has_steady_resale_curve(pair, input) {
     every value in from..=result.to { cheaper_at(pair, input, value) == result.cheaper }
   }
 
@@ -172,10 +180,18 @@ fn zone_from(pair: Comparison, input: Input, from: Int) -> Zone {
     // The zone reaches at least as far as `inside`, and ends before `outside`.
     invariant from <= inside < outside <= limits.high + 1
       and cheaper_at(pair, input, inside) == cheaper
+    invariant limits.is_steady
+      or every value in from..=inside { cheaper_at(pair, input, value) == cheaper }
     invariant zone_end(pair, input, inside, outside) == zone_end(pair, input, from, limits.high + 1)
 
     next = if limits.is_steady { (inside + outside) / 2 } else { inside + 1 }
     if cheaper_at(pair, input, next) == cheaper { inside = next } else { outside = next }
+  }
+
+  prove if limits.is_steady and has_steady_resale_curve(pair, input) {
+    every value in from..=inside { cheaper_at(pair, input, value) == cheaper }
+  } by {
+    halving_skips_no_change(pair, input, from, inside)
   }
 
   Zone { from, to: inside, cheaper }

@@ -1,0 +1,58 @@
+// The proof that halving loses nothing, which follows from steady.stet.
+part of ties
+
+proof fn has_an_answer_at(pair: Comparison, input: Input, value: Int) {
+  require input.allows(value)
+  claim cheaper_at(pair, input, value) returns _
+
+  steady.has_an_answer(pair.having(input, value))
+}
+
+// Once a car has taken the lead it keeps it, and cars that are level twice are level in between.
+proof fn lead_changes_once(pair: Comparison, input: Input, low: Int, middle: Int, high: Int) {
+  require input.limits().is_steady and has_steady_resale_curve(pair, input)
+  require input.limits().low <= low <= middle <= high <= input.limits().high
+
+  spec at_low = cheaper_at(pair, input, low)
+  spec between = cheaper_at(pair, input, middle)
+  spec at_high = cheaper_at(pair, input, high)
+  claim if between is not none and between != at_low { at_high == between }
+  claim if at_low == at_high { between == at_low }
+
+  steady.gap_moves_one_way(pair, input, low, middle, high)
+}
+
+proof fn halving_skips_no_change(pair: Comparison, input: Input, from: Int, to: Int) {
+  require input.limits().is_steady and has_steady_resale_curve(pair, input)
+  require input.limits().low <= from <= to <= input.limits().high
+  require cheaper_at(pair, input, from) == cheaper_at(pair, input, to)
+  claim every value in from..=to {
+    (cheaper_at(pair, input, value) returns _)
+      and cheaper_at(pair, input, value) == cheaper_at(pair, input, from)
+  } by {
+    has_an_answer_at(pair, input, value)
+    lead_changes_once(pair, input, from, value, to)
+  }
+}
+
+proof fn no_second_tie(pair: Comparison, input: Input, ties: [Tie]) {
+  require every tie in ties {
+    input.limits().low <= tie.from <= tie.to <= input.limits().high
+  }
+
+  require every tie in ties { is_real(pair, input, tie) }
+  require ties.size < 2 or is_before(ties[0], ties[1].from)
+  claim if input.limits().is_steady and has_steady_resale_curve(pair, input) { ties.size <= 1 }
+
+  if input.limits().is_steady and has_steady_resale_curve(pair, input) and ties.size >= 2 {
+    // The car that leads just after the first tie would lead at both ends of the second.
+    (earlier, later) = (ties[0], ties[1])
+    just_after = if earlier.is_exact { earlier.to + 1 } else { earlier.to }
+    has_an_answer_at(pair, input, earlier.from)
+    has_an_answer_at(pair, input, just_after)
+    has_an_answer_at(pair, input, later.from)
+    has_an_answer_at(pair, input, later.to)
+    lead_changes_once(pair, input, earlier.from, just_after, later.from)
+    lead_changes_once(pair, input, earlier.from, just_after, later.to)
+  }
+}
