@@ -1,5 +1,6 @@
 import ./car { Car, example_gasoline, example_plug_in }
 import ./household { Household }
+import ./inputs { CarInput }
 
 fn between(value: Int) -> Tie { Tie { from: value, to: value + 1, is_exact: false } }
 
@@ -86,4 +87,78 @@ test "a car that burns a little more fuel ties only where fuel is free" {
 
   expect solve(pair, :home(:fuel_price)).zones
     == [Zone { from: 0, to: 0, cheaper: none }, Zone { from: 1, to: 1000, cheaper: :first }]
+}
+
+// The ties in the next two tests come from a separate floating-point model. Halving finds none of
+// them.
+test "a dear hybrid that holds its value is cheaper only from 5 to 9.4 years" {
+  pair = Comparison {
+    home: Household { fuel_price: 300 },
+    second: Car { ..example_plug_in, price: 45_000, resale: 28_100 },
+  }
+
+  ties = solve(pair, :home(:years_kept)).ties
+  expect ties == [between(49), between(94)]
+  expect ties.map(tie => tie.nearest(pair, :home(:years_kept))) == [50, 94]
+}
+
+// Solves with the second car's upkeep changed, which brings the two cars close.
+fn ties_with_upkeep(upkeep: Int, pair: Comparison, input: Input) -> List<Tie> {
+  solve(pair.having(:car(:second, :upkeep), upkeep), input).ties
+}
+
+test "other inputs that aren't steady can tie twice too" {
+  hard_winter = Comparison { home: Household { winter_loss: 60 } }
+  expect ties_with_upkeep(960, hard_winter, :car(:second, :range)) == [between(26), between(73)]
+
+  thrifty = Comparison { first: Car { ..example_gasoline, mpg: 400 } }
+  expect ties_with_upkeep(690, thrifty, :home(:other_miles)) == [between(30), between(98)]
+
+  hybrids = Comparison { first: Car { ..example_gasoline, plugs_in: true } }
+  expect ties_with_upkeep(330, hybrids, :home(:resale_year)) == [between(1), between(2)]
+
+  long_range = hybrids.having(:car(:second, :range), 100)
+  expect ties_with_upkeep(440, long_range, :home(:trip_stops)) == [between(0), between(3)]
+
+  short_range = hybrids.having(:car(:first, :range), 20)
+  expect ties_with_upkeep(725, short_range, :home(:winter_loss)) == [between(1), between(16)]
+}
+
+// A slow model of the solver, which never asks whether an input is steady.
+fn try_every_value(pair: Comparison, input: Input) -> Solution {
+  var zones = List<Zone>()
+  for value in input.limits().low..=input.limits().high {
+    cheaper = pair.having(input, value).cheaper()
+    if zones.size > 0 and zones[zones.size - 1].cheaper == cheaper {
+      zones[zones.size - 1].to = value
+    } else {
+      zones.push(Zone { from: value, to: value, cheaper })
+    }
+  }
+
+  var ties = List<Tie>()
+  for i, zone in zones {
+    if zone.cheaper is none {
+      ties.push(Tie { from: zone.from, to: zone.to, is_exact: true })
+    } else if i > 0 and zones[i - 1].cheaper is not none {
+      ties.push(between(zone.from - 1))
+    }
+  }
+
+  Solution { input, zones, ties }
+}
+
+// Two random cars are seldom close, so this also tries the first against a near twin.
+test "the solver agrees with trying every value" (pair: Comparison, pick: Size, field: CarInput) {
+  set_time_limit(120s)
+  twins = Comparison { ..pair, second: pair.first }
+  race = each(pair, twins.having(:car(:second, field), field.get(pair.second)))
+  input = race.inputs()[pick % race.inputs().size]
+  expect solve(race, input) == try_every_value(race, input)
+}
+
+test "it agrees for each of the example's inputs" {
+  for input in Comparison {}.inputs() {
+    expect solve(Comparison {}, input) == try_every_value(Comparison {}, input)
+  }
 }
