@@ -76,6 +76,22 @@ test "the whole page draws with every input at an end of its range" {
   }
 }
 
+// Each year, 35,940 electric miles cost $5.40 each and 130,660 fuel miles cost $2. In Money, the
+// total is over 2^53, and so too large for one of JavaScript's plain numbers.
+test "the dearest car that can be entered has an exact bill" {
+  var pair = Comparison {}
+  for input in Comparison {}.inputs() {
+    is_less_dearer = input is :home(:home_share) | :car(_, :resale | :mpg)
+    pair = pair.having(input, if is_less_dearer { input.limits().low } else { input.limits().high })
+  }
+
+  tab = open_tab("/#{link.write(pair)}")
+  expect tab.texts(css("#verdict .paint-teal dd"))
+    == ["$150,000", "$200,000", "$5,226,400", "$3,881,520"]
+  expect tab.texts(css("#verdict .total")) == ["$7,014,000", "$9,457,920"]
+  expect tab.count(css(".chart")) == 2
+}
+
 test "the page fits a phone, and keeps the verdict in sight of the sliders" {
   tab = open_tab("/")
   tab.resize(360, 700)

@@ -17,6 +17,21 @@ test "swapping the cars moves their columns, and changes no figure or drawing" {
   expect lines.map(line => tab.attribute(css(line), "points")) == drawings
 }
 
+test "swapping two hybrids changes no finding, whichever input is solved" {
+  set_time_limit(120s)
+  tab = open_tab("/")
+  tab.click("Cars")
+  tab.click("The first car plugs in")
+  figures = css("#verdict h2, .tile strong, .findings li, .caption, #years .tie-mark")
+  for choice in tab.texts(css("option")) {
+    tab.type(css("select"), choice)
+    (texts, ties) = (tab.texts(figures), tab.texts(css(".paint-teal .entry .ties")))
+    tab.click("Swap cars")
+    expect tab.texts(figures) == texts
+    expect ties.size == 6 and tab.texts(css(".paint-teal .entry .ties")) == ties
+  }
+}
+
 test "a burst of typing is one step to undo, and a refused entry is none" {
   tab = open_tab("/")
   expect tab.is_disabled("Undo")

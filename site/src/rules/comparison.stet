@@ -30,6 +30,14 @@ pub fn Comparison.inputs_of(self, side: Side) -> List<Input> {
 }
 
 pub fn Comparison.inputs(self) -> List<Input> {
+  // Any input can be solved for, unless it's about a battery that the car doesn't have.
+  claim every field: HomeInput { result.has(:home(field)) }
+  claim every side: Side {
+    every field: CarInput {
+      result.has(:car(side, field)) == (@car(side).plugs_in or field is not (:range | :consumption))
+    }
+  }
+
   HomeInput.all.map(input => Input.home(input)) + @inputs_of(:first) + @inputs_of(:second)
 }
 

@@ -91,7 +91,7 @@ test "a car that burns a little more fuel ties only where fuel is free" {
 
 // The ties in the next two tests come from a separate floating-point model. Halving finds none of
 // them.
-test "a dear hybrid that holds its value is cheaper only from 5 to 9.4 years" {
+test "a dear hybrid that holds its value costs more only from 5 to 9.4 years" {
   pair = Comparison {
     home: Household { fuel_price: 300 },
     second: Car { ..example_plug_in, price: 45_000, resale: 28_100 },

@@ -1,5 +1,9 @@
 // The expected ties come from a separate floating-point model of the example.
-import test_tabs { css, open_tab }
+import test_tabs { BrowserTab, css, open_tab }
+import ../link
+import ../rules/car { Car, example_plug_in }
+import ../rules/comparison { Comparison }
+import ../rules/household { Household }
 
 with test_tabs
 
@@ -38,4 +42,42 @@ test "pressing a tie moves the input there, even from a half-typed entry" {
   tab.click("Tie near $645")
   expect tab.value("Gasoline car: Yearly upkeep") == "645"
   expect tab.texts(css("#verdict h2")) == ["Plug-in hybrid saves less than $1 over 10 years"]
+}
+
+test "both ties in the years are shown, each by its nearer end, and color the slider" {
+  tab = open_tab("/")
+  tab.click("Energy")
+  tab.type("Fuel price", "3.00")
+  tab.click("Cars")
+  tab.type("Plug-in hybrid: Price", "45,000")
+  tab.type("Plug-in hybrid: Resale value", "28,100")
+  ties: List<Text> = ["Tie near 5 years", "Tie near 9.4 years"]
+  expect tab.texts(css(".entry:first-child button")) == ties
+  expect tab.texts(css("#years .tie-mark")) == ties
+  expect first_track(tab) == ["paint-teal", "paint-orange", "paint-teal"]
+  tab.click(css("button", text: ties[0]))
+  expect tab.value("Years you’ll keep it") == "5"
+}
+
+// A commute of up to 31 miles fits either battery, even in winter.
+test "a stretch where the cars cost the same is gray, and is worded as a stretch" {
+  pair = Comparison {
+    home: Household { trips: 0 },
+    first: example_plug_in,
+    second: Car { ..example_plug_in, name: "Big battery", range: 60 },
+  }
+
+  tab = open_tab("/#{link.write(pair)}")
+  expect tab.texts(css(".entry:first-child button")) == ["Tie from 0 to 31 miles"]
+  expect first_track(tab) == ["paint-gray", "paint-teal"]
+  expect tab.texts(css(".findings li"))
+    == ["Both cost the same from 0 to 31 miles.", "Big battery is cheaper from 32 to 200 miles."]
+  expect tab.is_visible("Tie at 0 days")
+}
+
+fn first_track(tab: BrowserTab) -> List<Text> {
+  zones = ".entry:first-child .track span"
+  List.filled_by(tab.count(css(zones)), i => {
+    tab.attribute(css("{zones}:nth-child({i + 1})"), "class") else ""
+  })
 }
