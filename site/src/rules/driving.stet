@@ -4,7 +4,7 @@ import ./household { Day, Household, Season }
 import ./miles { Distance, Split }
 
 // No year is longer than the longest trip on each of its days. This shows that no cost overflows.
-const longest_year = household.days_per_year * 2000 * miles.per_mile
+pub const longest_year = household.days_per_year * 2000 * miles.per_mile
 pub type YearlyDistance = Int where 0 <= it <= longest_year
 
 pub fn range_in(season: Season, car: Car, home: Household) -> Distance {

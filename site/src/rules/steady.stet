@@ -7,7 +7,7 @@ import ./car { Car }
 import ./comparison { Comparison }
 import ./costs
 import ./driving { YearlyDistance }
-import ./household { Age, Day, Household, Season }
+import ./household { Age, Household }
 import ./inputs { CarInput, HomeInput, Input, Side }
 
 // A dollar more of price never makes a car lose less, and a dollar more of resale value never makes
@@ -119,28 +119,6 @@ spec fn drive_alike(car: Car, home: Household, twin: Car, neighbor: Household) -
     }
 }
 
-proof fn same_day(
-  car: Car,
-  home: Household,
-  twin: Car,
-  neighbor: Household,
-  day: Day,
-  season: Season,
-) {
-  require drive_alike(car, home, twin, neighbor)
-  claim home.days_in(day, season) == neighbor.days_in(day, season)
-  claim driving.split_day(car, home, day, season) == driving.split_day(twin, neighbor, day, season)
-}
-
-proof fn same_miles(car: Car, home: Household, twin: Car, neighbor: Household, season: Season) {
-  require drive_alike(car, home, twin, neighbor)
-  claim driving.split_season(car, home, season) == driving.split_season(twin, neighbor, season)
-
-  same_day(car, home, twin, neighbor, :commute, season)
-  same_day(car, home, twin, neighbor, :other, season)
-  same_day(car, home, twin, neighbor, :trip, season)
-}
-
 proof fn thriftier_uses_no_more(car: Car, home: Household, twin: Car, neighbor: Household) {
   require drive_alike(car, home, twin, neighbor)
   claim if car.mpg >= twin.mpg { gallons_burned(car, home) <= gallons_burned(twin, neighbor) }
@@ -148,8 +126,6 @@ proof fn thriftier_uses_no_more(car: Car, home: Household, twin: Car, neighbor: 
     kwh_charged(car, home) <= kwh_charged(twin, neighbor)
   }
 
-  same_miles(car, home, twin, neighbor, :mild)
-  same_miles(car, home, twin, neighbor, :winter)
   spec mild = driving.split_season(car, home, :mild)
   spec winter = driving.split_season(car, home, :winter)
   fewer_gallons(driving.split_year(car, home).fuel, home.years_kept, car, twin)
@@ -175,11 +151,6 @@ proof fn fewer_kwh(
     costs.kwh(mild, winter, home.years_kept, car, home)
       <= costs.kwh(mild, winter, home.years_kept, twin, neighbor)
   }
-}
-
-proof fn same_loss(car: Car, home: Household, neighbor: Household) {
-  require drive_alike(car, home, car, neighbor)
-  claim dollars_lost(car, home) == dollars_lost(car, neighbor)
 }
 
 // What each step of one of the household's steady inputs adds to a car's total.
@@ -218,10 +189,6 @@ proof fn same_amounts(car: Car, home: Household, neighbor: Household) {
   claim dollars_lost(car, home) == dollars_lost(car, neighbor)
   claim gallons_burned(car, home) == gallons_burned(car, neighbor)
   claim kwh_charged(car, home) == kwh_charged(car, neighbor)
-
-  same_loss(car, home, neighbor)
-  thriftier_uses_no_more(car, home, car, neighbor)
-  thriftier_uses_no_more(car, neighbor, car, home)
 }
 
 proof fn total_is_straight(pair: Comparison, field: HomeInput, low: Int, high: Int, side: Side) {
@@ -244,6 +211,7 @@ proof fn gap_follows_slopes(pair: Comparison, field: HomeInput, low: Int, high: 
   spec is_rising = slope(pair.second, pair.home, field) >= slope(pair.first, pair.home, field)
   claim if is_rising { rise >= 0 } else { rise <= 0 }
 
+  // At both values the gap is a difference of totals, so the steeper total decides its direction.
   gap_in_totals(pair.having(:home(field), low))
   gap_in_totals(pair.having(:home(field), high))
   total_is_straight(pair, field, low, high, :first)
@@ -292,6 +260,7 @@ proof fn gap_follows_one_car(pair: Comparison, side: Side, field: CarInput, low:
   spec rise = after.gap() - before.gap()
   claim if is_more_better == (side == :first) { rise >= 0 } else { rise <= 0 }
 
+  // At both values the gap is a difference of totals, and only this car's moves.
   gap_in_totals(before)
   gap_in_totals(after)
   loss_moves_one_way(pair, side, field, low, high)
@@ -310,14 +279,7 @@ proof fn has_a_total(car: Car, home: Household) {
   spec winter = driving.split_season(car, home, :winter)
   prove driving.split_season(car, home, :mild) returns _
   prove driving.split_season(car, home, :winter) returns _
-  prove costs.value_at(home.years_kept, car, home) returns _
-  prove mild.fuel + winter.fuel <= 73_000_000
-  prove costs.gallons(mild.fuel + winter.fuel, home.years_kept, car) returns _
-  prove costs.kwh(mild.electric, winter.electric, home.years_kept, car, home) returns _
-  prove 0 <= costs.gallons(mild.fuel + winter.fuel, home.years_kept, car) <= 30_000_000_000_000
-  prove 0
-    <= costs.kwh(mild.electric, winter.electric, home.years_kept, car, home)
-    <= 1_000_000_000_000
+  prove mild.fuel + winter.fuel <= driving.longest_year
 }
 
 pub proof fn has_an_answer(pair: Comparison) {
