@@ -19,16 +19,22 @@ Replace the example's numbers under **Driving**, **Energy** and **Cars**. Either
 
 ## The rules
 
-The rules are in site/src/rules. These are proved for all allowed inputs, of calls that return.
+The rules are in site/src/rules. These are proved for all allowed inputs, of calls that return. Working out a car's costs and solving an input are also proved to finish without a panic. A † marks a proof that rests on one tested fact, when the input being solved is a car's price or resale value.
 
-- **Electric miles between charges never exceed that season's range.** No fuel is burned until the battery is empty. Winter's range is exactly the mild one less the loss that was entered.
-- **Electric and fuel miles add up exactly to the miles driven,** between charges, in a day and in a year. The year has 365 days, and each is in one season.
-- **A tie is reported only within the input's allowed range.** It's also real: the cars cost the same at both of its ends, or a different one is cheaper at each of two neighboring values.
-- **No tie is missed** in a distance, a count, a range, the winter or the years, where every value is tried. Prices, resale, upkeep, efficiency and the share charged at home are searched by halving. For those it's proved that a tie is found if the range's two ends disagree, and only tested that there's no other.
-- **Changing the cars' order changes no figure** among their costs, the cheaper car and the solver's ties. That the page then shows the same words and drawings is only tested.
-- A bill's lines add up to its total, and each is within a dollar of its unrounded amount.
+- **Electric miles between charges never exceed that season's range,** and a day has just the charges that were entered. No fuel is burned until the battery is empty. Winter's range is exactly the mild one less the loss that was entered.
+- **Electric and fuel miles add up exactly to the miles driven,** between charges, in a day and in a year. The year has 365 days and every trip, and a commute is given up only if no day off is left. Each day is in one season, and winter's share is right to half a day.
+- **A car pays for just those miles.** Its fuel and electricity are what the year's miles take, to within a 10,000th of a gallon or a kWh, times their prices. A bill's lines add up to its total, and each is within a dollar of its unrounded amount.
+- **Any input can be solved,** except for the battery of a car that doesn't plug in. Trying a value changes nothing else.
+- **A tie is reported only within the input's allowed range,** and only once. It's also real: a different car is cheaper at each of two neighboring values, or the cars cost the same at both of its ends and all through†. Its figure is whichever end brings the costs closer.
+- **No tie is missed†.** Energy prices, the share charged at home, and a car's price, resale value, upkeep and efficiency are searched by halving, and each has at most one tie†. For the rest every value is tried, and marking one of them for halving fails the proof.
+- **The zones that color a slider cover its whole range,** with no gap or overlap. Each names the car that's cheaper at every value in it†.
+- **Changing the cars' order changes no figure** among their costs at any age, the cheaper car, the saving, the zones, the ties and each tie's figure. Each car keeps its name and color.
 
-The rest is only tested. The energy costs are compared with a slow model that drives through a year one charge at a time, and the bills with sums done by hand. Page tests read back the figures and drawings, and cover typing, Undo, saving and links. The resale curve, the numbers of each kind of day, and the wording of a tie are only tested too.
+### Where the proofs stop
+
+- **† The resale curve is only tested,** since the prover can't follow its `pow`. The marked proofs assume that a dearer car never loses fewer dollars, and that a higher resale value never makes it lose more. That's tested at every dollar from $0 to $150,000, for generated cars and extreme ones. Without it, it's still proved that a car never gains value, and that a tie is found if the range's two ends disagree.
+- The price of a kWh is proved to lie between the home and away prices, and to be one of them at 0% and 100%. The blend between is only tested, as are the units. For that, the miles and energy costs are compared with a slow model that drives through a year one charge at a time and calls none of the rules, and the bills with sums done by hand.
+- What the page writes and draws from these figures is only tested, in either order of the cars. Page tests read back the figures, the drawings and the wording of ties, and cover typing, Undo, saving and links.
 
 ## Where the brief was silent
 
@@ -38,10 +44,11 @@ The rest is only tested. The energy costs are compared with a slow model that dr
 - Resale values are for an age that you choose, five years at first. A car loses the same share of its value each year, so the years can be solved for a tie too. A resale value above the price counts as the price.
 - A tie moves one input alone. So solving for a price leaves that car's resale value as it is.
 - Inputs move in steps, such as a mile or a cent, and finer entries are rounded. An entry outside the range is refused. The ranges are in rules/inputs.stet.
+- Gallons and kWh are rounded down before they're priced, and not after, so rounding can't make a second tie in an energy price or the share charged at home. That moves a total by under a fiftieth of a cent. A sale price is rounded to the dollar.
 - Units are American, and there's no inflation or interest.
 
 ## The code
 
-In site/src, rules/ has the arithmetic, words/ has the labels and number formats, state.stet has saving and Undo, and views/ draws the page.
+In site/src, rules/ has the arithmetic, words/ has the labels and number formats, state.stet has saving and Undo, and views/ draws the page. The longer proofs are in rules/steady.stet, ties_halving.stet and ties_order.stet.
 
 It uses Stet's look, tabs, toasts, icons, extra/data_table and extra/undo. The charts are drawn by hand, since there's no part for them. Two parts were left out. The list of inputs is short enough for a plain select in place of the combobox. Hints and chart readings are written on the page in place of tooltips, so they also show on a phone.
