@@ -89,6 +89,18 @@ test "a car that burns a little more fuel ties only where fuel is free" {
     == [Zone { from: 0, to: 0, cheaper: none }, Zone { from: 1, to: 1000, cheaper: :first }]
 }
 
+// $3.00 a gallon at 30 mpg is 10¢ a mile, and so is 25¢ a kWh at 40 kWh for 100 miles.
+test "cars that cost the same for each mile are level at every length of commute" {
+  gasoline = Car { ..example_gasoline, mpg: 300 }
+  pair = Comparison {
+    home: Household { fuel_price: 300, home_price: 250, home_share: 100, winter_months: 0 },
+    first: gasoline,
+    second: Car { ..gasoline, plugs_in: true, consumption: 400 },
+  }
+
+  expect solve(pair, :home(:commute_miles)).ties == [Tie { from: 0, to: 200, is_exact: true }]
+}
+
 // The ties in the next two tests come from a separate floating-point model. Halving finds none of
 // them.
 test "a dear hybrid that holds its value costs more only from 5 to 9.4 years" {
