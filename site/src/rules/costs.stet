@@ -57,6 +57,14 @@ pub fn costs_at(age: Age, car: Car, home: Household) -> Costs {
   claim result.electricity
     == kwh(year.electric - in_winter, in_winter, age, car, home) * kwh_price(home)
 
+  // No cost is rounded, so rounding never chooses the cheaper car. Fuel costs miles × years × price
+  // ÷ mpg, and electricity costs miles × years × kWh a mile × price.
+  spec percent_left = 100 - home.winter_loss
+  spec draw = (year.electric - in_winter) * percent_left + in_winter * 100
+  claim result.fuel * car.mpg * 10_000 == year.fuel * age * home.fuel_price * per_dollar
+  claim result.electricity * percent_left * 100_000_000_000
+    == draw * age * car.consumption * kwh_price(home) * per_dollar
+
   // Nobody pays for a kind of energy that they don't use, and no mile is free unless its energy is.
   claim if year.fuel == 0 { result.fuel == 0 }
   claim if year.electric == 0 { result.electricity == 0 }
