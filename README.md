@@ -23,7 +23,7 @@ The rules are in site/src/rules. These are proved for all allowed inputs, of cal
 
 - **Electric miles between charges never exceed that season's range,** and a day has just the charges that were entered. No fuel is burned until the battery is empty. Winter's range is exactly the mild one less the loss that was entered.
 - **Electric and fuel miles add up exactly to the miles driven,** between charges, in a day and in a year. The year has 365 days and every trip, and a commute is given up only if no day off is left. Each day is in one season, and winter's share is right to half a day.
-- **A car pays for just those miles.** Its fuel and electricity are what the year's miles take, to within a 10,000th of a gallon or a kWh, times their prices. A bill's lines add up to its total, and each is within a dollar of its unrounded amount.
+- **A car pays for just those miles.** Its fuel and electricity are exactly what the year's miles take, times their prices. A bill's lines add up to its total, and each is within a dollar of its unrounded amount.
 - **Any input can be solved,** except for the battery of a car that doesn't plug in. Trying a value changes nothing else.
 - **A tie is reported only within the input's allowed range,** and only once. It's also real: a different car is cheaper at each of two neighboring values, or the cars cost the same at both of its ends and all through†. Its figure is whichever end brings the costs closer.
 - **No tie is missed†.** Energy prices, the share charged at home, and a car's price, resale value, upkeep and efficiency are searched by halving, and each has at most one tie†. For the rest every value is tried, and marking one of them for halving fails the proof.
@@ -44,7 +44,7 @@ The rules are in site/src/rules. These are proved for all allowed inputs, of cal
 - Resale values are for an age that you choose, five years at first. A car loses the same share of its value each year, so the years can be solved for a tie too. A resale value above the price counts as the price.
 - A tie moves one input alone. So solving for a price leaves that car's resale value as it is.
 - Inputs move in steps, such as a mile or a cent, and finer entries are rounded. An entry outside the range is refused. The ranges are in rules/inputs.stet.
-- Gallons and kWh are rounded down before they're priced, and not after, so rounding can't make a second tie in an energy price or the share charged at home. That moves a total by under a fiftieth of a cent. A sale price is rounded to the dollar.
+- Fuel and electricity are compared as exact fractions, and rounded only to be shown. A sale price is rounded to the dollar.
 - Units are American, and there's no inflation or interest.
 
 ## The code

@@ -77,18 +77,43 @@ pub fn Comparison.dollars_at(self, age: Age, side: Side) -> Int {
   costs.costs_at(age, @car(side), @home).bill().total
 }
 
-// What the first car saves, in billionths of a dollar. It's negative if the second is cheaper.
-pub fn Comparison.gap(self) -> Int { @costs(:second).total() - @costs(:first).total() }
+// Exactly what the first car saves, as a fraction over both cars' divisors. It's negative if the
+// second is cheaper.
+pub fn lead(first: Costs, second: Costs) -> i128 {
+  claim never panics
+  claim result > i128.min_value()
+
+  second.total() * first.divisor - first.total() * second.divisor
+}
+
+// What the first car saves, in parts of a dollar. It's rounded away from zero, so only a tie is 0.
+pub fn Comparison.gap(self) -> i128 {
+  claim (result > 0) == (@cheaper() == :first) and (result < 0) == (@cheaper() == :second)
+
+  (first, second) = (@costs(:first), @costs(:second))
+  divide_away_from_zero(lead(first, second), first.divisor * second.divisor)
+}
+
+fn divide_away_from_zero(amount: i128, divisor: Int) -> i128 {
+  require divisor > 0
+  claim (result > 0) == (amount > 0) and (result < 0) == (amount < 0)
+  claim min(amount, 0) <= result <= max(amount, 0)
+  claim -divisor < result * divisor - amount < divisor
+
+  if amount == 0 { return 0 }
+  if amount > 0 { (amount - 1) / divisor + 1 } else { (amount + 1) / divisor - 1 }
+}
 
 // Returns none if they cost exactly the same.
 pub fn Comparison.cheaper(self) -> Side? {
   claim never panics
   claim every side: Side {
-    (result == side) == (@costs(side).total() < @costs(side.other()).total())
+    (own, other) = (@costs(side), @costs(side.other()))
+    (result == side) == (own.total() * other.divisor < other.total() * own.divisor)
   }
 
-  gap = @gap()
-  if gap > 0 { :first } else if gap < 0 { :second } else { none }
+  ahead_by = lead(@costs(:first), @costs(:second))
+  if ahead_by > 0 { :first } else if ahead_by < 0 { :second } else { none }
 }
 
 pub proof fn order_changes_no_cost(pair: Comparison, side: Side, age: Age) {
@@ -98,4 +123,14 @@ pub proof fn order_changes_no_cost(pair: Comparison, side: Side, age: Age) {
   claim pair.swapped().dollars_at(age, side.other()) == pair.dollars_at(age, side)
   claim pair.swapped().gap() == -pair.gap()
   claim (pair.swapped().cheaper() == side.other()) == (pair.cheaper() == side)
+
+  spec first = pair.costs(:first)
+  spec second = pair.costs(:second)
+  same_gap(first, second)
+}
+
+proof fn same_gap(first: Costs, second: Costs) {
+  claim lead(second, first) == -lead(first, second)
+  claim divide_away_from_zero(lead(second, first), second.divisor * first.divisor)
+    == -divide_away_from_zero(lead(first, second), first.divisor * second.divisor)
 }

@@ -3,32 +3,45 @@ import ./car { Car, Price }
 import ./driving { YearlyDistance }
 import ./household { Age, Household }
 
-// Money is counted in billionths of a dollar, so that an amount of energy can be priced exactly.
-pub type Money = Int where it >= 0
-pub const per_dollar = 1_000_000_000
+// Money is counted in parts of a dollar that are small enough to price a millionth of a kWh.
+pub const per_dollar = 100_000_000_000
+const largest_divisor = 80_000
 
-pub fn to_dollars(amount: Money) -> Int { (amount + per_dollar / 2) / per_dollar }
+// No cost comes to $100 million. This shows that costs can be added up and compared.
+pub type Money = i128 where 0 <= it <= i128(100_000_000) * per_dollar * largest_divisor
 
-pub data Costs { lost_value: Money, upkeep: Money, fuel: Money, electricity: Money }
+// Fuel's cost has to be divided by the mpg, and electricity's by what winter leaves of the range.
+// Rounding either would make up ties. So each amount is kept as a fraction, over `divisor`.
+pub data Costs {
+  lost_value: Money,
+  upkeep: Money,
+  fuel: Money,
+  electricity: Money,
+  divisor: Int where 1 <= it <= largest_divisor,
+}
 
-pub fn Costs.total(self) -> Money { @lost_value + @upkeep + @fuel + @electricity }
+pub fn Costs.total(self) -> i128 { @lost_value + @upkeep + @fuel + @electricity }
+
+fn Costs.dollar(self) -> i128 { per_dollar * @divisor }
+
+fn Costs.to_dollars(self, amount: i128) -> Int { Int((amount + @dollar() / 2) / @dollar()) }
 
 // The same costs in whole dollars, as the page shows them.
 pub data Bill { lost_value: Int, upkeep: Int, fuel: Int, electricity: Int, total: Int }
 
 // Rounds the running total and not each line, so that the lines still add up.
 pub fn Costs.bill(self) -> Bill {
-  claim result.total == to_dollars(@total())
+  claim (result.total * @dollar() - @total()).abs() * 2 <= @dollar()
   claim result.total == result.lost_value + result.upkeep + result.fuel + result.electricity
-  claim (result.lost_value * per_dollar - @lost_value).abs() < per_dollar
-  claim (result.upkeep * per_dollar - @upkeep).abs() < per_dollar
-  claim (result.fuel * per_dollar - @fuel).abs() < per_dollar
-  claim (result.electricity * per_dollar - @electricity).abs() < per_dollar
+  claim (result.lost_value * @dollar() - @lost_value).abs() < @dollar()
+  claim (result.upkeep * @dollar() - @upkeep).abs() < @dollar()
+  claim (result.fuel * @dollar() - @fuel).abs() < @dollar()
+  claim (result.electricity * @dollar() - @electricity).abs() < @dollar()
 
-  lost_value = to_dollars(@lost_value)
-  with_upkeep = to_dollars(@lost_value + @upkeep)
-  with_fuel = to_dollars(@lost_value + @upkeep + @fuel)
-  total = to_dollars(@total())
+  lost_value = @to_dollars(@lost_value)
+  with_upkeep = @to_dollars(@lost_value + @upkeep)
+  with_fuel = @to_dollars(@lost_value + @upkeep + @fuel)
+  total = @to_dollars(@total())
   Bill {
     lost_value,
     upkeep: with_upkeep - lost_value,
@@ -40,30 +53,25 @@ pub fn Costs.bill(self) -> Bill {
 
 // What it has cost to buy the car, drive it and sell it at this age.
 pub fn costs_at(age: Age, car: Car, home: Household) -> Costs {
-  // Even a billion dollars fits in Money, so the costs can be added up and compared.
   claim never panics
   claim terminates
-  claim result.lost_value + result.upkeep + result.fuel + result.electricity
-    <= 1_000_000_000 * per_dollar
 
+  spec kept_in_winter = 100 - home.winter_loss
+  spec dollar = per_dollar * result.divisor
+  claim result.divisor == car.mpg * kept_in_winter
   claim car.plugs_in or result.electricity == 0
-  claim result.lost_value + value_at(age, car, home) * per_dollar == car.price * per_dollar
-  claim result.upkeep * 10 == car.upkeep * age * per_dollar
+  claim result.lost_value + value_at(age, car, home) * dollar == car.price * dollar
+  claim result.upkeep * 10 == car.upkeep * age * dollar
 
-  // It pays for just the miles that the page shows.
+  // It pays for just the miles that the page shows, and no rounding can choose the cheaper car.
+  // Fuel costs miles × years × price ÷ mpg, and electricity costs miles × years × kWh a mile ×
+  // price.
   spec year = driving.split_year(car, home)
   spec in_winter = driving.split_season(car, home, :winter).electric
-  claim result.fuel == gallons(year.fuel, age, car) * home.fuel_price
-  claim result.electricity
-    == kwh(year.electric - in_winter, in_winter, age, car, home) * kwh_price(home)
-
-  // No cost is rounded, so rounding never chooses the cheaper car. Fuel costs miles × years × price
-  // ÷ mpg, and electricity costs miles × years × kWh a mile × price.
-  spec percent_left = 100 - home.winter_loss
-  spec draw = (year.electric - in_winter) * percent_left + in_winter * 100
-  claim result.fuel * car.mpg * 10_000 == year.fuel * age * home.fuel_price * per_dollar
-  claim result.electricity * percent_left * 100_000_000_000
-    == draw * age * car.consumption * kwh_price(home) * per_dollar
+  spec draw = (year.electric - in_winter) * kept_in_winter + in_winter * 100
+  claim result.fuel * car.mpg * 10_000 == year.fuel * age * home.fuel_price * dollar
+  claim result.electricity * kept_in_winter * 100_000_000_000
+    == draw * age * car.consumption * kwh_price(home) * dollar
 
   // Nobody pays for a kind of energy that they don't use, and no mile is free unless its energy is.
   claim if year.fuel == 0 { result.fuel == 0 }
@@ -73,14 +81,13 @@ pub fn costs_at(age: Age, car: Car, home: Household) -> Costs {
 
   mild = driving.split_season(car, home, :mild)
   winter = driving.split_season(car, home, :winter)
-
-  // The energy is rounded before it's priced, and never after. So each cost is a straight line in
-  // its price, and rounding can't make two cars change places more than once.
+  divisor = car.mpg * (100 - home.winter_loss)
   Costs {
-    lost_value: (car.price - value_at(age, car, home)) * per_dollar,
-    upkeep: car.upkeep * per_dollar * age / 10,
-    fuel: gallons(mild.fuel + winter.fuel, age, car) * home.fuel_price,
-    electricity: kwh(mild.electric, winter.electric, age, car, home) * kwh_price(home),
+    lost_value: i128(car.price - value_at(age, car, home)) * per_dollar * divisor,
+    upkeep: i128(car.upkeep * age * divisor) * (per_dollar / 10),
+    fuel: fuel_cost(mild.fuel + winter.fuel, age, home),
+    electricity: charging_cost(mild.electric, winter.electric, age, car, home),
+    divisor,
   }
 }
 
@@ -97,33 +104,25 @@ pub fn value_at(age: Age, car: Car, home: Household) -> Price {
   value.round().to_int_clamped(0, car.price)
 }
 
-// The fuel burned by this age, in ten-millionths of a gallon. Times cents a gallon, that's Money.
-pub fn gallons(yearly: YearlyDistance, age: Age, car: Car) -> Int {
-  // At the car's mpg it covers the distance, to within its last place.
-  spec driven = yearly * age * 100_000  // In 100-millionths of a mile
-  claim result * car.mpg <= driven < (result + 1) * car.mpg
+// This and `charging_cost` are over the divisor of Costs, which does their dividing.
+pub fn fuel_cost(yearly: YearlyDistance, age: Age, home: Household) -> Money {
+  claim (result > 0) == (yearly > 0 and age > 0 and home.fuel_price > 0)
 
-  yearly * age * 100_000 / car.mpg
+  i128(yearly * age * home.fuel_price * (100 - home.winter_loss)) * (per_dollar / 10_000)
 }
 
-// The energy charged by this age, in 10,000ths of a kWh. In winter a full battery holds the same
-// and covers fewer miles, so each of them takes more.
-pub fn kwh(
+// In winter a full battery holds the same and covers fewer miles, so each of them takes more.
+pub fn charging_cost(
   mild: YearlyDistance,
   winter: YearlyDistance,
   age: Age,
   car: Car,
   home: Household,
-) -> Int {
-  // What's left after the mild miles covers the winter ones, to within its last place.
-  spec per_distance = age * car.consumption  // These two are in millionths of a kWh.
-  spec left = result * 100 - mild * per_distance
-  claim left * (100 - home.winter_loss) <= winter * per_distance * 100
-  claim (left + 100) * (100 - home.winter_loss) > winter * per_distance * 100
-  claim if age > 0 and mild + winter > 0 { result > 0 }
+) -> Money {
+  claim (result > 0) == (mild + winter > 0 and age > 0 and kwh_price(home) > 0)
 
-  percent_left = 100 - home.winter_loss
-  (mild * percent_left + winter * 100) * age * car.consumption / (percent_left * 100)
+  draw = mild * (100 - home.winter_loss) + winter * 100
+  i128(draw * age * car.consumption) * (kwh_price(home) * car.mpg)
 }
 
 // In 100,000ths of a dollar.

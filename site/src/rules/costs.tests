@@ -26,9 +26,11 @@ test "energy costs match a model that drives every day" (car: Car, home: Househo
   found = costs_at(age, car, home)
   year = slow_model.drive_year(car, home)
   (fuel, charging) = (year.fuel_dollars(car, home), year.charging_dollars(home))
-  expect is_close(found.fuel, fuel * F64(age) / 10.0)
-  expect is_close(found.electricity, charging * F64(age) / 10.0)
-  expect is_close(found.fuel + found.electricity, (fuel + charging) * F64(age) / 10.0)
+  expect is_close(found, found.fuel, fuel * F64(age) / 10.0)
+  expect is_close(found, found.electricity, charging * F64(age) / 10.0)
+  expect is_close(found, found.fuel + found.electricity, (fuel + charging) * F64(age) / 10.0)
 }
 
-fn is_close(amount: Money, dollars: F64) -> Bool { (F64(amount) / 1e9 - dollars).abs() < 0.001 }
+fn is_close(found: Costs, amount: Money, dollars: F64) -> Bool {
+  (F64(amount) / F64(found.divisor) / 1e11 - dollars).abs() < 0.001
+}

@@ -1,13 +1,13 @@
 // The proof that each input that's marked steady really is, so that the solver may search it by
 // halving. Marking any other input steady makes this proof fail.
 //
-// No steady input moves a mile. One of the household's only prices the energy, so both cars' costs
-// are straight lines in it. One of a car's moves that car's cost one way, and leaves the other's.
+// No steady input moves a mile, and no cost of a mile is rounded. So the lead is a straight line in
+// each of them, or for a price or a resale value, in what that car loses.
 import ./car { Car }
 import ./comparison { Comparison }
 import ./costs
-import ./driving { YearlyDistance }
-import ./household { Age, Household }
+import ./driving
+import ./household { Household }
 import ./inputs { CarInput, HomeInput, Input, Side }
 
 // A dollar more of price never makes a car lose less, and a dollar more of resale value never makes
@@ -39,35 +39,53 @@ pub spec fn has_steady_resale_curve(pair: Comparison, input: Input) -> Bool {
   }
 }
 
-// As a steady input grows, the gap between the cars never turns back.
-pub proof fn gap_moves_one_way(pair: Comparison, input: Input, low: Int, middle: Int, high: Int) {
+pub spec fn lead_of(pair: Comparison) -> Int {
+  comparison.lead(pair.costs(:first), pair.costs(:second))
+}
+
+// As a steady input grows, the lead that decides the cheaper car never turns back.
+pub proof fn lead_moves_one_way(pair: Comparison, input: Input, low: Int, middle: Int, high: Int) {
   require input.limits().is_steady and has_steady_resale_curve(pair, input)
   require input.limits().low <= low <= middle <= high <= input.limits().high
 
-  spec at_low = pair.having(input, low).gap()
-  spec at_high = pair.having(input, high).gap()
-  claim min(at_low, at_high) <= pair.having(input, middle).gap() <= max(at_low, at_high)
+  spec at_low = lead_of(pair.having(input, low))
+  spec at_high = lead_of(pair.having(input, high))
+  claim min(at_low, at_high) <= lead_of(pair.having(input, middle)) <= max(at_low, at_high)
 
   match input {
     :home(field) => {
-      gap_follows_slopes(pair, field, low, middle)
-      gap_follows_slopes(pair, field, middle, high)
+      lead_follows_slopes(pair, field, low, middle)
+      lead_follows_slopes(pair, field, middle, high)
     }
     :car(side, field) => {
-      gap_follows_one_car(pair, side, field, low, middle)
-      gap_follows_one_car(pair, side, field, middle, high)
+      lead_follows_one_car(pair, side, field, low, middle)
+      lead_follows_one_car(pair, side, field, middle, high)
     }
   }
 }
 
-// A car's total over the years that it's kept, and the three amounts that it's made of.
+// A car's total over the years that it's kept, its divisor, and the three amounts that it's made
+// of.
 spec fn total(car: Car, home: Household) -> Int {
   opaque
 
-  dollars_lost(car, home) * costs.per_dollar
-    + car.upkeep * home.years_kept * (costs.per_dollar / 10)
-    + gallons_burned(car, home) * home.fuel_price
-    + kwh_charged(car, home) * costs.kwh_price(home)
+  priced(dollars_lost(car, home), fuel_burned(car, home), energy_drawn(car, home), car, home)
+}
+
+spec fn priced(lost: Int, fuel: Int, energy: Int, car: Car, home: Household) -> Int {
+  opaque
+
+  (lost * costs.per_dollar + car.upkeep * home.years_kept * (costs.per_dollar / 10)) * divisor(
+    car, home,
+  )
+    + fuel * home.fuel_price
+    + energy * car.consumption * costs.kwh_price(home) * car.mpg
+}
+
+spec fn divisor(car: Car, home: Household) -> Int {
+  opaque
+
+  car.mpg * (100 - home.winter_loss)
 }
 
 fn dollars_lost(car: Car, home: Household) -> Int {
@@ -77,33 +95,56 @@ fn dollars_lost(car: Car, home: Household) -> Int {
   car.price - costs.value_at(home.years_kept, car, home)
 }
 
-spec fn gallons_burned(car: Car, home: Household) -> Int {
+spec fn fuel_burned(car: Car, home: Household) -> Int {
   opaque
 
-  costs.gallons(driving.split_year(car, home).fuel, home.years_kept, car)
+  driving.split_year(car, home).fuel * home.years_kept * (100 - home.winter_loss)
+    * (costs.per_dollar / 10_000)
 }
 
-spec fn kwh_charged(car: Car, home: Household) -> Int {
+spec fn energy_drawn(car: Car, home: Household) -> Int {
   opaque
 
   mild = driving.split_season(car, home, :mild)
   winter = driving.split_season(car, home, :winter)
-  costs.kwh(mild.electric, winter.electric, home.years_kept, car, home)
+  (mild.electric * (100 - home.winter_loss) + winter.electric * 100) * home.years_kept
 }
 
 proof fn costs_in_amounts(car: Car, home: Household) {
   spec parts = costs.costs_at(home.years_kept, car, home)
-  claim parts.lost_value == dollars_lost(car, home) * costs.per_dollar
-  claim parts.upkeep == car.upkeep * home.years_kept * (costs.per_dollar / 10)
-  claim parts.fuel == gallons_burned(car, home) * home.fuel_price
-  claim parts.electricity == kwh_charged(car, home) * costs.kwh_price(home)
+  claim parts.divisor == divisor(car, home)
+  claim parts.total() == total(car, home)
+
+  spec mild = driving.split_season(car, home, :mild)
+  spec winter = driving.split_season(car, home, :winter)
+  prove driving.split_year(car, home).fuel == mild.fuel + winter.fuel
+  prove parts.fuel == costs.fuel_cost(driving.split_year(car, home).fuel, home.years_kept, home)
+  prove parts.lost_value == dollars_lost(car, home) * costs.per_dollar * divisor(car, home)
+  prove parts.upkeep == car.upkeep * home.years_kept * (costs.per_dollar / 10) * divisor(car, home)
+  prove parts.fuel == fuel_burned(car, home) * home.fuel_price
+  prove parts.electricity
+    == energy_drawn(car, home) * car.consumption * costs.kwh_price(home) * car.mpg
 }
 
-proof fn gap_in_totals(pair: Comparison) {
-  claim pair.gap() == total(pair.second, pair.home) - total(pair.first, pair.home)
+proof fn lead_in_totals(pair: Comparison) {
+  claim lead_of(pair) == lead_over(pair.second, pair.first, pair.home)
+  claim lead_of(pair) == -lead_over(pair.first, pair.second, pair.home)
 
   costs_in_amounts(pair.first, pair.home)
   costs_in_amounts(pair.second, pair.home)
+  spec first = pair.costs(:first)
+  spec second = pair.costs(:second)
+  prove first.total() == total(pair.first, pair.home)
+  prove second.total() == total(pair.second, pair.home)
+  prove first.divisor == divisor(pair.first, pair.home)
+  prove second.divisor == divisor(pair.second, pair.home)
+  prove lead_of(pair) == second.total() * first.divisor - first.total() * second.divisor
+}
+
+spec fn lead_over(rival: Car, car: Car, home: Household) -> Int {
+  opaque
+
+  total(rival, home) * divisor(car, home) - total(car, home) * divisor(rival, home)
 }
 
 // The cars have the same battery, and the households differ only in what they pay for energy.
@@ -119,119 +160,109 @@ spec fn drive_alike(car: Car, home: Household, twin: Car, neighbor: Household) -
     }
 }
 
-proof fn thriftier_uses_no_more(car: Car, home: Household, twin: Car, neighbor: Household) {
+proof fn same_amounts(car: Car, home: Household, twin: Car, neighbor: Household) {
   require drive_alike(car, home, twin, neighbor)
-  claim if car.mpg >= twin.mpg { gallons_burned(car, home) <= gallons_burned(twin, neighbor) }
-  claim if car.consumption <= twin.consumption {
-    kwh_charged(car, home) <= kwh_charged(twin, neighbor)
-  }
-
-  spec mild = driving.split_season(car, home, :mild)
-  spec winter = driving.split_season(car, home, :winter)
-  fewer_gallons(driving.split_year(car, home).fuel, home.years_kept, car, twin)
-  fewer_kwh(mild.electric, winter.electric, car, home, twin, neighbor)
-}
-
-proof fn fewer_gallons(yearly: YearlyDistance, age: Age, car: Car, twin: Car) {
-  claim if car.mpg >= twin.mpg {
-    costs.gallons(yearly, age, car) <= costs.gallons(yearly, age, twin)
-  }
-}
-
-proof fn fewer_kwh(
-  mild: YearlyDistance,
-  winter: YearlyDistance,
-  car: Car,
-  home: Household,
-  twin: Car,
-  neighbor: Household,
-) {
-  require drive_alike(car, home, twin, neighbor)
-  claim if car.consumption <= twin.consumption {
-    costs.kwh(mild, winter, home.years_kept, car, home)
-      <= costs.kwh(mild, winter, home.years_kept, twin, neighbor)
-  }
+  claim dollars_lost(car, home) == dollars_lost(car, neighbor)
+  claim fuel_burned(car, home) == fuel_burned(twin, neighbor)
+  claim energy_drawn(car, home) == energy_drawn(twin, neighbor)
 }
 
 // What each step of one of the household's steady inputs adds to a car's total.
 spec fn slope(car: Car, home: Household, field: HomeInput) -> Int {
   opaque
 
+  if field == :fuel_price { return fuel_burned(car, home) }
+  energy_drawn(car, home) * car.consumption * kwh_price_slope(home, field) * car.mpg
+}
+
+spec fn kwh_price_slope(home: Household, field: HomeInput) -> Int {
+  opaque
+
   match field {
-    :fuel_price => gallons_burned(car, home)
-    :home_price => kwh_charged(car, home) * home.home_share
-    :away_price => kwh_charged(car, home) * (100 - home.home_share)
-    else => kwh_charged(car, home) * (home.home_price - home.away_price)
+    :home_price => home.home_share
+    :away_price => 100 - home.home_share
+    :home_share => home.home_price - home.away_price
+    else => 0
   }
 }
 
-proof fn energy_is_straight(
+spec fn differ_only_in(field: HomeInput, home: Household, neighbor: Household) -> Bool {
+  every other: HomeInput { other == field or other.get(neighbor) == other.get(home) }
+}
+
+proof fn kwh_price_is_straight(home: Household, after: Household, field: HomeInput) {
+  require differ_only_in(field, home, after)
+  claim costs.kwh_price(after)
+    == costs.kwh_price(home) + (field.get(after) - field.get(home)) * kwh_price_slope(home, field)
+}
+
+proof fn energy_is_straight(car: Car, home: Household, after: Household, field: HomeInput) {
+  require field.is_steady and differ_only_in(field, home, after)
+
+  spec lost = dollars_lost(car, home)
+  spec fuel = fuel_burned(car, home)
+  spec energy = energy_drawn(car, home)
+  claim priced(lost, fuel, energy, car, after) - priced(lost, fuel, energy, car, home)
+    == (field.get(after) - field.get(home)) * slope(car, home, field)
+
+  kwh_price_is_straight(home, after, field)
+  prove priced(lost, fuel, energy, car, after) - priced(lost, fuel, energy, car, home)
+    == fuel * (after.fuel_price - home.fuel_price)
+      + energy * car.consumption * (costs.kwh_price(after) - costs.kwh_price(home)) * car.mpg
+}
+
+proof fn total_is_straight(car: Car, home: Household, after: Household, field: HomeInput) {
+  require field.is_steady and differ_only_in(field, home, after)
+  claim divisor(car, after) == divisor(car, home)
+  claim total(car, after) - total(car, home)
+    == (field.get(after) - field.get(home)) * slope(car, home, field)
+
+  same_amounts(car, home, car, after)
+  energy_is_straight(car, home, after, field)
+}
+
+spec fn shared_slope(rival: Car, car: Car, home: Household, field: HomeInput) -> Int {
+  opaque
+
+  slope(rival, home, field) * divisor(car, home) - slope(car, home, field) * divisor(rival, home)
+}
+
+proof fn lead_is_straight(
+  rival: Car,
   car: Car,
   home: Household,
-  before: Household,
   after: Household,
   field: HomeInput,
 ) {
-  require field.is_steady
-  require every other: HomeInput {
-    other == field or (other.get(before) == other.get(home) and other.get(after) == other.get(home))
-  }
+  require field.is_steady and differ_only_in(field, home, after)
+  claim lead_over(rival, car, after) - lead_over(rival, car, home)
+    == (field.get(after) - field.get(home)) * shared_slope(rival, car, home, field)
 
-  claim gallons_burned(car, home) * after.fuel_price
-      + kwh_charged(car, home) * costs.kwh_price(after)
-      - gallons_burned(car, home) * before.fuel_price
-      - kwh_charged(car, home) * costs.kwh_price(before)
-    == (field.get(after) - field.get(before)) * slope(car, home, field)
+  total_is_straight(car, home, after, field)
+  total_is_straight(rival, home, after, field)
 }
 
-proof fn same_amounts(car: Car, home: Household, neighbor: Household) {
-  require drive_alike(car, home, car, neighbor)
-  claim dollars_lost(car, home) == dollars_lost(car, neighbor)
-  claim gallons_burned(car, home) == gallons_burned(car, neighbor)
-  claim kwh_charged(car, home) == kwh_charged(car, neighbor)
-}
-
-proof fn total_is_straight(pair: Comparison, field: HomeInput, low: Int, high: Int, side: Side) {
+proof fn lead_follows_slopes(pair: Comparison, field: HomeInput, low: Int, high: Int) {
   require field.is_steady and field.low <= low <= high <= field.high
 
-  spec before = pair.having(:home(field), low).home
-  spec after = pair.having(:home(field), high).home
-  spec car = pair.car(side)
-  claim total(car, after) - total(car, before) == (high - low) * slope(car, pair.home, field)
+  spec before = pair.having(:home(field), low)
+  spec after = pair.having(:home(field), high)
+  spec per_step = shared_slope(pair.second, pair.first, pair.home, field)
+  spec rise = lead_of(after) - lead_of(before)
+  claim if per_step >= 0 { rise >= 0 } else { rise <= 0 }
 
-  same_amounts(car, pair.home, before)
-  same_amounts(car, pair.home, after)
-  energy_is_straight(car, pair.home, before, after, field)
+  // At both values the lead is a difference of totals, so the steeper total decides its direction.
+  lead_in_totals(before)
+  lead_in_totals(after)
+  lead_is_straight(pair.second, pair.first, pair.home, before.home, field)
+  lead_is_straight(pair.second, pair.first, pair.home, after.home, field)
+  prove rise == (high - low) * per_step
+  sign_of_product(high - low, per_step)
 }
 
-proof fn gap_follows_slopes(pair: Comparison, field: HomeInput, low: Int, high: Int) {
-  require field.is_steady and field.low <= low <= high <= field.high
-
-  spec rise = pair.having(:home(field), high).gap() - pair.having(:home(field), low).gap()
-  spec is_rising = slope(pair.second, pair.home, field) >= slope(pair.first, pair.home, field)
-  claim if is_rising { rise >= 0 } else { rise <= 0 }
-
-  // At both values the gap is a difference of totals, so the steeper total decides its direction.
-  gap_in_totals(pair.having(:home(field), low))
-  gap_in_totals(pair.having(:home(field), high))
-  total_is_straight(pair, field, low, high, :first)
-  total_is_straight(pair, field, low, high, :second)
-  spec first = slope(pair.first, pair.home, field)
-  spec second = slope(pair.second, pair.home, field)
-  if is_rising {
-    mul_monotonic(first, second, high - low)
-  } else {
-    mul_monotonic(second, first, high - low)
-  }
-}
-
-proof fn better_car_costs_no_more(car: Car, twin: Car, home: Household) {
-  require drive_alike(car, home, twin, home)
-  require dollars_lost(car, home) <= dollars_lost(twin, home) and car.upkeep <= twin.upkeep
-  require car.mpg >= twin.mpg and car.consumption <= twin.consumption
-  claim total(car, home) <= total(twin, home)
-
-  thriftier_uses_no_more(car, home, twin, home)
+proof fn sign_of_product(steps: Int, per_step: Int) {
+  require steps >= 0
+  claim if per_step >= 0 { steps * per_step >= 0 } else { steps * per_step <= 0 }
 }
 
 proof fn loss_moves_one_way(pair: Comparison, side: Side, field: CarInput, low: Int, high: Int) {
@@ -250,25 +281,101 @@ proof fn loss_moves_one_way(pair: Comparison, side: Side, field: CarInput, low: 
   if low < high { loss_moves_one_way(pair, side, field, low, high - 1) }
 }
 
-proof fn gap_follows_one_car(pair: Comparison, side: Side, field: CarInput, low: Int, high: Int) {
+// What each step of one of a car's steady inputs adds to its total. For its price and its resale
+// value, a step is a dollar more or less that it loses.
+spec fn car_slope(car: Car, home: Household, field: CarInput) -> Int {
+  opaque
+
+  per_upkeep = home.years_kept * (costs.per_dollar / 10)
+  charging = energy_drawn(car, home) * costs.kwh_price(home)
+  match field {
+    :price => costs.per_dollar * divisor(car, home)
+    :resale => -costs.per_dollar * divisor(car, home)
+    :upkeep => per_upkeep * divisor(car, home)
+    :consumption => charging * car.mpg
+    else => {
+      fixed = dollars_lost(car, home) * costs.per_dollar + car.upkeep * per_upkeep
+      fixed * (100 - home.winter_loss) + charging * car.consumption
+    }
+  }
+}
+
+// What such a step adds to the car's divisor.
+spec fn divisor_slope(home: Household, field: CarInput) -> Int {
+  opaque
+
+  if field == :mpg { 100 - home.winter_loss } else { 0 }
+}
+
+// What such a step adds to the car's lead.
+spec fn own_slope(rival: Car, car: Car, home: Household, field: CarInput) -> Int {
+  opaque
+
+  total(rival, home) * divisor_slope(home, field)
+    - car_slope(car, home, field) * divisor(rival, home)
+}
+
+spec fn steps_between(before: Car, after: Car, home: Household, field: CarInput) -> Int {
+  match field {
+    :price => dollars_lost(after, home) - dollars_lost(before, home)
+    :resale => dollars_lost(before, home) - dollars_lost(after, home)
+    else => field.get(after) - field.get(before)
+  }
+}
+
+spec fn are_twins_but_for(field: CarInput, car: Car, twin: Car) -> Bool {
+  twin.plugs_in == car.plugs_in
+    and every other: CarInput { other == field or other.get(twin) == other.get(car) }
+}
+
+proof fn own_total_is_straight(car: Car, twin: Car, home: Household, field: CarInput) {
+  require field.is_steady and are_twins_but_for(field, car, twin)
+
+  spec steps = steps_between(car, twin, home, field)
+  claim divisor(twin, home) - divisor(car, home) == steps * divisor_slope(home, field)
+  claim total(twin, home) - total(car, home) == steps * car_slope(car, home, field)
+
+  same_amounts(car, home, twin, home)
+  spec fuel = fuel_burned(car, home)
+  spec energy = energy_drawn(car, home)
+  prove field is :price | :resale or dollars_lost(twin, home) == dollars_lost(car, home)
+  prove priced(dollars_lost(twin, home), fuel, energy, twin, home)
+        - priced(dollars_lost(car, home), fuel, energy, car, home)
+      == steps * car_slope(car, home, field) by {
+    cases field
+  }
+}
+
+proof fn own_lead_is_straight(rival: Car, car: Car, twin: Car, home: Household, field: CarInput) {
+  require field.is_steady and are_twins_but_for(field, car, twin)
+  claim lead_over(rival, twin, home) - lead_over(rival, car, home)
+    == steps_between(car, twin, home, field) * own_slope(rival, car, home, field)
+
+  own_total_is_straight(car, twin, home, field)
+}
+
+proof fn lead_follows_one_car(pair: Comparison, side: Side, field: CarInput, low: Int, high: Int) {
   require field.is_steady and has_steady_resale_curve(pair, :car(side, field))
   require field.low <= low <= high <= field.high
 
   spec before = pair.having(:car(side, field), low)
   spec after = pair.having(:car(side, field), high)
-  spec is_more_better = field is :resale | :mpg
-  spec rise = after.gap() - before.gap()
-  claim if is_more_better == (side == :first) { rise >= 0 } else { rise <= 0 }
+  spec rival = pair.car(side.other())
+  spec per_step = own_slope(rival, pair.car(side), pair.home, field)
+  spec rise = lead_of(after) - lead_of(before)
+  claim if (per_step >= 0) == (side == :first) { rise >= 0 } else { rise <= 0 }
 
-  // At both values the gap is a difference of totals, and only this car's moves.
-  gap_in_totals(before)
-  gap_in_totals(after)
+  // At both values the lead is a difference of totals, and only this car's moves.
+  lead_in_totals(before)
+  lead_in_totals(after)
   loss_moves_one_way(pair, side, field, low, high)
-  if is_more_better {
-    better_car_costs_no_more(after.car(side), before.car(side), pair.home)
-  } else {
-    better_car_costs_no_more(before.car(side), after.car(side), pair.home)
-  }
+  own_lead_is_straight(rival, pair.car(side), before.car(side), pair.home, field)
+  own_lead_is_straight(rival, pair.car(side), after.car(side), pair.home, field)
+  spec steps = steps_between(before.car(side), after.car(side), pair.home, field)
+  prove lead_over(rival, after.car(side), pair.home) - lead_over(rival, before.car(side), pair.home)
+    == steps * per_step
+  prove rise == if side == :first { steps * per_step } else { -steps * per_step }
+  sign_of_product(steps, per_step)
 }
 
 // The proofs about values that the solver skips need to know that those have a cost too.

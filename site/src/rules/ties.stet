@@ -15,7 +15,7 @@ pub data Tie { from: Int, to: Int, is_exact: Bool }
 
 pub data Solution { input: Input, zones: List<Zone>, ties: List<Tie> }
 
-pub fn gap_at(pair: Comparison, input: Input, value: Int) -> Int {
+pub fn gap_at(pair: Comparison, input: Input, value: Int) -> i128 {
   require input.allows(value)
   claim never panics
   claim (result > 0) == (cheaper_at(pair, input, value) == :first)

@@ -19,7 +19,7 @@ proof fn lead_changes_once(pair: Comparison, input: Input, low: Int, middle: Int
   claim if between is not none and between != at_low { at_high == between }
   claim if at_low == at_high { between == at_low }
 
-  steady.gap_moves_one_way(pair, input, low, middle, high)
+  steady.lead_moves_one_way(pair, input, low, middle, high)
 }
 
 proof fn halving_skips_no_change(pair: Comparison, input: Input, from: Int, to: Int) {

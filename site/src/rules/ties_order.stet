@@ -90,10 +90,13 @@ proof fn same_ties_from(pair: Comparison, input: Input, from: Int) {
 proof fn same_saving(pair: Comparison, input: Input, value: Int) {
   require input.allows(value)
   claim gap_at(pair.swapped(), input.swapped(), value) == -gap_at(pair, input, value)
+  claim gap_at(pair.swapped(), input.swapped(), value).abs() == gap_at(pair, input, value).abs()
   claim cheaper_at(pair.swapped(), input.swapped(), value)
     == cheaper_at(pair, input, value)?.other()
 
   prove pair.swapped().having(input.swapped(), value) == pair.having(input, value).swapped()
+
+  comparison.order_changes_no_cost(pair.having(input, value), :first, 0)
 }
 
 pub proof fn order_changes_no_solution(pair: Comparison, input: Input) {
