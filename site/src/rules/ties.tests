@@ -101,6 +101,17 @@ test "cars that cost the same for each mile are level at every length of commute
   expect solve(pair, :home(:commute_miles)).ties == [Tie { from: 0, to: 200, is_exact: true }]
 }
 
+// By a separate floating-point model, the costs cross at 7.93 and 11.33 years, and are within a
+// dollar or so in between.
+test "costs that cross slowly tie just where they cross" {
+  pair = Comparison {
+    home: Household { fuel_price: 300, home_price: 285 },
+    second: Car { ..example_plug_in, price: 31_500, resale: 17_400 },
+  }
+
+  expect solve(pair, :home(:years_kept)).ties == [between(79), between(113)]
+}
+
 // The ties in the next two tests come from a separate floating-point model. Halving finds none of
 // them.
 test "a dear hybrid that holds its value costs more only from 5 to 9.4 years" {
