@@ -31,6 +31,11 @@ test "energy costs match a model that drives every day" (car: Car, home: Househo
   expect is_close(found, found.fuel + found.electricity, (fuel + charging) * F64(age) / 10.0)
 }
 
+test "lost value matches a model that ages the car in steps" (car: Car, home: Household, age: Age) {
+  found = costs_at(age, car, home)
+  expect is_close(found, found.lost_value, slow_model.lost_dollars(age, car, home))
+}
+
 fn is_close(found: Costs, amount: Money, dollars: F64) -> Bool {
   (F64(amount) / F64(found.divisor) / 1e11 - dollars).abs() < 0.001
 }

@@ -53,3 +53,13 @@ pub fn Year.charging_dollars(self, home: Household) -> F64 {
   at_home = @kwh * F64(home.home_share) / 100.0
   (at_home * F64(home.home_price) + (@kwh - at_home) * F64(home.away_price)) / 1000.0
 }
+
+// Takes the same share off the car's value for each tenth of a year.
+pub fn lost_dollars(age: Int, car: Car, home: Household) -> F64 {
+  if car.resale >= car.price { return 0.0 }
+  share_kept = (F64(car.resale) / F64(car.price)).pow(0.1 / F64(home.resale_year))
+  var value = F64(car.price)
+  for _ in 0..age { value *= share_kept }
+
+  F64(car.price) - value
+}

@@ -112,6 +112,23 @@ test "costs that cross slowly tie just where they cross" {
   expect solve(pair, :home(:years_kept)).ties == [between(79), between(113)]
 }
 
+// The gap is a straight line and two curves of steady decay, and starts from zero. Such a sum can
+// come back to zero only twice.
+test "however close two cars are, the years have at most two ties" (
+  more_price: i8,
+  more_resale: i8,
+  more_upkeep: i8,
+) {
+  rival = Car {
+    ..example_gasoline,
+    price: example_gasoline.price + more_price,
+    resale: example_gasoline.resale + more_resale,
+    upkeep: example_gasoline.upkeep + more_upkeep / 8,
+  }
+
+  expect solve(Comparison { second: rival }, :home(:years_kept)).ties.size <= 2
+}
+
 // The ties in the next two tests come from a separate floating-point model. Halving finds none of
 // them.
 test "a dear hybrid that holds its value costs more only from 5 to 9.4 years" {
