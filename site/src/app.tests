@@ -5,13 +5,13 @@ import ./rules/comparison { Comparison }
 
 with test_tabs
 
-const example_headline = "Plug-in hybrid saves $2,550 over 10 years"
+const example_headline = "Plug-in hybrid saves $2,551 over 10 years"
 
 test "the first screen has the example's verdict and both bills" {
   tab = open_tab("/")
   expect tab.texts(css("#verdict h2")) == [example_headline]
-  expect tab.texts(css("#verdict .total")) == ["$47,706", "$45,156"]
-  expect tab.texts(css("#verdict .paint-orange dd")) == ["$21,677", "$9,000", "$17,029", "$0"]
+  expect tab.texts(css("#verdict .total")) == ["$47,707", "$45,156"]
+  expect tab.texts(css("#verdict .paint-orange dd")) == ["$21,677", "$9,000", "$17,030", "$0"]
   expect tab.texts(css("#verdict .paint-teal dd")) == ["$27,360", "$9,000", "$2,426", "$6,370"]
   expect tab.texts(css("#verdict small"))
     == ["Bought for $31,000, and sold for $9,323", "Bought for $37,500, and sold for $10,140"]

@@ -12,7 +12,7 @@ test "swapping the cars moves their columns, and changes no figure or drawing" {
 
   tab.click("Swap cars")
   expect tab.texts(css("#verdict h3 b")) == ["Plug-in hybrid", "Gasoline car"]
-  expect tab.texts(css("#verdict .total")) == ["$45,156", "$47,706"]
+  expect tab.texts(css("#verdict .total")) == ["$45,156", "$47,707"]
   expect tab.texts(figures) == texts
   expect lines.map(line => tab.attribute(css(line), "points")) == drawings
 }

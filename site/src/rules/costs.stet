@@ -1,5 +1,5 @@
 // What one car costs. Nothing here sees the other car, or knows which of them comes first.
-import ./car { Car, Price }
+import ./car { Car }
 import ./driving { YearlyDistance }
 import ./household { Age, Household }
 
@@ -60,7 +60,7 @@ pub fn costs_at(age: Age, car: Car, home: Household) -> Costs {
   spec dollar = per_dollar * result.divisor
   claim result.divisor == car.mpg * kept_in_winter
   claim car.plugs_in or result.electricity == 0
-  claim result.lost_value + value_at(age, car, home) * dollar == car.price * dollar
+  claim result.lost_value + value_at(age, car, home) * result.divisor == car.price * dollar
   claim result.upkeep * 10 == car.upkeep * age * dollar
 
   // It pays for just the miles that the page shows, and no rounding can choose the cheaper car.
@@ -83,7 +83,7 @@ pub fn costs_at(age: Age, car: Car, home: Household) -> Costs {
   winter = driving.split_season(car, home, :winter)
   divisor = car.mpg * (100 - home.winter_loss)
   Costs {
-    lost_value: i128(car.price - value_at(age, car, home)) * per_dollar * divisor,
+    lost_value: i128(car.price * per_dollar - value_at(age, car, home)) * divisor,
     upkeep: i128(car.upkeep * age * divisor) * (per_dollar / 10),
     fuel: fuel_cost(mild.fuel + winter.fuel, age, home),
     electricity: charging_cost(mild.electric, winter.electric, age, car, home),
@@ -92,16 +92,20 @@ pub fn costs_at(age: Age, car: Car, home: Household) -> Costs {
 }
 
 // A car loses the same share of its value each year, at the rate that leaves its resale value in
-// the resale year. It never gains value.
-pub fn value_at(age: Age, car: Car, home: Household) -> Price {
+// the resale year. It never gains value. The result is in parts of a dollar.
+pub fn value_at(age: Age, car: Car, home: Household) -> Int {
   claim never panics
   claim terminates
-  claim result <= car.price
+  claim 0 <= result <= car.price * per_dollar
 
-  if car.resale >= car.price { return car.price }
+  if car.resale >= car.price { return car.price * per_dollar }
+
+  // Billionths are coarse enough to drop a float's error, so that a resale value comes back
+  // exactly.
+  billionths = car.price * 1_000_000_000
   share_kept = F64(car.resale) / F64(car.price)
-  value = F64(car.price) * share_kept.pow(F64(age) / F64(home.resale_year * 10))
-  value.round().to_int_clamped(0, car.price)
+  value = F64(billionths) * share_kept.pow(F64(age) / F64(home.resale_year * 10))
+  value.round().to_int_clamped(0, billionths) * (per_dollar / 1_000_000_000)
 }
 
 // This and `charging_cost` are over the divisor of Costs, which does their dividing.

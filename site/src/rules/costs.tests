@@ -1,10 +1,11 @@
 import ./car { example_gasoline, example_plug_in }
 import ./slow_model
 
-// 13,245 miles at 28 mpg and $3.60 cost $1,702.93 a year. The car is worth 17,000² / 31,000.
+// 13,245 miles at 28 mpg and $3.60 cost $1,702.93 a year. The car is worth 17,000² / 31,000. The
+// total is $47,706.71, and the fuel is rounded up so that the lines add up.
 test "ten years of the gasoline car" {
   expect costs_at(100, example_gasoline, Household {}).bill()
-    == Bill { lost_value: 21_677, upkeep: 9000, fuel: 17_029, electricity: 0, total: 47_706 }
+    == Bill { lost_value: 21_677, upkeep: 9000, fuel: 17_030, electricity: 0, total: 47_707 }
 }
 
 // 2,560.5 miles at 38 mpg cost $242.57 a year. (7,386 + 3,298.5 / 0.75) × 0.34 kWh at 15.9¢ cost
@@ -18,8 +19,8 @@ test "a car starts at its price, and is worth its resale value in the resale yea
   car: Car,
   home: Household,
 ) {
-  expect value_at(0, car, home) == car.price
-  expect value_at(home.resale_year * 10, car, home) == min(car.resale, car.price)
+  expect value_at(0, car, home) == car.price * per_dollar
+  expect value_at(home.resale_year * 10, car, home) == min(car.resale, car.price) * per_dollar
 }
 
 test "energy costs match a model that drives every day" (car: Car, home: Household, age: Age) {

@@ -18,10 +18,10 @@ fn loses_steadily_at(value: Int, field: CarInput, car: Car, home: Household) -> 
   claim terminates
 
   match field {
-    :price => dollars_lost(Car { ..car, price: value }, home)
-      <= dollars_lost(Car { ..car, price: value + 1 }, home)
-    :resale => dollars_lost(Car { ..car, resale: value }, home)
-      >= dollars_lost(Car { ..car, resale: value + 1 }, home)
+    :price => value_lost(Car { ..car, price: value }, home)
+      <= value_lost(Car { ..car, price: value + 1 }, home)
+    :resale => value_lost(Car { ..car, resale: value }, home)
+      >= value_lost(Car { ..car, resale: value + 1 }, home)
     else => true
   }
 }
@@ -69,15 +69,13 @@ pub proof fn lead_moves_one_way(pair: Comparison, input: Input, low: Int, middle
 spec fn total(car: Car, home: Household) -> Int {
   opaque
 
-  priced(dollars_lost(car, home), fuel_burned(car, home), energy_drawn(car, home), car, home)
+  priced(value_lost(car, home), fuel_burned(car, home), energy_drawn(car, home), car, home)
 }
 
 spec fn priced(lost: Int, fuel: Int, energy: Int, car: Car, home: Household) -> Int {
   opaque
 
-  (lost * costs.per_dollar + car.upkeep * home.years_kept * (costs.per_dollar / 10)) * divisor(
-    car, home,
-  )
+  (lost + car.upkeep * home.years_kept * (costs.per_dollar / 10)) * divisor(car, home)
     + fuel * home.fuel_price
     + energy * car.consumption * costs.kwh_price(home) * car.mpg
 }
@@ -88,11 +86,11 @@ spec fn divisor(car: Car, home: Household) -> Int {
   car.mpg * (100 - home.winter_loss)
 }
 
-fn dollars_lost(car: Car, home: Household) -> Int {
+fn value_lost(car: Car, home: Household) -> Int {
   claim never panics
   claim terminates
 
-  car.price - costs.value_at(home.years_kept, car, home)
+  car.price * costs.per_dollar - costs.value_at(home.years_kept, car, home)
 }
 
 spec fn fuel_burned(car: Car, home: Household) -> Int {
@@ -119,7 +117,7 @@ proof fn costs_in_amounts(car: Car, home: Household) {
   spec winter = driving.split_season(car, home, :winter)
   prove driving.split_year(car, home).fuel == mild.fuel + winter.fuel
   prove parts.fuel == costs.fuel_cost(driving.split_year(car, home).fuel, home.years_kept, home)
-  prove parts.lost_value == dollars_lost(car, home) * costs.per_dollar * divisor(car, home)
+  prove parts.lost_value == value_lost(car, home) * divisor(car, home)
   prove parts.upkeep == car.upkeep * home.years_kept * (costs.per_dollar / 10) * divisor(car, home)
   prove parts.fuel == fuel_burned(car, home) * home.fuel_price
   prove parts.electricity
@@ -162,7 +160,7 @@ spec fn drive_alike(car: Car, home: Household, twin: Car, neighbor: Household) -
 
 proof fn same_amounts(car: Car, home: Household, twin: Car, neighbor: Household) {
   require drive_alike(car, home, twin, neighbor)
-  claim dollars_lost(car, home) == dollars_lost(car, neighbor)
+  claim value_lost(car, home) == value_lost(car, neighbor)
   claim fuel_burned(car, home) == fuel_burned(twin, neighbor)
   claim energy_drawn(car, home) == energy_drawn(twin, neighbor)
 }
@@ -199,7 +197,7 @@ proof fn kwh_price_is_straight(home: Household, after: Household, field: HomeInp
 proof fn energy_is_straight(car: Car, home: Household, after: Household, field: HomeInput) {
   require field.is_steady and differ_only_in(field, home, after)
 
-  spec lost = dollars_lost(car, home)
+  spec lost = value_lost(car, home)
   spec fuel = fuel_burned(car, home)
   spec energy = energy_drawn(car, home)
   claim priced(lost, fuel, energy, car, after) - priced(lost, fuel, energy, car, home)
@@ -270,8 +268,8 @@ proof fn loss_moves_one_way(pair: Comparison, side: Side, field: CarInput, low: 
   require field.low <= low <= high <= field.high
   decreases high - low
 
-  spec before = dollars_lost(pair.having(:car(side, field), low).car(side), pair.home)
-  spec after = dollars_lost(pair.having(:car(side, field), high).car(side), pair.home)
+  spec before = value_lost(pair.having(:car(side, field), low).car(side), pair.home)
+  spec after = value_lost(pair.having(:car(side, field), high).car(side), pair.home)
   claim match field {
     :price => before <= after
     :resale => before >= after
@@ -282,19 +280,19 @@ proof fn loss_moves_one_way(pair: Comparison, side: Side, field: CarInput, low: 
 }
 
 // What each step of one of a car's steady inputs adds to its total. For its price and its resale
-// value, a step is a dollar more or less that it loses.
+// value, a step is one part of a dollar more or less that it loses.
 spec fn car_slope(car: Car, home: Household, field: CarInput) -> Int {
   opaque
 
   per_upkeep = home.years_kept * (costs.per_dollar / 10)
   charging = energy_drawn(car, home) * costs.kwh_price(home)
   match field {
-    :price => costs.per_dollar * divisor(car, home)
-    :resale => -costs.per_dollar * divisor(car, home)
+    :price => divisor(car, home)
+    :resale => -divisor(car, home)
     :upkeep => per_upkeep * divisor(car, home)
     :consumption => charging * car.mpg
     else => {
-      fixed = dollars_lost(car, home) * costs.per_dollar + car.upkeep * per_upkeep
+      fixed = value_lost(car, home) + car.upkeep * per_upkeep
       fixed * (100 - home.winter_loss) + charging * car.consumption
     }
   }
@@ -317,8 +315,8 @@ spec fn own_slope(rival: Car, car: Car, home: Household, field: CarInput) -> Int
 
 spec fn steps_between(before: Car, after: Car, home: Household, field: CarInput) -> Int {
   match field {
-    :price => dollars_lost(after, home) - dollars_lost(before, home)
-    :resale => dollars_lost(before, home) - dollars_lost(after, home)
+    :price => value_lost(after, home) - value_lost(before, home)
+    :resale => value_lost(before, home) - value_lost(after, home)
     else => field.get(after) - field.get(before)
   }
 }
@@ -338,9 +336,9 @@ proof fn own_total_is_straight(car: Car, twin: Car, home: Household, field: CarI
   same_amounts(car, home, twin, home)
   spec fuel = fuel_burned(car, home)
   spec energy = energy_drawn(car, home)
-  prove field is :price | :resale or dollars_lost(twin, home) == dollars_lost(car, home)
-  prove priced(dollars_lost(twin, home), fuel, energy, twin, home)
-        - priced(dollars_lost(car, home), fuel, energy, car, home)
+  prove field is :price | :resale or value_lost(twin, home) == value_lost(car, home)
+  prove priced(value_lost(twin, home), fuel, energy, twin, home)
+        - priced(value_lost(car, home), fuel, energy, car, home)
       == steps * car_slope(car, home, field) by {
     cases field
   }

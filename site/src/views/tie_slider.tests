@@ -16,13 +16,13 @@ test "every input shows its tie, or says that its range has none" {
   ]
   tab.click("Energy")
   expect tab.texts(css(".entry .ties")) == [
-    "Tie near $2.97/gal", "Tie near 20.1¢/kWh", "Tie near 105.6¢/kWh", "Tie near 68%",
+    "Tie near $2.97/gal", "Tie near 20.1¢/kWh", "Tie near 105.7¢/kWh", "Tie near 68%",
     "No tie from 0 to 80%", "No tie from 0 to 12 months",
   ]
   tab.click("Cars")
   expect tab.texts(css(".entry .ties")) == [
     "Tie near 4.6 years", "No tie from 1 to 20 years", "Tie near $29,069", "Tie near $19,185",
-    "Tie near $645", "Tie near 32.9 mpg", "Tie near $39,530", "Tie near $16,871", "Tie near $1,155",
+    "Tie near $645", "Tie near 32.9 mpg", "Tie near $39,530", "Tie near $16,870", "Tie near $1,155",
     "Tie near 18.5 mpg", "Tie near 10 miles", "Tie near 47.6 kWh",
   ]
 }
@@ -41,7 +41,15 @@ test "pressing a tie moves the input there, even from a half-typed entry" {
   tab.type("Gasoline car: Yearly upkeep", "12")
   tab.click("Tie near $645")
   expect tab.value("Gasoline car: Yearly upkeep") == "645"
-  expect tab.texts(css("#verdict h2")) == ["Plug-in hybrid saves less than $1 over 10 years"]
+  expect tab.texts(css("#verdict h2")) == ["Plug-in hybrid saves $1 over 10 years"]
+}
+
+// The totals are $47,706.71 and $47,706.89.
+test "a saving that doesn't show in the totals is less than $1" {
+  tab = open_tab("/")
+  tab.click("Cars")
+  tab.click("Tie near $39,530")
+  expect tab.texts(css("#verdict h2")) == ["Gasoline car saves less than $1 over 10 years"]
 }
 
 test "both ties in the years are shown, each by its nearer end, and color the slider" {

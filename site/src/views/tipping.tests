@@ -40,7 +40,7 @@ test "pointing reads off a saving, which isn't carried over to another input" {
   tab.point_at(css("#tipping .chart"), tab.bounding_box(css("#tipping .chart")).width / 5.0, 50.0)
   expect tab.texts(css(".caption")) == ["At $2.00/gal: Gasoline car saves $3,940 over 10 years"]
   tab.press_in("Solve for Share charged at home", "enter")
-  expect tab.texts(css(".caption")) == ["At 90%: Plug-in hybrid saves $2,550 over 10 years"]
+  expect tab.texts(css(".caption")) == ["At 90%: Plug-in hybrid saves $2,551 over 10 years"]
 }
 
 test "solving for a battery that's then taken away falls back to the commute" {

@@ -1,6 +1,5 @@
 // Which car is cheaper, and where each one's money goes.
 import ../rules/comparison { Comparison }
-import ../rules/costs
 import ../rules/inputs { Side }
 import ../state
 import ../words/labels { Unit }
@@ -32,9 +31,9 @@ pub view Headline(pair: Comparison) {
 fn total_of(pair: Comparison, side: Side) -> Int { pair.costs(side).bill().total }
 
 view CarBill(side: Side) {
-  (car, home) = (state.pair.car(side), state.pair.home)
-  sold_for = costs.value_at(home.years_kept, car, home)
+  car = state.pair.car(side)
   bill = state.pair.costs(side).bill()
+  sold_for = car.price - bill.lost_value
   lines = [
     ("Lost value", bill.lost_value),
     ("Upkeep", bill.upkeep),

@@ -2,7 +2,7 @@ import test_tabs { css, open_tab }
 
 with test_tabs
 
-// The plot is 15 years wide and $80,000 high, so $47,706 is 40.37% of the way down.
+// The plot is 15 years wide and $80,000 high, so $47,707 is 40.37% of the way down.
 test "each car's line passes through its totals" {
   tab = open_tab("/")
   expect tab.texts(css("#years .level")) == ["$0", "$20k", "$40k", "$60k", "$80k"]
@@ -24,7 +24,7 @@ test "the tie is marked at 4.6 years, and pointing reads off any year" {
     == ["If you sell after 3 years: Gasoline car $17,191 Plug-in hybrid $17,509"]
   tab.hover(css("h1"))
   expect tab.texts(css("#years .readout"))
-    == ["If you sell after 10 years: Gasoline car $47,706 Plug-in hybrid $45,156"]
+    == ["If you sell after 10 years: Gasoline car $47,707 Plug-in hybrid $45,156"]
 }
 
 test "the table has both totals for each of twenty years" {
@@ -33,7 +33,7 @@ test "the table has both totals for each of twenty years" {
   cells = tab.texts(css("#years td"))
   expect cells.size == 80
   expect cells[..4] == ["1 year", "$6,113", "$6,377", "$264"]
-  expect cells[36..40] == ["10 years", "$47,706", "$45,156", "$2,550"]
+  expect cells[36..40] == ["10 years", "$47,707", "$45,156", "$2,551"]
 }
 
 test "the sale is marked where it happens, and the gap is shaded for the cheaper car" {
