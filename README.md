@@ -43,7 +43,7 @@ The rules are in site/src/rules. These are proved for all allowed inputs, of cal
 - In winter a full battery costs the same and covers fewer miles. Fuel economy doesn't change.
 - Resale values are for an age that you choose, five years at first. A car loses the same share of its value each year, so the years can be solved for a tie too. A resale value above the price counts as the price.
 - A tie moves one input alone. So solving for a price leaves that car's resale value as it is.
-- Inputs move in steps, such as a mile or a cent, and finer entries are rounded. An entry outside the range is refused. The ranges are in rules/inputs.stet.
+- Inputs move in steps, such as a mile or a cent, and finer entries are rounded. An entry is refused if it's outside the range, or has a $ or a % that isn't its field's. The ranges are in rules/inputs.stet.
 - Fuel and electricity are compared as exact fractions, and rounded only to be shown. A sale price is worked out to a billionth of a dollar.
 - Units are American, and there's no inflation or interest.
 

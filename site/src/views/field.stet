@@ -3,7 +3,6 @@ import widgets/toasts
 import ../rules/inputs { Input }
 import ../state
 import ../words/labels
-import ../words/numbers
 import ./tie_slider { TieLinks, TieSlider }
 
 // What's being typed, what it reads as if it's allowed, and the value from before the typing began.
@@ -13,7 +12,7 @@ data Draft { text: Text, typed: Int?, value_before: Int }
 fn Draft.value(self) -> Int { @typed else @value_before }
 
 fn read_entry(text: Str, input: Input) -> Int? {
-  number = try numbers.parse(text, labels.unit(input).places)
+  number = try labels.unit(input).parse(text)
   if input.allows(number) { number } else { none }
 }
 

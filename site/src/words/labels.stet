@@ -27,6 +27,12 @@ pub fn Unit.digits(self, value: Int) -> Text {
   if self == :per_gallon { numbers.fixed(value, @places) } else { numbers.trimmed(value, @places) }
 }
 
+// Reads what's typed in a field. Another unit's sign is refused, since $0.13 isn't 0.13¢.
+pub fn Unit.parse(self, text: Str) -> Int? {
+  entry = text.trim().strip_prefix(@prefix) else text.trim()
+  numbers.parse(if self == :percent { entry.strip_suffix("%") else entry } else { entry }, @places)
+}
+
 // A value as it's written in a sentence.
 pub fn Unit.show(self, value: Int) -> Text {
   digits = @digits(value)

@@ -4,6 +4,11 @@ test "a value is shown with its unit" {
   expect Unit.dollars.show(31_000) == "$31,000"
 }
 
+test "a value can be typed with its unit's sign" {
+  expect Unit.dollars.parse(" $31,000 ") == 31_000
+  expect Unit.percent.parse("90%") == 90
+}
+
 test "two cars with one name are told apart, in either order" {
   var pair = Comparison {}
   pair.first.plugs_in = true

@@ -23,10 +23,9 @@ pub fn short_dollars(amount: Int) -> Text {
 // A distance is never rounded, so the miles that are shown add up exactly.
 pub fn miles(distance: Int) -> Text { trimmed(distance, 2) }
 
-// Reads "31,000", "$3.5" or ".75". Extra decimals are rounded, since fuel is sold at $3.599.
+// Reads "31,000", "3.5" or ".75". Extra decimals are rounded, since fuel is sold at $3.599.
 pub fn parse(text: Str, places: Int) -> Int? {
-  bare = text.trim().strip_prefix("$") else text.trim().strip_suffix("%") else text.trim()
-  (before_point, after_point) = bare.cut('.')
+  (before_point, after_point) = text.cut('.')
   whole = try without_commas(before_point)
   fraction = after_point else ""
   if whole.is_empty() and fraction.is_empty() { return none }
@@ -37,8 +36,9 @@ pub fn parse(text: Str, places: Int) -> Int? {
   with_extra_place / 10 + if with_extra_place % 10 >= 5 { 1 } else { 0 }
 }
 
-// A comma has to mark thousands, so that "3,5" isn't taken for 35.
+// A comma has to mark thousands, so that "3,5" isn't taken for 35, or "0,115" for 115.
 fn without_commas(text: Str) -> Text? {
   groups = text.split(',').list()
+  if groups.size > 1 and (groups[0].is_empty() or groups[0].starts_with("0")) { return none }
   if groups[1..].all(group => group.size == 3) { groups.join("") } else { none }
 }
