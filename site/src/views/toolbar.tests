@@ -46,3 +46,13 @@ test "a damaged link says so" {
   tab.click("OK")
   expect not tab.is_visible(notice)
 }
+
+// The site may be in any folder of its host. A test can't serve it from one, so this stands in.
+test "leaving a link keeps the rest of the page's address" {
+  page = "/index.html?from=mail"
+  whole = link.write(Comparison {})
+  (fragment, button) = each((whole, "Keep it as mine"), (whole, "Go to my own"), ("damaged", "OK"))
+  tab = open_tab("{page}#{fragment}")
+  tab.click(button)
+  expect tab.address() == page
+}
