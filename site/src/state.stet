@@ -46,7 +46,7 @@ pub fn keep_shared() {
 
 pub fn close_shared() {
   if @shared.take() is not none { forget_steps() }
-  router.replace("/")
+  router.replace("#")
 }
 
 pub fn set(input: Input, value: Int) { change(it => it = it.having(input, value)) }
