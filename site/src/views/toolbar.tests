@@ -56,3 +56,16 @@ test "leaving a link keeps the rest of the page's address" {
   tab.click(button)
   expect tab.address() == page
 }
+
+test "changes to a link's comparison outlast a reload, and a look at one's own" {
+  tab = open_tab(link_with_commute(80))
+  tab.type("Daily commute", "90")
+  if each(true, false) {
+    tab.reload()
+  } else {
+    tab.click("Go to my own")
+    tab.back()
+  }
+
+  expect tab.value("Daily commute") == "90" and tab.is_visible("Keep it as mine")
+}
