@@ -1,0 +1,43 @@
+// Drives the page through generated sessions, beside a model of what the person has entered.
+import test_tabs { open_tab }
+import ./link
+import ./rules/comparison { Comparison }
+import ./rules/household { Household }
+
+type Miles = Int where 0 <= it <= 200
+type Step = enter(Miles) | open_link(Miles) | keep | look_at_own | go_to_own | reload
+
+test "what was entered is still there, whatever is done in between" (steps: [Step; 6])
+    with test_tabs {
+  set_time_limit(120s)
+  tab = open_tab("/")
+  var own = 36, linked: Int? = none
+  for step in steps {
+    match step {
+      :enter(miles) => {
+        tab.type("Daily commute slider", "{miles}")
+        if linked is none { own = miles } else { linked = miles }
+      }
+      :open_link(miles) => {
+        tab.visit("/#{link.write(Comparison { home: Household { commute_miles: miles } })}")
+        linked = miles
+      }
+      :keep => {
+        own = linked.take() else continue
+        tab.click("Keep it as mine")
+      }
+      :look_at_own | :go_to_own => {
+        if linked is none { continue }
+        tab.click("Go to my own")
+        expect tab.value("Daily commute") == "{own}"
+        if step == :look_at_own { tab.back() } else { linked = none }
+      }
+      :reload => tab.reload()
+    }
+
+    expect tab.value("Daily commute") == "{linked else own}"
+    expect tab.is_visible("Keep it as mine") == (linked is not none)
+  }
+
+  expect open_tab("/").value("Daily commute") == "{own}"
+}
