@@ -15,7 +15,7 @@ Replace the example's numbers under **Driving**, **Energy** and **Cars**. Either
 - **Where the answer changes** solves any input for a tie, and draws the saving across its range. An input can have more than one tie.
 - **Total cost over the years** shows what each car would have cost if you sold it at any age. Point at either chart to read it.
 - **Battery first, then fuel** splits each kind of day into electric and fuel miles, for winter and for the rest of the year.
-- Your numbers are saved in the browser. **Copy link** shares them, and opening a link leaves the saved ones alone unless you keep it.
+- Your numbers are saved in the browser. **Copy link** shares them, and opening a link leaves the saved ones alone unless you keep it. Changes to a link's numbers stay in the address, so they outlast a reload, and Back returns to them.
 
 ## The rules
 

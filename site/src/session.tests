@@ -1,24 +1,25 @@
 // Drives the page through generated sessions, beside a model of what the person has entered.
+import random
 import test_tabs { open_tab }
 import ./link
 import ./rules/comparison { Comparison }
 import ./rules/household { Household }
 
-type Miles = Int where 0 <= it <= 200
-type Step = enter(Miles) | open_link(Miles) | keep | look_at_own | go_to_own | reload
+type Step = enter | open_link | keep | look_at_own | go_to_own | reload
 
-test "what was entered is still there, whatever is done in between" (steps: [Step; 6])
-    with test_tabs {
+test "what was entered is still there, whatever is done in between" with test_tabs {
   set_time_limit(120s)
+  var rng = random.new(each(1, 2, 3, 4))
   tab = open_tab("/")
   var own = 36, linked: Int? = none
-  for step in steps {
+  for _ in 0..50 {
+    (step, miles) = (Step.all[rng.below(Step.all.size)], rng.below(201))
     match step {
-      :enter(miles) => {
+      :enter => {
         tab.type("Daily commute slider", "{miles}")
         if linked is none { own = miles } else { linked = miles }
       }
-      :open_link(miles) => {
+      :open_link => {
         tab.visit("/#{link.write(Comparison { home: Household { commute_miles: miles } })}")
         linked = miles
       }

@@ -16,7 +16,7 @@ var step_start: Comparison? = none
 live saved = storage.slot("comparison", Comparison {}, on.outside_change: forget_steps())
 
 // A comparison that came from a link. It's shown and edited in place of the saved one, which it
-// doesn't replace unless the person says so.
+// doesn't replace unless the person says so. Its changes are kept in the address.
 var shared = link.parse(router.fragment())
 
 pub live is_shared = @shared is not none
@@ -44,9 +44,10 @@ pub fn keep_shared() {
   take_step(it => it = copy kept)
 }
 
+// Back returns to the link, with any changes that were made to it.
 pub fn close_shared() {
   if @shared.take() is not none { forget_steps() }
-  router.replace("#")
+  router.step("#")
 }
 
 pub fn set(input: Input, value: Int) { change(it => it = it.having(input, value)) }
@@ -86,7 +87,12 @@ fn change(make_change: fn(edit Comparison)) {
 }
 
 fn store(next: Comparison) {
-  if @is_shared { @shared = next } else { @saved.set(next) }
+  if @is_shared {
+    @shared = next
+    router.replace("#{link.write(next)}")
+  } else {
+    @saved.set(next)
+  }
 }
 
 fn forget_steps() {
