@@ -69,3 +69,12 @@ test "changes to a link's comparison outlast a reload, and a look at one's own" 
 
   expect tab.value("Daily commute") == "90" and tab.is_visible("Keep it as mine")
 }
+
+test "a change to one's own comparison in another tab leaves a link's Undo alone" {
+  tab = open_tab(link_with_commute(80))
+  tab.click("Reset")
+  open_tab("/").type("Daily commute", "12")
+  expect tab.is_enabled("Undo")
+  tab.click("Undo")
+  expect tab.value("Daily commute") == "80"
+}
