@@ -5,12 +5,12 @@ import ./link
 import ./rules/comparison { Comparison }
 import ./rules/household { Household }
 
-type Step = enter | open_link | keep | look_at_own | go_to_own | reload
+type Step = enter | enter_in_other_tab | open_link | keep | look_at_own | go_to_own | reload
 
 test "what was entered is still there, whatever is done in between" with test_tabs {
   set_time_limit(120s)
   var rng = random.new(each(1, 2, 3, 4))
-  tab = open_tab("/")
+  (tab, other) = (open_tab("/"), open_tab("/"))
   var own = 36, linked: Int? = none
   for _ in 0..50 {
     (step, miles) = (Step.all[rng.below(Step.all.size)], rng.below(201))
@@ -18,6 +18,13 @@ test "what was entered is still there, whatever is done in between" with test_ta
       :enter => {
         tab.type("Daily commute slider", "{miles}")
         if linked is none { own = miles } else { linked = miles }
+      }
+      :enter_in_other_tab => {
+        // Undo is cleared only if the numbers that this tab shows have changed.
+        can_undo = tab.is_enabled("Undo") and (linked is not none or miles == own)
+        other.type("Daily commute slider", "{miles}")
+        own = miles
+        expect tab.is_enabled("Undo") == can_undo
       }
       :open_link => {
         tab.visit("/#{link.write(Comparison { home: Household { commute_miles: miles } })}")
