@@ -13,7 +13,7 @@ var history = undo.History<Comparison>.new()
 // for Undo, which lasts until `finish_step`.
 var step_start: Comparison? = none
 
-live saved = storage.slot("comparison", Comparison {}, on.outside_change: forget_steps())
+live saved = storage.slot("comparison", Comparison {}, on.outside_change: follow_other_tab())
 
 // A comparison that came from a link. It's shown and edited in place of the saved one, which it
 // doesn't replace unless the person says so. Its changes are kept in the address.
@@ -93,6 +93,11 @@ fn store(next: Comparison) {
   } else {
     @saved.set(next)
   }
+}
+
+// Undo mustn't erase another tab's work. A link's steps can't, so they stay.
+fn follow_other_tab() {
+  if not @is_shared { forget_steps() }
 }
 
 fn forget_steps() {
