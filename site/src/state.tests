@@ -72,6 +72,18 @@ test "two tabs share their entries, and one's Undo can't erase the other's" {
   expect one.is_disabled("Undo")
 }
 
+test "a tab that missed another's entry doesn't erase it, by an entry or by Undo" {
+  tab = open_tab("/")
+  tab.type("Long trips a year slider", "7")
+  tab.store(:local, "comparison", `{"home": {"commute_miles": 80, "trips": 7}}`, is_heard: false)
+  (enters, undoes) = each((true, false), (false, true), (true, true))
+  if enters { tab.type("Long trips a year", "9") }
+  if undoes { tab.click("Undo") }
+  tab.reload()
+  expect tab.value("Daily commute") == "80"
+  expect tab.value("Long trips a year") == if undoes { "7" } else { "9" }
+}
+
 test "saved numbers are used only if they're within range" {
   (miles, shown) = each((200, "200"), (201, "36"))
   tab = open_tab("/")
