@@ -68,6 +68,7 @@ pub fn finish_step() {
 }
 
 pub fn undo_step() {
+  @saved.read_again()
   finish_step()
   var earlier = copy @pair
   if @history.undo(edit earlier) { store(earlier) }
@@ -80,6 +81,7 @@ fn take_step(make_change: fn(edit Comparison)) {
 }
 
 fn change(make_change: fn(edit Comparison)) {
+  @saved.read_again()  // A tab that was frozen may have missed another tab's save.
   if @step_start is none { @step_start = @pair }
   var next = copy @pair
   make_change(edit next)

@@ -84,6 +84,18 @@ test "a tab that missed another's entry doesn't erase it, by an entry or by Undo
   expect tab.value("Long trips a year") == if undoes { "7" } else { "9" }
 }
 
+test "entries still work when they can't be saved, and the page says so" {
+  tab = open_tab("/")
+  tab.type("Daily commute slider", "8")
+  tab.set_storage_full(true)
+  tab.type("Daily commute slider", "180")
+  tab.type("Long trips a year slider", "19")
+  expect tab.value("Daily commute") == "180" and tab.value("Long trips a year") == "19"
+  expect tab.has_text(css("[role=alert]"), "couldn't be saved")
+  tab.click("Undo")
+  expect tab.value("Daily commute") == "180" and tab.value("Long trips a year") == "6"
+}
+
 test "saved numbers are used only if they're within range" {
   (miles, shown) = each((200, "200"), (201, "36"))
   tab = open_tab("/")
