@@ -103,6 +103,20 @@ test "the page fits a phone, and keeps the verdict in sight of the sliders" {
   expect answer.y > 0.0 and answer.y + answer.height <= 700.0
 }
 
+// The first size is a laptop's at a zoom of 150%.
+test "that verdict never covers the control that has the focus" {
+  set_time_limit(120s)
+  (width, height) = each((853, 480), (360, 700))
+  tab = open_tab("/")
+  tab.resize(width, height)
+  tab.click("Cars")
+  tab.press("tab")  // This stops on the whole panel, which is taller than the window.
+  for _ in 0..tab.count(css(".fields :is(input, button)")) {
+    tab.press("tab")
+    expect not tab.bounding_box(css(":focus")).overlaps(tab.bounding_box(css(".running-answer")))
+  }
+}
+
 test "random use never breaks the page" {
   set_time_limit(120s)
   open_tab("/").run_random_steps(150)
