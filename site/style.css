@@ -18,3 +18,8 @@ h2 { font-size: 1.2rem; letter-spacing: -0.01em }
 .card { padding: clamp(1rem, 2.4vw, 1.5rem); min-width: 0 }
 
 .readout { display: flex; flex-wrap: wrap; column-gap: 1rem }
+
+/* On a narrow screen, this keeps the control that has the focus clear of the running verdict. */
+@media (width < 60rem) {
+  html { scroll-padding-bottom: 7rem }
+}
