@@ -1,7 +1,11 @@
 // The figures here are worked out in the comments of rules/costs.tests.
+import random
 import test_tabs { css, open_tab }
 import ./link
 import ./rules/comparison { Comparison }
+import ./rules/slow_model
+import ./words/labels { Unit }
+import ./words/numbers
 
 with test_tabs
 
@@ -90,6 +94,43 @@ test "the dearest car that can be entered has an exact bill" {
     == ["$150,000", "$200,000", "$5,226,400", "$3,881,520"]
   expect tab.texts(css("#verdict .total")) == ["$7,014,000", "$9,457,920"]
   expect tab.count(css(".chart")) == 2
+}
+
+test "the bills and the miles match the slow model, for numbers from all over their ranges" {
+  set_time_limit(120s)
+  var rng = random.new(each(1..=20))
+  var pair = Comparison {}
+  pair.first.plugs_in = rng.below(2) == 0
+  for input in copy pair.inputs() {
+    limits = input.limits()
+    pair = pair.having(input, limits.low + rng.below(limits.high - limits.low + 1))
+  }
+
+  tab = open_tab("/#{link.write(pair)}")
+  (home, years) = (pair.home, F64(pair.home.years_kept) / 10.0)
+  for i, car in [pair.first, pair.second] {
+    year = slow_model.drive_year(car, home)
+    amounts = [
+      slow_model.lost_dollars(home.years_kept, car, home),
+      F64(car.upkeep) * years,
+      year.fuel_dollars(car, home) * years,
+      year.charging_dollars(home) * years,
+    ]
+    lines = tab.texts(css("#verdict article:nth-child({i + 1}) dd"))
+    for line, amount in amounts {
+      expect Unit.dollars.parse(lines[line]) is some(shown) and (F64(shown) - amount).abs() < 1.0
+    }
+
+    if car.plugs_in {
+      (electric, fuel) = (in_miles(year.electric_miles), in_miles(year.fuel_miles))
+      expect tab.texts(css("#days .summary"))[i]
+        .contains("covers {electric} miles on its battery and {fuel} on fuel.")
+    }
+  }
+}
+
+fn in_miles(miles: F64) -> Text {
+  numbers.miles((miles * 100.0).round().to_int() else panic("a year's miles are finite"))
 }
 
 test "the page fits a phone, and keeps the verdict in sight of the sliders" {
