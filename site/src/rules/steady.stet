@@ -113,9 +113,6 @@ proof fn costs_in_amounts(car: Car, home: Household) {
   claim parts.divisor == divisor(car, home)
   claim parts.total() == total(car, home)
 
-  spec mild = driving.split_season(car, home, :mild)
-  spec winter = driving.split_season(car, home, :winter)
-  prove driving.split_year(car, home).fuel == mild.fuel + winter.fuel
   prove parts.fuel == costs.fuel_cost(driving.split_year(car, home).fuel, home.years_kept, home)
   prove parts.lost_value == value_lost(car, home) * divisor(car, home)
   prove parts.upkeep == car.upkeep * home.years_kept * (costs.per_dollar / 10) * divisor(car, home)
@@ -254,7 +251,6 @@ proof fn lead_follows_slopes(pair: Comparison, field: HomeInput, low: Int, high:
   lead_in_totals(after)
   lead_is_straight(pair.second, pair.first, pair.home, before.home, field)
   lead_is_straight(pair.second, pair.first, pair.home, after.home, field)
-  prove rise == (high - low) * per_step
   sign_of_product(high - low, per_step)
 }
 
@@ -338,10 +334,8 @@ proof fn own_total_is_straight(car: Car, twin: Car, home: Household, field: CarI
   spec energy = energy_drawn(car, home)
   prove field is :price | :resale or value_lost(twin, home) == value_lost(car, home)
   prove priced(value_lost(twin, home), fuel, energy, twin, home)
-        - priced(value_lost(car, home), fuel, energy, car, home)
-      == steps * car_slope(car, home, field) by {
-    cases field
-  }
+      - priced(value_lost(car, home), fuel, energy, car, home)
+    == steps * car_slope(car, home, field)
 }
 
 proof fn own_lead_is_straight(rival: Car, car: Car, twin: Car, home: Household, field: CarInput) {
@@ -372,7 +366,6 @@ proof fn lead_follows_one_car(pair: Comparison, side: Side, field: CarInput, low
   spec steps = steps_between(before.car(side), after.car(side), pair.home, field)
   prove lead_over(rival, after.car(side), pair.home) - lead_over(rival, before.car(side), pair.home)
     == steps * per_step
-  prove rise == if side == :first { steps * per_step } else { -steps * per_step }
   sign_of_product(steps, per_step)
 }
 

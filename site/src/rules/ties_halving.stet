@@ -49,9 +49,7 @@ proof fn no_second_tie(pair: Comparison, input: Input, ties: [Tie]) {
     (earlier, later) = (ties[0], ties[1])
     just_after = if earlier.is_exact { earlier.to + 1 } else { earlier.to }
     has_an_answer_at(pair, input, earlier.from)
-    has_an_answer_at(pair, input, just_after)
     has_an_answer_at(pair, input, later.from)
-    has_an_answer_at(pair, input, later.to)
     lead_changes_once(pair, input, earlier.from, just_after, later.from)
     lead_changes_once(pair, input, earlier.from, just_after, later.to)
   }
