@@ -90,6 +90,10 @@ pub fn lead(first: Costs, second: Costs) -> i128 {
 pub fn Comparison.gap(self) -> i128 {
   claim (result > 0) == (@cheaper() == :first) and (result < 0) == (@cheaper() == :second)
 
+  // It's off by less than one part.
+  spec both = @costs(:first).divisor * @costs(:second).divisor
+  claim -both < result * both - lead(@costs(:first), @costs(:second)) < both
+
   (first, second) = (@costs(:first), @costs(:second))
   divide_away_from_zero(lead(first, second), first.divisor * second.divisor)
 }

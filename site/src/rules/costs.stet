@@ -31,12 +31,13 @@ pub data Bill { lost_value: Int, upkeep: Int, fuel: Int, electricity: Int, total
 
 // Rounds the running total and not each line, so that the lines still add up.
 pub fn Costs.bill(self) -> Bill {
-  claim (result.total * @dollar() - @total()).abs() * 2 <= @dollar()
+  spec dollar = per_dollar * @divisor
+  claim (result.total * dollar - @total()).abs() * 2 <= dollar
   claim result.total == result.lost_value + result.upkeep + result.fuel + result.electricity
-  claim (result.lost_value * @dollar() - @lost_value).abs() < @dollar()
-  claim (result.upkeep * @dollar() - @upkeep).abs() < @dollar()
-  claim (result.fuel * @dollar() - @fuel).abs() < @dollar()
-  claim (result.electricity * @dollar() - @electricity).abs() < @dollar()
+  claim (result.lost_value * dollar - @lost_value).abs() < dollar
+  claim (result.upkeep * dollar - @upkeep).abs() < dollar
+  claim (result.fuel * dollar - @fuel).abs() < dollar
+  claim (result.electricity * dollar - @electricity).abs() < dollar
 
   lost_value = @to_dollars(@lost_value)
   with_upkeep = @to_dollars(@lost_value + @upkeep)
@@ -100,8 +101,7 @@ pub fn value_at(age: Age, car: Car, home: Household) -> Int {
 
   if car.resale >= car.price { return car.price * per_dollar }
 
-  // Billionths are coarse enough to drop a float's error, so that a resale value comes back
-  // exactly.
+  // Rounding to a billionth drops a float's error, so a resale value comes back exactly.
   billionths = car.price * 1_000_000_000
   share_kept = F64(car.resale) / F64(car.price)
   value = F64(billionths) * share_kept.pow(F64(age) / F64(home.resale_year * 10))
@@ -116,7 +116,7 @@ pub fn fuel_cost(yearly: YearlyDistance, age: Age, home: Household) -> Money {
 }
 
 // In winter a full battery holds the same and covers fewer miles, so each of them takes more.
-pub fn charging_cost(
+fn charging_cost(
   mild: YearlyDistance,
   winter: YearlyDistance,
   age: Age,
