@@ -7,6 +7,16 @@ A web page that compares what two cars cost to own, and finds the mileage, fuel 
     stet prove          # proves the claims
     stet release        # writes the site to site/dist
 
+## Questions for the owner
+
+The brief doesn't settle these, and each can mislead a family or lose their work.
+
+1. **Should extra charges lower the share charged at home?** Today they don't. With an 80-mile commute and a second charge at work, the example still prices 90% at home, and the hybrid saves $10,138. At a likelier 55% it saves $2,184. The other way is to price charges at work and on trips as away.
+2. **What should a resale value of $0 mean?** Today the car is worthless at once. A $31,000 car that's worth $0 at 15 years loses it all in its first year, and one that's worth $500 loses $7,457. The other ways are a least value, or a straight line.
+3. **Should winter get whole days?** Today it does, so that the miles shown add up exactly. But each added trip is then all mild or all winter, and close cars can change places several times as the trips grow. One pair has seven ties from 31 to 41 trips. The other way is to use fractions of a day, and show rounded miles.
+4. **Should a long trip have nights?** Today even 2,000 miles is one day, which replaces one day's driving and charges only at the stops entered. The other way is to ask how many days it takes.
+5. **Should Reset and "Keep it as mine" ask first?** Both replace the saved numbers. Undo brings them back, but only until a reload, a link or another tab's change, and there's no Redo.
+
 ## Using it
 
 Replace the example's numbers under **Driving**, **Energy** and **Cars**. Either car can plug in, or both.
@@ -32,9 +42,9 @@ The rules are in site/src/rules. These are proved for all allowed inputs, of cal
 
 ### Where the proofs stop
 
-- **† The resale curve is only tested,** since the prover can't follow its `pow`. The marked proofs assume that a dearer car never loses fewer dollars, and that a higher resale value never makes it lose more. That's tested at every dollar from $0 to $150,000, for generated cars and extreme ones. Without it, it's still proved that a car never gains value, and that a tie is found if the range's two ends disagree.
-- The price of a kWh is proved to lie between the home and away prices, and to be one of them at 0% and 100%. The blend between is only tested, as are the units. For that, the miles and energy costs are compared with a slow model that drives through a year one charge at a time and calls none of the rules, and the bills with sums done by hand.
-- What the page writes and draws from these figures is only tested, in either order of the cars. Page tests read back the figures, the drawings and the wording of ties, and cover typing, Undo, saving and links.
+- **† The resale curve is only tested,** since the prover can't follow its `pow`. The marked proofs assume that a dearer car never loses fewer dollars, and that a higher resale value never makes it lose more. That's tested at every dollar from $0 to $150,000, for generated cars and extreme ones. A car's value at each age is compared with a slow model. Without these tests, it's still proved that a car never gains value, and that a tie is found if the range's two ends disagree.
+- The price of a kWh is proved to lie between the home and away prices, and to be one of them at 0% and 100%. It's proved to move in a straight line between. The units are only tested. For that, the miles and energy costs are compared with a slow model that drives through a year one charge at a time and calls none of the rules, and the bills with sums done by hand.
+- What the page writes and draws from these figures is only tested, in either order of the cars. Page tests read back the figures, the drawings and the wording of ties, and compare the bills and miles with the slow model. They cover typing, Undo, saving and links, in generated sessions too.
 
 ## Where the brief was silent
 
