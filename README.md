@@ -7,16 +7,6 @@ A web page that compares what two cars cost to own, and finds the mileage, fuel 
     stet prove          # proves the claims
     stet release        # writes the site to site/dist
 
-## Questions for the owner
-
-The brief doesn't settle these, and each can mislead a family or lose their work.
-
-1. **Should extra charges lower the share charged at home?** Today they don't. With an 80-mile commute and a second charge at work, the example still prices 90% at home, and the hybrid saves $10,138. At a likelier 55% it saves $2,184. The other way is to price charges at work and on trips as away.
-2. **What should a resale value of $0 mean?** Today the car is worthless at once. A $31,000 car that's worth $0 at 15 years loses it all in its first year, and one that's worth $500 loses $7,457. The other ways are a least value, or a straight line.
-3. **Should winter get whole days?** Today it does, so that the miles shown add up exactly. But each added trip is then all mild or all winter, and close cars can change places several times as the trips grow. One pair has seven ties from 31 to 41 trips. The other way is to use fractions of a day, and show rounded miles.
-4. **Should a long trip have nights?** Today even 2,000 miles is one day, which replaces one day's driving and charges only at the stops entered. The other way is to ask how many days it takes.
-5. **Should Reset and "Keep it as mine" ask first?** Both replace the saved numbers. Undo brings them back, but only until a reload, a link or another tab's change, and there's no Redo.
-
 ## Using it
 
 Replace the example's numbers under **Driving**, **Energy** and **Cars**. Either car can plug in, or both.
@@ -26,6 +16,8 @@ Replace the example's numbers under **Driving**, **Energy** and **Cars**. Either
 - **Total cost over the years** shows what each car would have cost if you sold it at any age. Point at either chart to read it.
 - **Battery first, then fuel** splits each kind of day into electric and fuel miles, for winter and for the rest of the year.
 - Your numbers are saved in the browser. **Copy link** shares them, and opening a link leaves the saved ones alone unless you keep it. Changes to a link's numbers stay in the address, so they outlast a reload, and Back returns to them.
+- **Reset** and **Keep it as mine** ask first, and never replace your saved numbers until you press Replace. Cancel or Escape changes no number, no Undo step and no address. Undo takes a Replace back, but only until a reload, a link or another tab's change.
+- **Keep it as mine** doesn't ask if what's saved at that moment, by any tab, is the example or the same as the link's. Saved text that can't be read counts as the example, which the page shows in its place.
 
 ## The rules
 
@@ -48,10 +40,14 @@ The rules are in site/src/rules. These are proved for all allowed inputs, of cal
 
 ## Where the brief was silent
 
-- Each day starts with a full battery. A long trip counts as one day, and any charging stops are evenly spaced.
-- The share charged at home sets the price of the electricity, and not how much of it is used.
+- Each day starts with a full battery, from its one overnight charge. Its other charges, at work or at a trip's stops, are priced at "Electricity elsewhere".
+- Every charge fills the battery, and they're evenly spaced. So each supplies an equal part of that day's electricity, even where one charge would have covered the day.
+- The share charged at home applies only to the overnight part, and the rest of that part is priced as elsewhere. It sets the price of the electricity, and not how much of it is used.
+- A long trip counts as one day, even at 2,000 miles. It replaces one day's driving, and on the way it charges only at the stops entered.
+- Winter gets whole days, so that the miles shown add up exactly. Each added trip is then all mild or all winter, so very close cars can change places more than once as trips are added.
 - In winter a full battery costs the same and covers fewer miles. Fuel economy doesn't change.
-- Resale values are for an age that you choose, five years at first. A car loses the same share of its value each year, so the years can be solved for a tie too. A resale value above the price counts as the price.
+- Resale values are for an age that you choose, five years at first. A car loses the same share of its value each year, so the years can be solved for a tie too. That share is shown under the resale value, to the nearest whole percent.
+- A resale value above the price counts as the price, and one of $0 makes a car worthless from the day it's bought. Each gets a warning in place of the share. A resale value that equals the price loses 0%, even if both are $0.
 - A tie moves one input alone. So solving for a price leaves that car's resale value as it is.
 - Inputs move in steps, such as a mile or a cent, and finer entries are rounded. An entry is refused if it's outside the range, or has a $ or a % that isn't its field's. The ranges are in rules/inputs.stet.
 - Fuel and electricity are compared as exact fractions, and rounded only to be shown. A sale price is worked out to a billionth of a dollar.
