@@ -26,6 +26,7 @@ The rules are in site/src/rules. These are proved for all allowed inputs, of cal
 - **Electric miles between charges never exceed that season's range,** and a day has just the charges that were entered. No fuel is burned until the battery is empty. Winter's range is exactly the mild one less the loss that was entered.
 - **Electric and fuel miles add up exactly to the miles driven,** between charges, in a day and in a year. The year has 365 days and every trip, and a commute is given up only if no day off is left. Each day is in one season, and winter's share is right to half a day.
 - **A car pays for just those miles.** Its fuel and electricity are exactly what the year's miles take, times their prices. A bill's lines add up to its total, and each is within a dollar of its unrounded amount.
+- **Every kWh is paid for exactly once, and none that's charged at work or at a stop has the home price.** Each of a day's charges supplies an equal part, and only the overnight one is priced by the share charged at home. With one charge a day and no stops, all of it is overnight.
 - **Any input can be solved,** except for the battery of a car that doesn't plug in. Trying a value changes nothing else.
 - **A tie is reported only within the input's allowed range,** and only once. It's also real: a different car is cheaper at each of two neighboring values, or the cars cost the same at both of its ends and all through†. Its figure is whichever end brings the costs closer.
 - **No tie is missed†.** Energy prices, the share charged at home, and a car's price, resale value, upkeep and efficiency are searched by halving, and each has at most one tie†. For the rest every value is tried, and marking one of them for halving fails the proof.
@@ -35,7 +36,7 @@ The rules are in site/src/rules. These are proved for all allowed inputs, of cal
 ### Where the proofs stop
 
 - **† The resale curve is only tested,** since the prover can't follow its `pow`. The marked proofs assume that a dearer car never loses fewer dollars, and that a higher resale value never makes it lose more. That's tested at every dollar from $0 to $150,000, for generated cars and extreme ones. A car's value at each age is compared with a slow model. Without these tests, it's still proved that a car never gains value, and that a tie is found if the range's two ends disagree.
-- The price of a kWh is proved to lie between the home and away prices, and to be one of them at 0% and 100%. It's proved to move in a straight line between. The units are only tested. For that, the miles and energy costs are compared with a slow model that drives through a year one charge at a time and calls none of the rules, and the bills with sums done by hand.
+- The price of an overnight kWh is proved to lie between the home and away prices, and to be one of them at 0% and 100%. It's proved to move in a straight line between. The units are only tested. For that, the miles and energy costs are compared with a slow model that drives through a year one charge at a time and calls none of the rules, and the bills with sums done by hand.
 - What the page writes and draws from these figures is only tested, in either order of the cars. Page tests read back the figures, the drawings and the wording of ties, and compare the bills and miles with the slow model. They cover typing, Undo, saving and links, in generated sessions too.
 
 ## Where the brief was silent

@@ -32,6 +32,29 @@ test "cheap fuel turns the verdict, whether it's typed or slid" {
   expect tab.value("Fuel price") == "2.00" and tab.value("Fuel price slider") == "200"
 }
 
+test "a second charge at work is priced as elsewhere, in either order of the cars" {
+  tab = open_tab("/")
+  tab.type("Daily commute", "80")
+  tab.type("Charges on a commute", "2")
+  tab.click("Energy")
+  if each(false, true) { tab.click("Swap cars") }
+  expect tab.texts(css("#verdict h2")) == ["Plug-in hybrid saves $755 over 10 years"]
+  expect tab.texts(css("#verdict .paint-teal dd"))[2..] == ["$3,456", "$21,844"]
+  expect tab.texts(css("#verdict .paint-teal .total")) == ["$61,660"]
+  expect tab.texts(css(".entry .ties"))[2..4] == ["Tie near 43.9¢/kWh", "Tie near 84%"]
+  expect tab.is_visible("Of your overnight charging")
+}
+
+test "a free charge at work supplies half of a commute that one charge would cover" {
+  tab = open_tab("/")
+  tab.type("Charges on a commute", "2")
+  tab.click("Energy")
+  tab.type("Share charged at home", "100")
+  tab.type("Electricity elsewhere", "0")
+  expect tab.texts(css("#verdict .paint-teal dd"))[3] == "$3,140"
+  expect tab.texts(css("#verdict h2")) == ["Plug-in hybrid saves $6,152 over 10 years"]
+}
+
 test "a refused entry leaves the value that was there before the typing began" {
   tab = open_tab("/")
   tab.type("Daily commute", "50")

@@ -1,17 +1,19 @@
 // What one car costs. Nothing here sees the other car, or knows which of them comes first.
 import ./car { Car }
 import ./driving { YearlyDistance }
+import ./energy { Energy }
 import ./household { Age, Household }
 
 // Money is counted in parts of a dollar that are small enough to price a millionth of a kWh.
 pub const per_dollar = 100_000_000_000
-const largest_divisor = 80_000
+const largest_divisor = 80_000 * household.most_energy_parts
 
 // No cost comes to $100 million. This shows that costs can be added up and compared.
 pub type Money = i128 where 0 <= it <= i128(100_000_000) * per_dollar * largest_divisor
 
-// Fuel's cost has to be divided by the mpg, and electricity's by what winter leaves of the range.
-// Rounding either would make up ties. So each amount is kept as a fraction, over `divisor`.
+// Fuel's cost has to be divided by the mpg, and electricity's by what winter leaves of the range
+// and by a day's charges. Rounding either would make up ties. So each amount is kept as a fraction,
+// over `divisor`.
 pub data Costs {
   lost_value: Money,
   upkeep: Money,
@@ -59,36 +61,51 @@ pub fn costs_at(age: Age, car: Car, home: Household) -> Costs {
 
   spec kept_in_winter = 100 - home.winter_loss
   spec dollar = per_dollar * result.divisor
-  claim result.divisor == car.mpg * kept_in_winter
+  claim result.divisor == car.mpg * kept_in_winter * home.energy_parts()
   claim car.plugs_in or result.electricity == 0
   claim result.lost_value + value_at(age, car, home) * result.divisor == car.price * dollar
   claim result.upkeep * 10 == car.upkeep * age * dollar
 
   // It pays for just the miles that the page shows, and no rounding can choose the cheaper car.
   // Fuel costs miles × years × price ÷ mpg, and electricity costs miles × years × kWh a mile ×
-  // price.
+  // price. What's charged at work or at a stop has the away price, whatever the share at home.
   spec year = driving.split_year(car, home)
-  spec in_winter = driving.split_season(car, home, :winter).electric
-  spec draw = (year.electric - in_winter) * kept_in_winter + in_winter * 100
+  spec drawn = energy.in_a_year(car, home)
+  spec priced = drawn.overnight * overnight_price(home) + drawn.daytime * home.away_price * 100
   claim result.fuel * car.mpg * 10_000 == year.fuel * age * home.fuel_price * dollar
-  claim result.electricity * kept_in_winter * 100_000_000_000
-    == draw * age * car.consumption * kwh_price(home) * dollar
+  claim result.electricity * kept_in_winter * home.energy_parts() * 100_000_000_000
+    == priced * age * car.consumption * dollar
 
   // Nobody pays for a kind of energy that they don't use, and no mile is free unless its energy is.
   claim if year.fuel == 0 { result.fuel == 0 }
   claim if year.electric == 0 { result.electricity == 0 }
   claim if age > 0 and year.fuel > 0 and home.fuel_price > 0 { result.fuel > 0 }
-  claim if age > 0 and year.electric > 0 and kwh_price(home) > 0 { result.electricity > 0 }
+  claim if age > 0 and year.electric > 0 and overnight_price(home) > 0 { result.electricity > 0 }
+  claim if age > 0 and drawn.daytime > 0 and home.away_price > 0 { result.electricity > 0 }
 
-  mild = driving.split_season(car, home, :mild)
-  winter = driving.split_season(car, home, :winter)
-  divisor = car.mpg * (100 - home.winter_loss)
+  yearly = energy.in_a_year(car, home)
+  divisor = car.mpg * (100 - home.winter_loss) * home.energy_parts()
   Costs {
     lost_value: i128(car.price * per_dollar - value_at(age, car, home)) * divisor,
     upkeep: i128(car.upkeep * age * divisor) * (per_dollar / 10),
-    fuel: fuel_cost(mild.fuel + winter.fuel, age, home),
-    electricity: charging_cost(mild.electric, winter.electric, age, car, home),
+    fuel: fuel_cost(yearly.fuel, age, home),
+    electricity: charging_cost(yearly, age, car, home),
     divisor,
+  }
+}
+
+// However cheap it is at home, and whatever share is entered, a family is never told that what it
+// charges at work or at a stop costs less than the away price. Nor is it billed for such a charge
+// if it entered none.
+pub proof fn no_charge_away_is_priced_as_home(age: Age, car: Car, home: Household) {
+  spec drawn = energy.in_a_year(car, home)
+  spec at_away_price = home.away_price * 100 * age * car.consumption * car.mpg
+  claim costs_at(age, car, home).electricity >= drawn.daytime * at_away_price
+  claim if home.commute_charges == 1 and home.trip_stops == 0 { drawn.daytime == 0 }
+
+  // If it only commutes, and plugs in at work, that's half of all its electricity.
+  claim if home.commute_charges == 2 and home.other_miles == 0 and home.trips == 0 {
+    drawn.daytime == drawn.overnight
   }
 }
 
@@ -112,25 +129,17 @@ pub fn value_at(age: Age, car: Car, home: Household) -> Int {
 pub fn fuel_cost(yearly: YearlyDistance, age: Age, home: Household) -> Money {
   claim (result > 0) == (yearly > 0 and age > 0 and home.fuel_price > 0)
 
-  i128(yearly * age * home.fuel_price * (100 - home.winter_loss)) * (per_dollar / 10_000)
+  i128(yearly * age * home.fuel_price * (100 - home.winter_loss))
+    * (home.energy_parts() * (per_dollar / 10_000))
 }
 
-// In winter a full battery holds the same and covers fewer miles, so each of them takes more.
-fn charging_cost(
-  mild: YearlyDistance,
-  winter: YearlyDistance,
-  age: Age,
-  car: Car,
-  home: Household,
-) -> Money {
-  claim (result > 0) == (mild + winter > 0 and age > 0 and kwh_price(home) > 0)
-
-  draw = mild * (100 - home.winter_loss) + winter * 100
-  i128(draw * age * car.consumption) * (kwh_price(home) * car.mpg)
+fn charging_cost(yearly: Energy, age: Age, car: Car, home: Household) -> Money {
+  priced = yearly.overnight * overnight_price(home) + yearly.daytime * home.away_price * 100
+  i128(priced) * (age * car.consumption * car.mpg)
 }
 
-// In 100,000ths of a dollar.
-pub fn kwh_price(home: Household) -> Int {
+// The price of a kWh that's charged overnight, in 100,000ths of a dollar.
+pub fn overnight_price(home: Household) -> Int {
   claim min(home.home_price, home.away_price) * 100 <= result
   claim result <= max(home.home_price, home.away_price) * 100
   claim if home.home_share == 100 { result == home.home_price * 100 }

@@ -15,6 +15,25 @@ test "ten years of the plug-in hybrid" {
     == Bill { lost_value: 27_360, upkeep: 9000, fuel: 2426, electricity: 6370, total: 45_156 }
 }
 
+// 260 commutes of 80 miles take 70,720 kWh in ten years, half at 13¢ and half at 42¢.
+test "a charge at work is priced as elsewhere, even if every night's is at home" {
+  home = Household {
+    commute_miles: 80,
+    commute_charges: 2,
+    home_share: 100,
+    other_miles: 0,
+    trips: 0,
+    winter_months: 0,
+  }
+
+  expect costs_at(100, example_plug_in, home).bill().electricity == 19_448
+}
+
+test "a trip's stops are priced as elsewhere" {
+  bill = costs_at(100, example_plug_in, Household { trip_stops: 8 }).bill()
+  expect bill.fuel == 675 and bill.electricity == 9249
+}
+
 test "a car starts at its price, and is worth its resale value in the resale year" (
   car: Car,
   home: Household,

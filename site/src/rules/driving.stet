@@ -4,7 +4,8 @@ import ./household { Day, Household, Season }
 import ./miles { Distance, Split }
 
 // No year is longer than the longest trip on each of its days. This shows that no cost overflows.
-pub const longest_year = household.days_per_year * 2000 * miles.per_mile
+pub const longest_day = 2000 * miles.per_mile
+pub const longest_year = household.days_per_year * longest_day
 pub type YearlyDistance = Int where 0 <= it <= longest_year
 
 pub fn range_in(season: Season, car: Car, home: Household) -> Distance {
@@ -39,7 +40,9 @@ pub proof fn no_day_outruns_its_charges(car: Car, home: Household, season: Seaso
 }
 
 // All the days of one kind in one season.
-fn split_days(car: Car, home: Household, day: Day, season: Season) -> Split {
+pub fn split_days(car: Car, home: Household, day: Day, season: Season) -> Split {
+  claim never panics
+  claim result.total() <= home.days_in(day, season) * longest_day
   claim result.total() == home.days_in(day, season) * home.distance(day)
   claim result.electric == home.days_in(day, season) * split_day(car, home, day, season).electric
   claim result.fuel == home.days_in(day, season) * split_day(car, home, day, season).fuel

@@ -19,7 +19,7 @@ pub data Household {
   fuel_price: Int where 0 <= it <= 1000 = 360,  // Cents a gallon
   home_price: Int where 0 <= it <= 800 = 130,   // Tenths of a cent a kWh
   away_price: Int where 0 <= it <= 1200 = 420,  // The same
-  home_share: Percent = 90,
+  home_share: Percent = 90,                     // Of the overnight charging
   winter_months: Int where 0 <= it <= 12 = 4,
   winter_loss: Int where 0 <= it <= 80 = 25,  // Percent of the range
   years_kept: Age where it >= 10 = 100,
@@ -94,7 +94,7 @@ pub fn Household.yearly_distance(self) -> Distance {
   Day.all.sum(day => @days_a_year(day) * @distance(day))
 }
 
-// Every day begins with a full battery, which counts as its first charge.
+// Every day begins with a full battery, from the overnight charge that counts as its first.
 pub fn Household.charges(self, day: Day) -> Int {
   claim result >= 1
   claim if day == :commute { result == @commute_charges }
@@ -105,5 +105,25 @@ pub fn Household.charges(self, day: Day) -> Int {
     :commute => @commute_charges
     :other => 1
     :trip => 1 + @trip_stops
+  }
+}
+
+pub const most_energy_parts = 22
+
+// A day's electricity is counted in this many equal parts, so that on any kind of day each charge
+// supplies a whole number of them.
+pub fn Household.energy_parts(self) -> Int {
+  claim 1 <= result <= most_energy_parts
+
+  @charges(:commute) * @charges(:trip)
+}
+
+pub fn Household.parts_per_charge(self, day: Day) -> Int {
+  claim result * @charges(day) == @energy_parts()
+
+  match day {
+    :commute => @charges(:trip)
+    :other => @energy_parts()
+    :trip => @charges(:commute)
   }
 }

@@ -4,7 +4,12 @@
 import ./car { Car }
 import ./household { Household }
 
-pub data Year { electric_miles: F64 = 0.0, fuel_miles: F64 = 0.0, kwh: F64 = 0.0 }
+pub data Year {
+  electric_miles: F64 = 0.0,
+  fuel_miles: F64 = 0.0,
+  kwh_at_home: F64 = 0.0,
+  kwh_elsewhere: F64 = 0.0,
+}
 
 data Routine { days: Int, miles: Int, stops: Int }
 
@@ -32,9 +37,13 @@ pub fn drive_year(car: Car, home: Household) -> Year {
     for day in 0..routine.days {
       loss = if F64(day) < winter_days { F64(home.winter_loss) / 100.0 } else { 0.0 }
       draw = kwh_per_mile / (1.0 - loss)
-      for _ in 0..=routine.stops {
+      for charge in 0..=routine.stops {
         used = min(battery, stretch * draw)
-        year.kwh += used
+
+        // Only a day's first charge is overnight, so only that one can be at home.
+        at_home = if charge == 0 { used * F64(home.home_share) / 100.0 } else { 0.0 }
+        year.kwh_at_home += at_home
+        year.kwh_elsewhere += used - at_home
         year.electric_miles += used / draw
         year.fuel_miles += stretch - used / draw
       }
@@ -50,8 +59,7 @@ pub fn Year.fuel_dollars(self, car: Car, home: Household) -> F64 {
 }
 
 pub fn Year.charging_dollars(self, home: Household) -> F64 {
-  at_home = @kwh * F64(home.home_share) / 100.0
-  (at_home * F64(home.home_price) + (@kwh - at_home) * F64(home.away_price)) / 1000.0
+  (@kwh_at_home * F64(home.home_price) + @kwh_elsewhere * F64(home.away_price)) / 1000.0
 }
 
 // Takes the same share off the car's value for each tenth of a year.

@@ -6,7 +6,7 @@
 import ./car { Car }
 import ./comparison { Comparison }
 import ./costs
-import ./driving
+import ./energy { Energy }
 import ./household { Household }
 import ./inputs { CarInput, HomeInput, Input, Side }
 
@@ -69,21 +69,35 @@ pub proof fn lead_moves_one_way(pair: Comparison, input: Input, low: Int, middle
 spec fn total(car: Car, home: Household) -> Int {
   opaque
 
-  priced(value_lost(car, home), fuel_burned(car, home), energy_drawn(car, home), car, home)
+  charged = charging(energy_drawn(car, home), home)
+  priced(value_lost(car, home), fuel_burned(car, home), charged, car, home)
 }
 
-spec fn priced(lost: Int, fuel: Int, energy: Int, car: Car, home: Household) -> Int {
+spec fn priced(lost: Int, fuel: Int, charged: Int, car: Car, home: Household) -> Int {
   opaque
 
   (lost + car.upkeep * home.years_kept * (costs.per_dollar / 10)) * divisor(car, home)
     + fuel * home.fuel_price
-    + energy * car.consumption * costs.kwh_price(home) * car.mpg
+    + charged * home.years_kept * car.consumption * car.mpg
+}
+
+spec fn charging(drawn: Energy, home: Household) -> Int {
+  opaque
+
+  drawn.overnight * costs.overnight_price(home) + drawn.daytime * home.away_price * 100
 }
 
 spec fn divisor(car: Car, home: Household) -> Int {
   opaque
 
-  car.mpg * (100 - home.winter_loss)
+  car.mpg * scale(home)
+}
+
+// The household's part of the divisor.
+spec fn scale(home: Household) -> Int {
+  opaque
+
+  (100 - home.winter_loss) * home.energy_parts()
 }
 
 fn value_lost(car: Car, home: Household) -> Int {
@@ -96,16 +110,13 @@ fn value_lost(car: Car, home: Household) -> Int {
 spec fn fuel_burned(car: Car, home: Household) -> Int {
   opaque
 
-  driving.split_year(car, home).fuel * home.years_kept * (100 - home.winter_loss)
-    * (costs.per_dollar / 10_000)
+  energy_drawn(car, home).fuel * home.years_kept * scale(home) * (costs.per_dollar / 10_000)
 }
 
-spec fn energy_drawn(car: Car, home: Household) -> Int {
+spec fn energy_drawn(car: Car, home: Household) -> Energy {
   opaque
 
-  mild = driving.split_season(car, home, :mild)
-  winter = driving.split_season(car, home, :winter)
-  (mild.electric * (100 - home.winter_loss) + winter.electric * 100) * home.years_kept
+  energy.in_a_year(car, home)
 }
 
 proof fn costs_in_amounts(car: Car, home: Household) {
@@ -113,12 +124,12 @@ proof fn costs_in_amounts(car: Car, home: Household) {
   claim parts.divisor == divisor(car, home)
   claim parts.total() == total(car, home)
 
-  prove parts.fuel == costs.fuel_cost(driving.split_year(car, home).fuel, home.years_kept, home)
+  prove parts.fuel == costs.fuel_cost(energy_drawn(car, home).fuel, home.years_kept, home)
   prove parts.lost_value == value_lost(car, home) * divisor(car, home)
   prove parts.upkeep == car.upkeep * home.years_kept * (costs.per_dollar / 10) * divisor(car, home)
   prove parts.fuel == fuel_burned(car, home) * home.fuel_price
   prove parts.electricity
-    == energy_drawn(car, home) * car.consumption * costs.kwh_price(home) * car.mpg
+    == charging(energy_drawn(car, home), home) * home.years_kept * car.consumption * car.mpg
 }
 
 proof fn lead_in_totals(pair: Comparison) {
@@ -167,10 +178,17 @@ spec fn slope(car: Car, home: Household, field: HomeInput) -> Int {
   opaque
 
   if field == :fuel_price { return fuel_burned(car, home) }
-  energy_drawn(car, home) * car.consumption * kwh_price_slope(home, field) * car.mpg
+  charging_slope(energy_drawn(car, home), home, field) * home.years_kept * car.consumption * car.mpg
 }
 
-spec fn kwh_price_slope(home: Household, field: HomeInput) -> Int {
+spec fn charging_slope(drawn: Energy, home: Household, field: HomeInput) -> Int {
+  opaque
+
+  drawn.overnight * overnight_price_slope(home, field)
+    + if field == :away_price { drawn.daytime * 100 } else { 0 }
+}
+
+spec fn overnight_price_slope(home: Household, field: HomeInput) -> Int {
   opaque
 
   match field {
@@ -185,10 +203,19 @@ spec fn differ_only_in(field: HomeInput, home: Household, neighbor: Household) -
   every other: HomeInput { other == field or other.get(neighbor) == other.get(home) }
 }
 
-proof fn kwh_price_is_straight(home: Household, after: Household, field: HomeInput) {
+proof fn overnight_price_is_straight(home: Household, after: Household, field: HomeInput) {
   require differ_only_in(field, home, after)
-  claim costs.kwh_price(after)
-    == costs.kwh_price(home) + (field.get(after) - field.get(home)) * kwh_price_slope(home, field)
+  claim costs.overnight_price(after)
+    == costs.overnight_price(home)
+      + (field.get(after) - field.get(home)) * overnight_price_slope(home, field)
+}
+
+proof fn charging_is_straight(drawn: Energy, home: Household, after: Household, field: HomeInput) {
+  require differ_only_in(field, home, after)
+  claim charging(drawn, after) - charging(drawn, home)
+    == (field.get(after) - field.get(home)) * charging_slope(drawn, home, field)
+
+  overnight_price_is_straight(home, after, field)
 }
 
 proof fn energy_is_straight(car: Car, home: Household, after: Household, field: HomeInput) {
@@ -196,14 +223,16 @@ proof fn energy_is_straight(car: Car, home: Household, after: Household, field: 
 
   spec lost = value_lost(car, home)
   spec fuel = fuel_burned(car, home)
-  spec energy = energy_drawn(car, home)
-  claim priced(lost, fuel, energy, car, after) - priced(lost, fuel, energy, car, home)
-    == (field.get(after) - field.get(home)) * slope(car, home, field)
+  spec drawn = energy_drawn(car, home)
+  spec rise = priced(lost, fuel, charging(drawn, after), car, after)
+    - priced(lost, fuel, charging(drawn, home), car, home)
+  claim rise == (field.get(after) - field.get(home)) * slope(car, home, field)
 
-  kwh_price_is_straight(home, after, field)
-  prove priced(lost, fuel, energy, car, after) - priced(lost, fuel, energy, car, home)
+  charging_is_straight(drawn, home, after, field)
+  prove rise
     == fuel * (after.fuel_price - home.fuel_price)
-      + energy * car.consumption * (costs.kwh_price(after) - costs.kwh_price(home)) * car.mpg
+      + (charging(drawn, after) - charging(drawn, home)) * home.years_kept * car.consumption
+        * car.mpg
 }
 
 proof fn total_is_straight(car: Car, home: Household, after: Household, field: HomeInput) {
@@ -277,19 +306,18 @@ proof fn loss_moves_one_way(pair: Comparison, side: Side, field: CarInput, low: 
 
 // What each step of one of a car's steady inputs adds to its total. For its price and its resale
 // value, a step is one part of a dollar more or less that it loses.
-spec fn car_slope(car: Car, home: Household, field: CarInput) -> Int {
+spec fn car_slope(charged: Int, car: Car, home: Household, field: CarInput) -> Int {
   opaque
 
   per_upkeep = home.years_kept * (costs.per_dollar / 10)
-  charging = energy_drawn(car, home) * costs.kwh_price(home)
   match field {
     :price => divisor(car, home)
     :resale => -divisor(car, home)
     :upkeep => per_upkeep * divisor(car, home)
-    :consumption => charging * car.mpg
+    :consumption => charged * home.years_kept * car.mpg
     else => {
       fixed = value_lost(car, home) + car.upkeep * per_upkeep
-      fixed * (100 - home.winter_loss) + charging * car.consumption
+      fixed * scale(home) + charged * home.years_kept * car.consumption
     }
   }
 }
@@ -298,15 +326,16 @@ spec fn car_slope(car: Car, home: Household, field: CarInput) -> Int {
 spec fn divisor_slope(home: Household, field: CarInput) -> Int {
   opaque
 
-  if field == :mpg { 100 - home.winter_loss } else { 0 }
+  if field == :mpg { scale(home) } else { 0 }
 }
 
 // What such a step adds to the car's lead.
 spec fn own_slope(rival: Car, car: Car, home: Household, field: CarInput) -> Int {
   opaque
 
+  charged = charging(energy_drawn(car, home), home)
   total(rival, home) * divisor_slope(home, field)
-    - car_slope(car, home, field) * divisor(rival, home)
+    - car_slope(charged, car, home, field) * divisor(rival, home)
 }
 
 spec fn steps_between(before: Car, after: Car, home: Household, field: CarInput) -> Int {
@@ -322,20 +351,32 @@ spec fn are_twins_but_for(field: CarInput, car: Car, twin: Car) -> Bool {
     and every other: CarInput { other == field or other.get(twin) == other.get(car) }
 }
 
+proof fn priced_is_straight(
+  fuel: Int,
+  charged: Int,
+  car: Car,
+  twin: Car,
+  home: Household,
+  field: CarInput,
+) {
+  require field.is_steady and are_twins_but_for(field, car, twin)
+  claim priced(value_lost(twin, home), fuel, charged, twin, home)
+      - priced(value_lost(car, home), fuel, charged, car, home)
+    == steps_between(car, twin, home, field) * car_slope(charged, car, home, field)
+
+  prove field is :price | :resale or value_lost(twin, home) == value_lost(car, home)
+}
+
 proof fn own_total_is_straight(car: Car, twin: Car, home: Household, field: CarInput) {
   require field.is_steady and are_twins_but_for(field, car, twin)
 
   spec steps = steps_between(car, twin, home, field)
+  spec charged = charging(energy_drawn(car, home), home)
   claim divisor(twin, home) - divisor(car, home) == steps * divisor_slope(home, field)
-  claim total(twin, home) - total(car, home) == steps * car_slope(car, home, field)
+  claim total(twin, home) - total(car, home) == steps * car_slope(charged, car, home, field)
 
   same_amounts(car, home, twin, home)
-  spec fuel = fuel_burned(car, home)
-  spec energy = energy_drawn(car, home)
-  prove field is :price | :resale or value_lost(twin, home) == value_lost(car, home)
-  prove priced(value_lost(twin, home), fuel, energy, twin, home)
-      - priced(value_lost(car, home), fuel, energy, car, home)
-    == steps * car_slope(car, home, field)
+  priced_is_straight(fuel_burned(car, home), charged, car, twin, home, field)
 }
 
 proof fn own_lead_is_straight(rival: Car, car: Car, twin: Car, home: Household, field: CarInput) {
@@ -372,12 +413,6 @@ proof fn lead_follows_one_car(pair: Comparison, side: Side, field: CarInput, low
 // The proofs about values that the solver skips need to know that those have a cost too.
 proof fn has_a_total(car: Car, home: Household) {
   claim costs.costs_at(home.years_kept, car, home) returns _
-
-  spec mild = driving.split_season(car, home, :mild)
-  spec winter = driving.split_season(car, home, :winter)
-  prove driving.split_season(car, home, :mild) returns _
-  prove driving.split_season(car, home, :winter) returns _
-  prove mild.fuel + winter.fuel <= driving.longest_year
 }
 
 pub proof fn has_an_answer(pair: Comparison) {

@@ -101,6 +101,27 @@ test "cars that cost the same for each mile are level at every length of commute
   expect solve(pair, :home(:commute_miles)).ties == [Tie { from: 0, to: 200, is_exact: true }]
 }
 
+// A third of a trip's electricity at 15¢ and the rest at 30¢ is 25¢ a kWh too.
+test "dividing a trip among three charges makes up no ties" {
+  gasoline = Car { ..example_gasoline, mpg: 300 }
+  pair = Comparison {
+    home: Household {
+      commute_miles: 0,
+      other_miles: 0,
+      trip_stops: 2,
+      fuel_price: 300,
+      home_price: 150,
+      away_price: 300,
+      home_share: 100,
+      winter_months: 0,
+    },
+    first: gasoline,
+    second: Car { ..gasoline, plugs_in: true, consumption: 400 },
+  }
+
+  expect solve(pair, :home(:trip_miles)).ties == [Tie { from: 0, to: 2000, is_exact: true }]
+}
+
 // By a separate floating-point model, the costs cross at 7.93 and 11.33 years, and are within a
 // dollar or so in between.
 test "costs that cross slowly tie just where they cross" {
@@ -157,7 +178,8 @@ test "other inputs that aren't steady can tie twice too" {
   hybrids = Comparison { first: Car { ..example_gasoline, plugs_in: true } }
   expect ties_with_upkeep(330, hybrids, :home(:resale_year)) == [between(1), between(2)]
 
-  long_range = hybrids.having(:car(:second, :range), 100)
+  one_price = Household { home_price: 159, away_price: 159 }
+  long_range = Comparison { ..hybrids, home: one_price }.having(:car(:second, :range), 100)
   expect ties_with_upkeep(440, long_range, :home(:trip_stops)) == [between(0), between(3)]
 
   short_range = hybrids.having(:car(:first, :range), 20)

@@ -9,8 +9,10 @@ pub view Method() {
         "day off if there is one. Winter gets its share of each kind of day, in whole days."
       </Note>
       <Note topic="Charging">
-        "Each day starts with a full battery, and any other charges are evenly spaced. The share "
-        "charged at home prices all of that energy, so lower it if you add charges elsewhere."
+        "A day has one overnight charge, and any others are evenly spaced. Each fills the battery, "
+        "and supplies an equal part of that day’s electricity. The share charged at home applies "
+        "only to the overnight part. All the rest, including every charge at work or at a trip’s "
+        "stops, is priced at “Electricity elsewhere”."
       </Note>
       <Note topic="Winter">
         "A full battery costs the same and covers fewer miles, so each electric mile costs more. "

@@ -11,7 +11,7 @@ test "every input shows its tie, or says that its range has none" {
   tab = open_tab("/")
   expect tab.texts(css(".entry .ties")) == [
     "Tie near 21 miles", "Tie between 1 and 2 days", "No tie from 0 to 200 miles",
-    "No tie from 0 to 52 trips", "No tie from 0 to 2,000 miles", "No tie from 1 to 2 charges",
+    "No tie from 0 to 52 trips", "No tie from 0 to 2,000 miles", "Tie between 1 and 2 charges",
     "No tie from 0 to 10 stops",
   ]
   tab.click("Energy")

@@ -95,7 +95,7 @@ pub table hint(input: Input) -> Str {
   :home(:other_miles)     => "On each day off"
   :home(:trip_miles)      => "There and back"
   :home(:away_price)      => "At work and public chargers"
-  :home(:home_share)      => "Of all the energy you charge"
+  :home(:home_share)      => "Of your overnight charging"
   :home(:resale_year)     => "When the values below apply"
   :car(_, :price)         => "With taxes, after rebates"
   :car(_, :upkeep)        => "Servicing, fees and so on"
