@@ -3,6 +3,7 @@ import ./car { Car }
 import ./driving { YearlyDistance }
 import ./energy { Energy }
 import ./household { Age, Household }
+import ./miles { Percent }
 
 // Money is counted in parts of a dollar that are small enough to price a millionth of a kWh.
 pub const per_dollar = 100_000_000_000
@@ -123,6 +124,21 @@ pub fn value_at(age: Age, car: Car, home: Household) -> Int {
   share_kept = F64(car.resale) / F64(car.price)
   value = F64(billionths) * share_kept.pow(F64(age) / F64(home.resale_year * 10))
   value.round().to_int_clamped(0, billionths) * (per_dollar / 1_000_000_000)
+}
+
+// The share of its value that a car loses each year, and so in its first.
+pub fn yearly_loss(car: Car, home: Household) -> Percent {
+  claim never panics
+  claim if car.resale >= car.price { result == 0 }
+
+  // It's the nearest whole percent to what a year's bill counts as lost.
+  spec whole = car.price * per_dollar
+  claim (result * whole - (whole - value_at(10, car, home)) * 100).abs() * 2 <= whole
+
+  if car.price == 0 { return 0 }
+  one_percent = car.price * (per_dollar / 100)
+  lost = car.price * per_dollar - value_at(10, car, home)
+  (lost + one_percent / 2) / one_percent
 }
 
 // This and `charging_cost` are over the divisor of Costs, which does their dividing.

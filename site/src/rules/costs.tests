@@ -56,6 +56,20 @@ test "lost value matches a model that ages the car in steps" (car: Car, home: Ho
   expect is_close(found, found.lost_value, slow_model.lost_dollars(age, car, home))
 }
 
+test "the yearly loss is the nearest percent to that model's first year" (
+  car: Car,
+  home: Household,
+) {
+  shown = F64(yearly_loss(car, home) * car.price) / 100.0
+  expect (shown - slow_model.lost_dollars(10, car, home)).abs() < F64(car.price) / 200.0 + 0.001
+}
+
+test "half a percent of yearly loss is rounded up" {
+  percent = each(1..=100)
+  car = Car { ..example_gasoline, price: 20_000, resale: 20_100 - 200 * percent }
+  expect yearly_loss(car, Household { resale_year: 1 }) == percent
+}
+
 fn is_close(found: Costs, amount: Money, dollars: F64) -> Bool {
   (F64(amount) / F64(found.divisor) / 1e11 - dollars).abs() < 0.001
 }

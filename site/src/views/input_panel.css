@@ -5,3 +5,6 @@ h2 { padding-bottom: 0.3rem; border-bottom: 2px solid var(--paint) }
 .identity { display: grid; grid-template-columns: minmax(0, 1fr) auto; gap: 1rem; align-items: center }
 
 .key { display: block; margin-top: 0.75rem }
+
+/* This sits nearer to the resale value than to the next field. */
+.resale { margin-top: -0.85rem }

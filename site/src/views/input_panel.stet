@@ -1,6 +1,8 @@
 // All of the inputs, in three tabs.
 import icons { Icon }
 import widgets/tabs
+import ../rules/car { Car }
+import ../rules/costs
 import ../rules/inputs { HomeInput, Side }
 import ../state
 import ../words/labels
@@ -83,9 +85,22 @@ view CarFields(side: Side) {
     </div>
     for input in state.pair.inputs_of(side) key labels.short_label(input) {
       <Field input={input}/>
-      if input is :car(_, :resale) and car.resale > car.price {
-        <p class="alert warning">"That’s more than its price, so it’s counted as its price."</p>
-      }
+      if input is :car(_, :resale) { <ResaleNote car={car}/> }
     }
   </section>
+}
+
+view ResaleNote(car: Car) {
+  if car.resale > car.price {
+    <p class="resale alert warning">"That’s more than its price, so it’s counted as its price."</p>
+  } else if car.resale == 0 and car.price > 0 {
+    <p class="resale alert warning">
+      "At $0 it's counted as worthless from the day you buy it. "
+      "Enter what it would fetch, even as scrap."
+    </p>
+  } else {
+    <small class="resale muted">
+      "Loses {costs.yearly_loss(car, state.pair.home)}% of its value a year."
+    </small>
+  }
 }

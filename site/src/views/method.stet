@@ -20,8 +20,9 @@ pub view Method() {
       </Note>
       <Note topic="Resale">
         "A car loses the same share of its value each year, at the rate that gives its resale "
-        "value. To enter what you’ll sell it for, set “Age for resale values” to the years you’ll "
-        "keep it."
+        "value. That share is shown under the resale value, and $0 makes a car worthless from the "
+        "day you buy it. To enter what you’ll sell it for, set “Age for resale values” to the "
+        "years you’ll keep it."
       </Note>
       <Note topic="Money">
         "Prices stay as they are, with no inflation or interest. A line of the bill may be rounded "
