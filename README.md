@@ -16,7 +16,7 @@ Replace the example's numbers under **Driving**, **Energy** and **Cars**. Either
 - **Total cost over the years** shows what each car would have cost if you sold it at any age. Point at either chart to read it.
 - **Battery first, then fuel** splits each kind of day into electric and fuel miles, for winter and for the rest of the year.
 - Your numbers are saved in the browser. **Copy link** shares them, and opening a link leaves the saved ones alone unless you keep it. Changes to a link's numbers stay in the address, so they outlast a reload, and Back returns to them.
-- **Reset** and **Keep it as mine** ask first, and never replace your saved numbers until you press Replace. Cancel or Escape changes no number, no Undo step and no address. Undo takes a Replace back, but only until a reload, a link or another tab's change.
+- **Reset** and **Keep it as mine** ask first, and never replace your saved numbers until you press Replace. Cancel or Escape changes no number, no Undo step and no address, and going Back or to another link drops the question. Undo takes a Replace back, but only until a reload, a link or another tab's change.
 - **Keep it as mine** doesn't ask if what's saved at that moment, by any tab, is the example or the same as the link's. Saved text that can't be read counts as the example, which the page shows in its place.
 
 ## The rules
@@ -32,12 +32,13 @@ The rules are in site/src/rules. These are proved for all allowed inputs, of cal
 - **No tie is missed†.** Energy prices, the share charged at home, and a car's price, resale value, upkeep and efficiency are searched by halving, and each has at most one tie†. For the rest every value is tried, and marking one of them for halving fails the proof.
 - **The zones that color a slider cover its whole range,** with no gap or overlap. Each names the car that's cheaper at every value in it†.
 - **Changing the cars' order changes no figure** among their costs at any age, the cheaper car, the saving, the zones, the ties and each tie's figure. Each car keeps its name and color.
+- **Reset and "Keep it as mine" go ahead only after a yes,** or for Keep, after finding that there's nothing to lose. These two claims are in app.stet, and assume that a page runs as Stet's experimental model says. Finding what there is to lose, the buttons' labels and that Cancel changes nothing are only tested.
 
 ### Where the proofs stop
 
 - **† The resale curve is only tested,** since the prover can't follow its `pow`. The marked proofs assume that a dearer car never loses fewer dollars, and that a higher resale value never makes it lose more. That's tested at every dollar from $0 to $150,000, for generated cars and extreme ones. A car's value at each age is compared with a slow model. Without these tests, it's still proved that a car never gains value, and that a tie is found if the range's two ends disagree.
 - The price of an overnight kWh is proved to lie between the home and away prices, and to be one of them at 0% and 100%. It's proved to move in a straight line between. The units are only tested. For that, the miles and energy costs are compared with a slow model that drives through a year one charge at a time and calls none of the rules, and the bills with sums done by hand.
-- What the page writes and draws from these figures is only tested, in either order of the cars. Page tests read back the figures, the drawings and the wording of ties, and compare the bills and miles with the slow model. They cover typing, Undo, saving and links, in generated sessions too.
+- What the page writes and draws from these figures is only tested, in either order of the cars. Page tests read back the figures, the drawings and the wording of ties, and compare the bills and miles with the slow model. They cover typing, Undo, saving, links and both questions, in generated sessions too.
 
 ## Where the brief was silent
 
@@ -58,4 +59,4 @@ The rules are in site/src/rules. These are proved for all allowed inputs, of cal
 
 In site/src, rules/ has the arithmetic, words/ has the labels and number formats, state.stet has saving and Undo, and views/ draws the page. The longer proofs are in rules/steady.stet, ties_halving.stet and ties_order.stet.
 
-It uses Stet's look, tabs, toasts, icons, extra/data_table and extra/undo. The charts are drawn by hand, since there's no part for them. Two parts were left out. The list of inputs is short enough for a plain select in place of the combobox. Hints and chart readings are written on the page in place of tooltips, so they also show on a phone.
+It uses Stet's look, tabs, dialog, toasts, icons, extra/data_table and extra/undo. The charts are drawn by hand, since there's no part for them. Two parts were left out. The list of inputs is short enough for a plain select in place of the combobox. Hints and chart readings are written on the page in place of tooltips, so they also show on a phone.

@@ -1,4 +1,5 @@
 import site
+import widgets/dialog
 import widgets/toasts
 import ./state
 import ./views/days { Days }
@@ -10,6 +11,12 @@ import ./views/verdict { Headline, Verdict }
 import ./views/years { Years }
 
 const config = site.Config { base: "./" }
+
+// Reset and "Keep it as mine" never replace a family's numbers until they press Replace.
+claim before state.start_over() { dialog.confirm returned true }
+claim before state.keep_shared() {
+  dialog.confirm returned true or state.has_numbers_to_lose returned false
+}
 
 view Page() {
   <div class="page">
@@ -34,6 +41,7 @@ view Page() {
         <Method/>
       </div>
     </main>
+    <dialog.ConfirmDialog/>
     <toasts.ToastList/>
   </div>
 }

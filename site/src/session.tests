@@ -5,7 +5,7 @@ import ./link
 import ./rules/comparison { Comparison }
 import ./rules/household { Household }
 
-type Step = enter | enter_in_other_tab | open_link | keep | look_at_own | go_to_own | reload
+type Step = enter | enter_in_other_tab | open_link | keep | reset | look_at_own | go_to_own | reload
 
 test "what was entered is still there, whatever is done in between" with test_tabs {
   set_time_limit(120s)
@@ -14,6 +14,7 @@ test "what was entered is still there, whatever is done in between" with test_ta
   var own = 36, linked: Int? = none
   for _ in 0..50 {
     (step, miles) = (Step.all[rng.below(Step.all.size)], rng.below(201))
+    answer = if rng.below(2) == 0 { "Replace" } else { "Cancel" }
     match step {
       :enter => {
         tab.type("Daily commute slider", "{miles}")
@@ -31,8 +32,19 @@ test "what was entered is still there, whatever is done in between" with test_ta
         linked = miles
       }
       :keep => {
-        own = linked.take() else continue
+        kept = linked else continue
         tab.click("Keep it as mine")
+        asks = own != 36 and own != kept
+        if asks { tab.click(answer) }
+        if not asks or answer == "Replace" { (own, linked) = (kept, none) }
+      }
+      :reset => {
+        if (linked else own) == 36 { continue }
+        tab.click("Reset")
+        tab.click(answer)
+        if answer == "Replace" {
+          if linked is none { own = 36 } else { linked = 36 }
+        }
       }
       :look_at_own | :go_to_own => {
         if linked is none { continue }
@@ -45,6 +57,7 @@ test "what was entered is still there, whatever is done in between" with test_ta
 
     expect tab.value("Daily commute") == "{linked else own}"
     expect tab.is_visible("Keep it as mine") == (linked is not none)
+    expect other.value("Daily commute") == "{own}" and not tab.is_visible("Replace")
   }
 
   expect open_tab("/").value("Daily commute") == "{own}"

@@ -37,6 +37,12 @@ task follow_link {
   }
 }
 
+// Whether keeping the link's comparison would lose anything that's saved, by this tab or another.
+pub fn has_numbers_to_lose() -> Bool {
+  @saved.read_again()
+  @saved.value != Comparison {} and @saved.value != @pair
+}
+
 // Undo brings back the comparison that this replaces.
 pub fn keep_shared() {
   kept = copy @pair

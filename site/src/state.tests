@@ -47,6 +47,7 @@ test "Undo takes back a reset, a tie and a slide, one at a time" {
   tab.type("Daily commute slider", "80")
   tab.click(css("button.link", text: "Tie near 21 miles"))
   tab.click("Reset")
+  tab.click("Replace")
   for miles in ["36", "21", "80"] {
     expect tab.value("Daily commute") == miles
     tab.click("Undo")
