@@ -36,7 +36,7 @@ The rules are in site/src/rules. These are proved for all allowed inputs, of cal
 
 ### Where the proofs stop
 
-- **† The resale curve is only tested,** since the prover can't follow its `pow`. The marked proofs assume that a dearer car never loses fewer dollars, and that a higher resale value never makes it lose more. That's tested at every dollar from $0 to $150,000, for generated cars and extreme ones. A car's value at each age is compared with a slow model. Without these tests, it's still proved that a car never gains value, and that a tie is found if the range's two ends disagree.
+- **† The resale curve is only tested,** since the prover can't follow its `pow`. The marked proofs assume that a dearer car never loses fewer dollars, and that a higher resale value never makes it lose more. That's tested at every dollar from $0 to $150,000, for generated cars and extreme ones. A car's value at each age is compared with a slow model, and so is the share that it's said to lose a year. Without these tests, it's still proved that a car never gains value, and that a tie is found if the range's two ends disagree.
 - The price of an overnight kWh is proved to lie between the home and away prices, and to be one of them at 0% and 100%. It's proved to move in a straight line between. The units are only tested. For that, the miles and energy costs are compared with a slow model that drives through a year one charge at a time and calls none of the rules, and the bills with sums done by hand.
 - What the page writes and draws from these figures is only tested, in either order of the cars. Page tests read back the figures, the drawings and the wording of ties, and compare the bills and miles with the slow model. They cover typing, Undo, saving, links and both questions, in generated sessions too.
 

@@ -14,6 +14,7 @@ const config = site.Config { base: "./" }
 
 // Reset and "Keep it as mine" never replace a family's numbers until they press Replace.
 claim before state.start_over() { dialog.confirm returned true }
+
 claim before state.keep_shared() {
   dialog.confirm returned true or state.has_numbers_to_lose returned false
 }

@@ -5,8 +5,9 @@ pub view Method() {
     <h2>"How it’s worked out"</h2>
     <dl>
       <Note topic="The year">
-        "It has 365 days, and 52 weeks of commuting. A long trip counts as one day, and replaces a "
-        "day off if there is one. Winter gets its share of each kind of day, in whole days."
+        "It has 365 days, and 52 weeks of commuting. A trip of any length counts as one day, and "
+        "replaces a day off if there is one. Winter gets its share of each kind of day, in whole "
+        "days, so very close cars can change places more than once as trips are added."
       </Note>
       <Note topic="Charging">
         "A day has one overnight charge, and any others are evenly spaced. Each fills the battery, "
