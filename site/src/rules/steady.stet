@@ -410,14 +410,5 @@ proof fn lead_follows_one_car(pair: Comparison, side: Side, field: CarInput, low
   sign_of_product(steps, per_step)
 }
 
-// The proofs about values that the solver skips need to know that those have a cost too.
-proof fn has_a_total(car: Car, home: Household) {
-  claim costs.costs_at(home.years_kept, car, home) returns _
-}
-
-pub proof fn has_an_answer(pair: Comparison) {
-  claim pair.cheaper() returns _
-
-  has_a_total(pair.first, pair.home)
-  has_a_total(pair.second, pair.home)
-}
+// The values that the solver skips have an answer too.
+pub proof fn has_an_answer(pair: Comparison) { claim pair.cheaper() returns _ }

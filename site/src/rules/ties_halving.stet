@@ -1,13 +1,6 @@
 // The proof that halving loses nothing, which follows from steady.stet.
 part of ties
 
-proof fn has_an_answer_at(pair: Comparison, input: Input, value: Int) {
-  require input.allows(value)
-  claim cheaper_at(pair, input, value) returns _
-
-  steady.has_an_answer(pair.having(input, value))
-}
-
 // Once a car has taken the lead it keeps it, and cars that are level twice are level in between.
 proof fn lead_changes_once(pair: Comparison, input: Input, low: Int, middle: Int, high: Int) {
   require input.limits().is_steady and has_steady_resale_curve(pair, input)
@@ -30,7 +23,6 @@ proof fn halving_skips_no_change(pair: Comparison, input: Input, from: Int, to: 
     (cheaper_at(pair, input, value) returns _)
       and cheaper_at(pair, input, value) == cheaper_at(pair, input, from)
   } by {
-    has_an_answer_at(pair, input, value)
     lead_changes_once(pair, input, from, value, to)
   }
 }
@@ -48,8 +40,6 @@ proof fn no_second_tie(pair: Comparison, input: Input, ties: [Tie]) {
     // The car that leads just after the first tie would lead at both ends of the second.
     (earlier, later) = (ties[0], ties[1])
     just_after = if earlier.is_exact { earlier.to + 1 } else { earlier.to }
-    has_an_answer_at(pair, input, earlier.from)
-    has_an_answer_at(pair, input, later.from)
     lead_changes_once(pair, input, earlier.from, just_after, later.from)
     lead_changes_once(pair, input, earlier.from, just_after, later.to)
   }
