@@ -17,6 +17,7 @@ pub fn in_a_year(car: Car, home: Household) -> Energy {
   spec year = driving.split_year(car, home)
   spec in_winter = driving.split_season(car, home, :winter).electric
   claim result.fuel == year.fuel
+  claim (result.overnight > 0) == (year.electric > 0)
 
   // Every kWh that the year's electric miles take is charged exactly once.
   claim result.overnight + result.daytime
@@ -55,6 +56,7 @@ fn on_days(day: Day, car: Car, home: Household) -> Energy {
   spec in_mild = driving.split_days(car, home, day, :mild)
   spec in_winter = driving.split_days(car, home, day, :winter)
   claim result.fuel == in_mild.fuel + in_winter.fuel
+  claim (result.overnight > 0) == (in_mild.electric + in_winter.electric > 0)
   claim result.overnight == from_one_charge(day, car, home)
   claim result.daytime == result.overnight * (home.charges(day) - 1)
   claim result.overnight + result.daytime
