@@ -42,9 +42,11 @@ The rules are in site/src/rules. These are proved for all allowed inputs, of cal
 
 ## Where the brief was silent
 
-- Each day starts with a full battery, from its one overnight charge. Its other charges, at work or at a trip's stops, are priced at "Electricity elsewhere".
-- Every charge fills the battery, and they're evenly spaced. So each supplies an equal part of that day's electricity, even where one charge would have covered the day.
-- The share charged at home applies only to the overnight part, and the rest of that part is priced as elsewhere. It sets the price of the electricity, and not how much of it is used.
+- A day has one overnight charge, priced at "Electricity at home" on the share of nights charged at home, and at "Electricity elsewhere" on the rest. A commute's second charge is priced at "Electricity at work", and a trip's stops as elsewhere.
+- The charges taken count as evenly spaced. So a day's electric miles are the smaller of its miles and that many times the season's range. Each charge supplies an equal part, even where one would have covered the day.
+- While "Charge only when it pays" is off, every charge is taken. While it's on, each plug-in car chooses for each kind of day, season and kind of night. It takes the cheapest of four ways, and the earliest of equal ones: all the charges, only the overnight one, only the others, or none.
+- The share charged at home weighs the two kinds of night exactly. The year's electric miles are shown to the nearest hundredth, with a half rounded up, and its fuel miles as the rest.
+- Numbers that were saved or linked before work had its own price open with the switch off, and with their "Electricity elsewhere" as the price at work.
 - A long trip counts as one day, even at 2,000 miles. It replaces one day's driving, and on the way it charges only at the stops entered.
 - Winter gets whole days, so that the miles shown add up exactly. Each added trip is then all mild or all winter, so very close cars can change places more than once as trips are added.
 - In winter a full battery costs the same and covers fewer miles. Fuel economy doesn't change.
