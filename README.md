@@ -55,6 +55,7 @@ The rules are in site/src/rules. These are proved for all allowed inputs, of cal
 - A tie moves one input alone. So solving for a price leaves that car's resale value as it is.
 - Inputs move in steps, such as a mile or a cent, and finer entries are rounded. An entry is refused if it's outside the range, or has a $ or a % that isn't its field's. The ranges are in rules/inputs.stet.
 - Fuel and electricity are compared as exact fractions, and rounded only to be shown. A sale price is worked out to a billionth of a dollar.
+- What the cheaper car saves is the exact difference, to the nearest dollar. So it can be $1 off the difference of the totals shown, which is the table's "Gap".
 - Units are American, and there's no inflation or interest.
 
 ## The code

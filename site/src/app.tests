@@ -21,6 +21,13 @@ test "the first screen has the example's verdict and both bills" {
     == ["Bought for $31,000, and sold for $9,323", "Bought for $37,500, and sold for $10,140"]
 }
 
+// The totals are $47,706.71 and $43,994.26.
+test "a saving is rounded from the exact costs" {
+  tab = open_tab("/#{link.write(Comparison {}.having(:home(:home_share), 100))}")
+  expect tab.texts(css("#verdict .total")) == ["$47,707", "$43,994"]
+  expect tab.texts(css("#verdict h2")) == ["Plug-in hybrid saves $3,712 over 10 years"]
+}
+
 // At $2.00, the fuel costs $9,461 and $1,348, and the totals are $40,138 and $44,078.
 test "cheap fuel turns the verdict, whether it's typed or slid" {
   tab = open_tab("/")

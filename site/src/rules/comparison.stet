@@ -120,6 +120,37 @@ pub fn Comparison.cheaper(self) -> Side? {
   if ahead_by > 0 { :first } else if ahead_by < 0 { :second } else { none }
 }
 
+pub data Saving { side: Side, dollars: Int }
+
+// The cheaper car and what it saves, if both were sold at this age. Returns none if they'd cost
+// exactly the same.
+pub fn Comparison.saving_at(self, age: Age) -> Saving? {
+  claim if age == @home.years_kept { result?.side == @cheaper() }
+
+  saving(costs.costs_at(age, @first, @home), costs.costs_at(age, @second, @home))
+}
+
+fn saving(first: Costs, second: Costs) -> Saving? {
+  // It's the nearest dollar to the exact difference.
+  claim if result is some(found) {
+    whole = costs.per_dollar * first.divisor * second.divisor
+    (found.dollars * whole - lead(first, second).abs()).abs() * 2 <= whole
+  }
+
+  ahead_by = lead(first, second)
+  if ahead_by == 0 { return none }
+  dollar = i128(first.divisor * second.divisor) * costs.per_dollar
+  Saving {
+    side: if ahead_by > 0 { :first } else { :second },
+    dollars: Int((ahead_by.abs() + dollar / 2) / dollar),
+  }
+}
+
+pub proof fn order_changes_no_saving(pair: Comparison, age: Age) {
+  claim pair.swapped().saving_at(age)?.dollars == pair.saving_at(age)?.dollars
+  claim pair.swapped().saving_at(age)?.side == pair.saving_at(age)?.side.other()
+}
+
 pub proof fn order_changes_no_cost(pair: Comparison, side: Side, age: Age) {
   claim pair.swapped().first == pair.second and pair.swapped().second == pair.first
   claim pair.swapped().home == pair.home and pair.swapped().car(side.other()) == pair.car(side)

@@ -18,11 +18,8 @@ pub view Verdict() {
 pub view Headline(pair: Comparison) {
   period = Unit.years.show(pair.home.years_kept)
 
-  if pair.cheaper() is some(side) {
-    // This is the difference between the totals as they're shown.
-    saving = total_of(pair, side.other()) - total_of(pair, side)
-    <CarName side={side}/>
-    " saves {if saving == 0 { "less than $1" } else { dollars(saving) }} over {period}"
+  if pair.saving_at(pair.home.years_kept) is some(saving) {
+    <CarName side={saving.side}/>" saves {numbers.saving(saving.dollars)} over {period}"
   } else {
     "Both cars cost the same over {period}"
   }

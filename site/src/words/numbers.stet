@@ -15,6 +15,10 @@ pub fn trimmed(value: Int, places: Int) -> Text {
 
 pub fn dollars(amount: Int) -> Text { "${amount.with_commas()}" }
 
+pub fn saving(amount: Int) -> Text {
+  if amount == 0 { "less than $1" } else { dollars(amount) }
+}
+
 // For the axis of a chart, where $25,000 is $25k.
 pub fn short_dollars(amount: Int) -> Text {
   if amount >= 1000 { "${trimmed(amount, 3)}k" } else { dollars(amount) }
