@@ -39,7 +39,7 @@ test "cheap fuel turns the verdict, whether it's typed or slid" {
   expect tab.value("Fuel price") == "2.00" and tab.value("Fuel price slider") == "200"
 }
 
-test "a second charge at work is priced as elsewhere, in either order of the cars" {
+test "a second charge has the price at work, in either order of the cars" {
   tab = open_tab("/")
   tab.type("Daily commute", "80")
   tab.type("Charges on a commute", "2")
@@ -48,7 +48,8 @@ test "a second charge at work is priced as elsewhere, in either order of the car
   expect tab.texts(css("#verdict h2")) == ["Plug-in hybrid saves $755 over 10 years"]
   expect tab.texts(css("#verdict .paint-teal dd"))[2..] == ["$3,456", "$21,844"]
   expect tab.texts(css("#verdict .paint-teal .total")) == ["$61,660"]
-  expect tab.texts(css(".entry .ties"))[2..4] == ["Tie near 43.9¢/kWh", "Tie near 84%"]
+  expect tab.texts(css(".entry .ties"))[2..5]
+    == ["Tie near 44.1¢/kWh", "Tie near 59.8¢/kWh", "Tie near 84%"]
   expect tab.is_visible("Of your overnight charging")
 }
 
@@ -57,9 +58,20 @@ test "a free charge at work supplies half of a commute that one charge would cov
   tab.type("Charges on a commute", "2")
   tab.click("Energy")
   tab.type("Share charged at home", "100")
-  tab.type("Electricity elsewhere", "0")
+  tab.type("Electricity at work", "0")
   expect tab.texts(css("#verdict .paint-teal dd"))[3] == "$3,140"
   expect tab.texts(css("#verdict h2")) == ["Plug-in hybrid saves $6,152 over 10 years"]
+}
+
+test "the price at work can be solved for a tie" {
+  tab = open_tab("/")
+  tab.type("Daily commute", "80")
+  tab.type("Charges on a commute", "2")
+  tab.click("Energy")
+  expect tab.value("Electricity at work") == "42" and tab.is_visible("At public chargers")
+  tab.type("Electricity at work", "0")
+  expect tab.texts(css("#verdict h2")) == ["Plug-in hybrid saves $15,855 over 10 years"]
+  expect tab.texts(css(".entry .ties"))[2] == "Tie near 44.1¢/kWh"
 }
 
 test "a refused entry leaves the value that was there before the typing began" {
@@ -103,7 +115,7 @@ test "the whole page draws with every input at an end of its range" {
 
   tab = open_tab("/#{link.write(pair)}")
   choices = tab.texts(css("option"))
-  expect choices.size == 25
+  expect choices.size == 26
   for choice in choices {
     tab.type(css("select"), choice)
     expect tab.count(css(".chart")) == 2 and tab.count(css("#days .summary")) == 2

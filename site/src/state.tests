@@ -1,3 +1,4 @@
+import codec
 import test_tabs { css, open_blank_tab, open_tab }
 
 with test_tabs
@@ -103,4 +104,32 @@ test "saved numbers are used only if they're within range" {
   tab.store(:local, "comparison", "\{\"home\": \{\"commute_miles\": {miles}}}")
   tab.reload()
   expect tab.value("Daily commute") == shown
+}
+
+// This is as the page wrote it before work had a price of its own.
+const old_numbers = `{"home":{"commute_miles":80,"commute_days":5,"commute_charges":2,`
+  + `"other_miles":15,"trips":6,"trip_miles":400,"trip_stops":0,"fuel_price":360,`
+  + `"home_price":130,"away_price":300,"home_share":90,"winter_months":4,"winter_loss":25,`
+  + `"years_kept":100,"resale_year":5},"first":{"name":"","plugs_in":false,"price":31000,`
+  + `"resale":17000,"upkeep":900,"mpg":280,"range":42,"consumption":340},"second":{"name":"",`
+  + `"plugs_in":true,"price":37500,"resale":19500,"upkeep":900,"mpg":380,"range":42,`
+  + `"consumption":340},"is_swapped":false}`
+
+test "old numbers pay their price elsewhere at work, which then stays put" {
+  tab = open_tab("/")
+  if each(true, false) {
+    tab.visit("/#{codec.base64_url(old_numbers)}")
+  } else {
+    tab.store(:local, "comparison", old_numbers)
+    tab.reload()
+  }
+
+  tab.click("Energy")
+  expect tab.value("Electricity at work") == "30"
+  expect tab.texts(css("#verdict h2")) == ["Plug-in hybrid saves $5,578 over 10 years"]
+  tab.type("Electricity elsewhere", "50")
+  expect tab.value("Electricity at work") == "30"
+  tab.reload()
+  tab.click("Energy")
+  expect tab.value("Electricity at work") == "30" and tab.value("Electricity elsewhere") == "50"
 }

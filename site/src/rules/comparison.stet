@@ -12,7 +12,7 @@ pub data Comparison {
   is_swapped: Bool = false,  // This only lets each car keep its color when they change places.
 }
 
-pub Comparison is Json
+pub Comparison is Json { is_saved = true }
 
 pub fn Comparison.car(self, side: Side) -> edit Car {
   if side == :first { @first } else { @second }

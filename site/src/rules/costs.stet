@@ -69,10 +69,11 @@ pub fn costs_at(age: Age, car: Car, home: Household) -> Costs {
 
   // It pays for just the miles that the page shows, and no rounding can choose the cheaper car.
   // Fuel costs miles × years × price ÷ mpg, and electricity costs miles × years × kWh a mile ×
-  // price. What's charged at work or at a stop has the away price, whatever the share at home.
+  // price. What's charged at work or at a stop has that place's price, whatever the share at home.
   spec year = driving.split_year(car, home)
   spec drawn = energy.in_a_year(car, home)
-  spec priced = drawn.overnight * overnight_price(home) + drawn.daytime * home.away_price * 100
+  spec priced = drawn.overnight * overnight_price(home)
+    + (drawn.at_work * home.work_price + drawn.at_stops * home.away_price) * 100
   claim result.fuel * car.mpg * 10_000 == year.fuel * age * home.fuel_price * dollar
   claim result.electricity * kept_in_winter * home.energy_parts() * 100_000_000_000
     == priced * age * car.consumption * dollar
@@ -82,7 +83,8 @@ pub fn costs_at(age: Age, car: Car, home: Household) -> Costs {
   claim if year.electric == 0 { result.electricity == 0 }
   claim if age > 0 and year.fuel > 0 and home.fuel_price > 0 { result.fuel > 0 }
   claim if age > 0 and year.electric > 0 and overnight_price(home) > 0 { result.electricity > 0 }
-  claim if age > 0 and drawn.daytime > 0 and home.away_price > 0 { result.electricity > 0 }
+  claim if age > 0 and drawn.at_work > 0 and home.work_price > 0 { result.electricity > 0 }
+  claim if age > 0 and drawn.at_stops > 0 and home.away_price > 0 { result.electricity > 0 }
 
   yearly = energy.in_a_year(car, home)
   divisor = car.mpg * (100 - home.winter_loss) * home.energy_parts()
@@ -96,17 +98,18 @@ pub fn costs_at(age: Age, car: Car, home: Household) -> Costs {
 }
 
 // However cheap it is at home, and whatever share is entered, a family is never told that what it
-// charges at work or at a stop costs less than the away price. Nor is it billed for such a charge
+// charges at work or at a stop costs less than the price there. Nor is it billed for such a charge
 // if it entered none.
 pub proof fn no_charge_away_is_priced_as_home(age: Age, car: Car, home: Household) {
   spec drawn = energy.in_a_year(car, home)
-  spec at_away_price = home.away_price * 100 * age * car.consumption * car.mpg
-  claim costs_at(age, car, home).electricity >= drawn.daytime * at_away_price
-  claim if home.commute_charges == 1 and home.trip_stops == 0 { drawn.daytime == 0 }
+  spec priced = drawn.at_work * home.work_price + drawn.at_stops * home.away_price
+  claim costs_at(age, car, home).electricity >= priced * 100 * age * car.consumption * car.mpg
+  claim if home.commute_charges == 1 { drawn.at_work == 0 }
+  claim if home.trip_stops == 0 { drawn.at_stops == 0 }
 
   // If it only commutes, and plugs in at work, that's half of all its electricity.
   claim if home.commute_charges == 2 and home.other_miles == 0 and home.trips == 0 {
-    drawn.daytime == drawn.overnight
+    drawn.at_work == drawn.overnight
   }
 }
 
@@ -150,7 +153,8 @@ pub fn fuel_cost(yearly: YearlyDistance, age: Age, home: Household) -> Money {
 }
 
 fn charging_cost(yearly: Energy, age: Age, car: Car, home: Household) -> Money {
-  priced = yearly.overnight * overnight_price(home) + yearly.daytime * home.away_price * 100
+  priced = yearly.overnight * overnight_price(home)
+    + (yearly.at_work * home.work_price + yearly.at_stops * home.away_price) * 100
   i128(priced) * (age * car.consumption * car.mpg)
 }
 

@@ -16,10 +16,11 @@ test "ten years of the plug-in hybrid" {
 }
 
 // 260 commutes of 80 miles take 70,720 kWh in ten years, half at 13¢ and half at 42¢.
-test "a charge at work is priced as elsewhere, even if every night's is at home" {
+test "a charge at work has the price at work, even if every night's is at home" {
   home = Household {
     commute_miles: 80,
     commute_charges: 2,
+    away_price: 1000,
     home_share: 100,
     other_miles: 0,
     trips: 0,
@@ -30,7 +31,7 @@ test "a charge at work is priced as elsewhere, even if every night's is at home"
 }
 
 test "a trip's stops are priced as elsewhere" {
-  bill = costs_at(100, example_plug_in, Household { trip_stops: 8 }).bill()
+  bill = costs_at(100, example_plug_in, Household { trip_stops: 8, work_price: 0 }).bill()
   expect bill.fuel == 675 and bill.electricity == 9249
 }
 

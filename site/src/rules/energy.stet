@@ -7,8 +7,7 @@ import ./household { Day, Household }
 // multiplied by the percent of the range that winter leaves, and by the household's `energy_parts`.
 pub type Draw = Int where 0 <= it <= driving.longest_year * 100 * household.most_energy_parts
 
-// `daytime` is what's charged at work and at a trip's stops.
-pub data Energy { fuel: YearlyDistance, overnight: Draw, daytime: Draw }
+pub data Energy { fuel: YearlyDistance, overnight: Draw, at_work: Draw, at_stops: Draw }
 
 pub fn in_a_year(car: Car, home: Household) -> Energy {
   claim never panics
@@ -20,15 +19,14 @@ pub fn in_a_year(car: Car, home: Household) -> Energy {
   claim (result.overnight > 0) == (year.electric > 0)
 
   // Every kWh that the year's electric miles take is charged exactly once.
-  claim result.overnight + result.daytime
+  claim result.overnight + result.at_work + result.at_stops
     == ((year.electric - in_winter) * (100 - home.winter_loss) + in_winter * 100)
       * home.energy_parts()
 
   // Each of a day's charges supplies an equal part, and just one of them is overnight.
   claim result.overnight == Day.all.sum(day => from_one_charge(day, car, home))
-  claim result.daytime
-    == from_one_charge(:commute, car, home) * (home.commute_charges - 1)
-      + from_one_charge(:trip, car, home) * home.trip_stops
+  claim result.at_work == from_one_charge(:commute, car, home) * (home.commute_charges - 1)
+  claim result.at_stops == from_one_charge(:trip, car, home) * home.trip_stops
 
   commutes = on_days(:commute, car, home)
   others = on_days(:other, car, home)
@@ -36,7 +34,8 @@ pub fn in_a_year(car: Car, home: Household) -> Energy {
   Energy {
     fuel: commutes.fuel + others.fuel + trips.fuel,
     overnight: commutes.overnight + others.overnight + trips.overnight,
-    daytime: commutes.daytime + others.daytime + trips.daytime,
+    at_work: commutes.daytime,
+    at_stops: trips.daytime,
   }
 }
 
@@ -48,8 +47,10 @@ spec fn from_one_charge(day: Day, car: Car, home: Household) -> Int {
   (mild * (100 - home.winter_loss) + winter * 100) * home.parts_per_charge(day)
 }
 
+data DaysEnergy { fuel: YearlyDistance, overnight: Draw, daytime: Draw }
+
 // All the days of one kind.
-fn on_days(day: Day, car: Car, home: Household) -> Energy {
+fn on_days(day: Day, car: Car, home: Household) -> DaysEnergy {
   claim never panics
   claim terminates
 
@@ -76,7 +77,7 @@ fn on_days(day: Day, car: Car, home: Household) -> Energy {
   one_charge = one_part * home.parts_per_charge(day)
   prove one_charge * home.charges(day) == one_part * home.energy_parts()
   prove one_part * home.energy_parts() <= one_part * household.most_energy_parts
-  Energy {
+  DaysEnergy {
     fuel: mild.fuel + winter.fuel,
     overnight: one_charge,
     daytime: one_charge * (home.charges(day) - 1),

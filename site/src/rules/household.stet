@@ -1,5 +1,8 @@
 // What's the same whichever car the family buys: its driving, its prices and its winter.
+import json { Json }
 import ./miles { Distance, Percent }
+
+part household_saved
 
 pub const days_per_year = 365
 const weeks_per_year = 52
@@ -18,6 +21,7 @@ pub data Household {
   trip_stops: Int where 0 <= it <= 10 = 0,      // To charge, on each trip
   fuel_price: Int where 0 <= it <= 1000 = 360,  // Cents a gallon
   home_price: Int where 0 <= it <= 800 = 130,   // Tenths of a cent a kWh
+  work_price: Int where 0 <= it <= 1200 = 420,  // The same
   away_price: Int where 0 <= it <= 1200 = 420,  // The same
   home_share: Percent = 90,                     // Of the overnight charging
   winter_months: Int where 0 <= it <= 12 = 4,

@@ -24,6 +24,7 @@ pub table HomeInput | low: Int | high: Int | is_steady: Bool {
   trip_stops        | 0        | 10        | false
   fuel_price        | 0        | 1000      | true
   home_price        | 0        | 800       | true
+  work_price        | 0        | 1200      | true
   away_price        | 0        | 1200      | true
   home_share        | 0        | 100       | true
   winter_months     | 0        | 12        | false
@@ -75,6 +76,7 @@ pub fn HomeInput.get(self, home: Household) -> Int {
     :trip_stops => home.trip_stops
     :fuel_price => home.fuel_price
     :home_price => home.home_price
+    :work_price => home.work_price
     :away_price => home.away_price
     :home_share => home.home_share
     :winter_months => home.winter_months
@@ -99,6 +101,7 @@ pub fn HomeInput.set(self, edit home: Household, value: Int) {
     :trip_stops => home.trip_stops = value
     :fuel_price => home.fuel_price = value
     :home_price => home.home_price = value
+    :work_price => home.work_price = value
     :away_price => home.away_price = value
     :home_share => home.home_share = value
     :winter_months => home.winter_months = value

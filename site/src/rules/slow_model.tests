@@ -8,10 +8,11 @@ pub data Year {
   electric_miles: F64 = 0.0,
   fuel_miles: F64 = 0.0,
   kwh_at_home: F64 = 0.0,
+  kwh_at_work: F64 = 0.0,
   kwh_elsewhere: F64 = 0.0,
 }
 
-data Routine { days: Int, miles: Int, stops: Int }
+data Routine { days: Int, miles: Int, stops: Int, stops_at_work: Bool = false }
 
 fn routines(home: Household) -> List<Routine> {
   var commutes = 52 * home.commute_days
@@ -21,7 +22,12 @@ fn routines(home: Household) -> List<Routine> {
   }
 
   [
-    Routine { days: commutes, miles: home.commute_miles, stops: home.commute_charges - 1 },
+    Routine {
+      days: commutes,
+      miles: home.commute_miles,
+      stops: home.commute_charges - 1,
+      stops_at_work: true,
+    },
     Routine { days: days_off, miles: home.other_miles, stops: 0 },
     Routine { days: home.trips, miles: home.trip_miles, stops: home.trip_stops },
   ]
@@ -42,8 +48,10 @@ pub fn drive_year(car: Car, home: Household) -> Year {
 
         // Only a day's first charge is overnight, so only that one can be at home.
         at_home = if charge == 0 { used * F64(home.home_share) / 100.0 } else { 0.0 }
+        at_work = if charge > 0 and routine.stops_at_work { used } else { 0.0 }
         year.kwh_at_home += at_home
-        year.kwh_elsewhere += used - at_home
+        year.kwh_at_work += at_work
+        year.kwh_elsewhere += used - at_home - at_work
         year.electric_miles += used / draw
         year.fuel_miles += stretch - used / draw
       }
@@ -59,7 +67,10 @@ pub fn Year.fuel_dollars(self, car: Car, home: Household) -> F64 {
 }
 
 pub fn Year.charging_dollars(self, home: Household) -> F64 {
-  (@kwh_at_home * F64(home.home_price) + @kwh_elsewhere * F64(home.away_price)) / 1000.0
+  tenths_of_cents = @kwh_at_home * F64(home.home_price)
+    + @kwh_at_work * F64(home.work_price)
+    + @kwh_elsewhere * F64(home.away_price)
+  tenths_of_cents / 1000.0
 }
 
 // Takes the same share off the car's value for each tenth of a year.

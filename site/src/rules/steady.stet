@@ -84,7 +84,8 @@ spec fn priced(lost: Int, fuel: Int, charged: Int, car: Car, home: Household) ->
 spec fn charging(drawn: Energy, home: Household) -> Int {
   opaque
 
-  drawn.overnight * costs.overnight_price(home) + drawn.daytime * home.away_price * 100
+  drawn.overnight * costs.overnight_price(home)
+    + (drawn.at_work * home.work_price + drawn.at_stops * home.away_price) * 100
 }
 
 spec fn divisor(car: Car, home: Household) -> Int {
@@ -161,6 +162,7 @@ spec fn drive_alike(car: Car, home: Household, twin: Car, neighbor: Household) -
       ..home,
       fuel_price: neighbor.fuel_price,
       home_price: neighbor.home_price,
+      work_price: neighbor.work_price,
       away_price: neighbor.away_price,
       home_share: neighbor.home_share,
     }
@@ -185,7 +187,11 @@ spec fn charging_slope(drawn: Energy, home: Household, field: HomeInput) -> Int 
   opaque
 
   drawn.overnight * overnight_price_slope(home, field)
-    + if field == :away_price { drawn.daytime * 100 } else { 0 }
+    + 100 * match field {
+      :work_price => drawn.at_work
+      :away_price => drawn.at_stops
+      else => 0
+    }
 }
 
 spec fn overnight_price_slope(home: Household, field: HomeInput) -> Int {

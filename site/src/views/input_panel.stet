@@ -21,7 +21,9 @@ fn Topic.inputs(self) -> List<HomeInput> {
       :commute_miles, :commute_days, :other_miles, :trips, :trip_miles, :commute_charges,
       :trip_stops,
     ]
-    :energy => [:fuel_price, :home_price, :away_price, :home_share, :winter_loss, :winter_months]
+    :energy => [
+      :fuel_price, :home_price, :work_price, :away_price, :home_share, :winter_loss, :winter_months,
+    ]
     :cars => [:years_kept, :resale_year]
   }
 }

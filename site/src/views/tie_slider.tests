@@ -16,8 +16,13 @@ test "every input shows its tie, or says that its range has none" {
   ]
   tab.click("Energy")
   expect tab.texts(css(".entry .ties")) == [
-    "Tie near $2.97/gal", "Tie near 20.1¢/kWh", "Tie near 105.7¢/kWh", "Tie near 68%",
-    "No tie from 0 to 80%", "No tie from 0 to 12 months",
+    "Tie near $2.97/gal",
+    "Tie near 20.1¢/kWh",
+    "No tie from 0 to 120¢/kWh",
+    "Tie near 105.7¢/kWh",
+    "Tie near 68%",
+    "No tie from 0 to 80%",
+    "No tie from 0 to 12 months",
   ]
   tab.click("Cars")
   expect tab.texts(css(".entry .ties")) == [

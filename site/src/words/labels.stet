@@ -51,6 +51,7 @@ table home_wording(input: HomeInput) -> (Str, Unit) {
   :trip_stops      => ("Charging stops on a trip", :stops)
   :fuel_price      => ("Fuel price", :per_gallon)
   :home_price      => ("Electricity at home", :per_kwh)
+  :work_price      => ("Electricity at work", :per_kwh)
   :away_price      => ("Electricity elsewhere", :per_kwh)
   :home_share      => ("Share charged at home", :percent)
   :winter_months   => ("Length of winter", :months)
@@ -94,7 +95,7 @@ pub table hint(input: Input) -> Str {
   :home(:commute_charges) => "2 if you also plug in at work"
   :home(:other_miles)     => "On each day off"
   :home(:trip_miles)      => "There and back"
-  :home(:away_price)      => "At work and public chargers"
+  :home(:away_price)      => "At public chargers"
   :home(:home_share)      => "Of your overnight charging"
   :home(:resale_year)     => "When the values below apply"
   :car(_, :price)         => "With taxes, after rebates"
