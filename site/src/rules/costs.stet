@@ -1,6 +1,6 @@
 // What one car costs. Nothing here sees the other car, or knows which of them comes first.
 import ./car { Car }
-import ./driving { YearlyDistance }
+import ./driving { Weighted }
 import ./energy { Energy }
 import ./household { Age, Household }
 import ./miles { Percent }
@@ -67,14 +67,15 @@ pub fn costs_at(age: Age, car: Car, home: Household) -> Costs {
   claim result.lost_value + value_at(age, car, home) * result.divisor == car.price * dollar
   claim result.upkeep * 10 == car.upkeep * age * dollar
 
-  // It pays for just the miles that the page shows, and no rounding can choose the cheaper car.
+  // It pays for just the miles of the days shown, and no rounding can choose the cheaper car.
   // Fuel costs miles × years × price ÷ mpg, and electricity costs miles × years × kWh a mile ×
   // price. What's charged at work or at a stop has that place's price, whatever the share at home.
   spec year = driving.split_year(car, home)
   spec drawn = energy.in_a_year(car, home)
-  spec priced = drawn.overnight * overnight_price(home)
-    + (drawn.at_work * home.work_price + drawn.at_stops * home.away_price) * 100
-  claim result.fuel * car.mpg * 10_000 == year.fuel * age * home.fuel_price * dollar
+  spec priced = drawn.at_home * home.home_price
+    + drawn.at_work * home.work_price
+    + (drawn.on_nights_away + drawn.at_stops) * home.away_price
+  claim result.fuel * car.mpg * 1_000_000 == year.fuel * age * home.fuel_price * dollar
   claim result.electricity * kept_in_winter * home.energy_parts() * 100_000_000_000
     == priced * age * car.consumption * dollar
 
@@ -82,9 +83,12 @@ pub fn costs_at(age: Age, car: Car, home: Household) -> Costs {
   claim if year.fuel == 0 { result.fuel == 0 }
   claim if year.electric == 0 { result.electricity == 0 }
   claim if age > 0 and year.fuel > 0 and home.fuel_price > 0 { result.fuel > 0 }
-  claim if age > 0 and year.electric > 0 and overnight_price(home) > 0 { result.electricity > 0 }
+  spec least_price = min(home.home_price, min(home.work_price, home.away_price))
+  spec elsewhere = drawn.on_nights_away + drawn.at_stops
+  claim if age > 0 and year.electric > 0 and least_price > 0 { result.electricity > 0 }
+  claim if age > 0 and drawn.at_home > 0 and home.home_price > 0 { result.electricity > 0 }
   claim if age > 0 and drawn.at_work > 0 and home.work_price > 0 { result.electricity > 0 }
-  claim if age > 0 and drawn.at_stops > 0 and home.away_price > 0 { result.electricity > 0 }
+  claim if age > 0 and elsewhere > 0 and home.away_price > 0 { result.electricity > 0 }
 
   yearly = energy.in_a_year(car, home)
   divisor = car.mpg * (100 - home.winter_loss) * home.energy_parts()
@@ -107,9 +111,9 @@ pub proof fn no_charge_away_is_priced_as_home(age: Age, car: Car, home: Househol
   claim if home.commute_charges == 1 { drawn.at_work == 0 }
   claim if home.trip_stops == 0 { drawn.at_stops == 0 }
 
-  // If it only commutes, and plugs in at work, that's half of all its electricity.
+  // If it only commutes, and always plugs in at work, that's half of all its electricity.
   claim if home.commute_charges == 2 and home.other_miles == 0 and home.trips == 0 {
-    drawn.at_work == drawn.overnight
+    home.only_when_it_pays or drawn.at_work == drawn.at_home + drawn.on_nights_away
   }
 }
 
@@ -145,25 +149,16 @@ pub fn yearly_loss(car: Car, home: Household) -> Percent {
 }
 
 // This and `charging_cost` are over the divisor of Costs, which does their dividing.
-pub fn fuel_cost(yearly: YearlyDistance, age: Age, home: Household) -> Money {
+pub fn fuel_cost(yearly: Weighted, age: Age, home: Household) -> Money {
   claim (result > 0) == (yearly > 0 and age > 0 and home.fuel_price > 0)
 
   i128(yearly * age * home.fuel_price * (100 - home.winter_loss))
-    * (home.energy_parts() * (per_dollar / 10_000))
+    * (home.energy_parts() * (per_dollar / 1_000_000))
 }
 
 fn charging_cost(yearly: Energy, age: Age, car: Car, home: Household) -> Money {
-  priced = yearly.overnight * overnight_price(home)
-    + (yearly.at_work * home.work_price + yearly.at_stops * home.away_price) * 100
+  priced = yearly.at_home * home.home_price
+    + yearly.at_work * home.work_price
+    + (yearly.on_nights_away + yearly.at_stops) * home.away_price
   i128(priced) * (age * car.consumption * car.mpg)
-}
-
-// The price of a kWh that's charged overnight, in 100,000ths of a dollar.
-pub fn overnight_price(home: Household) -> Int {
-  claim min(home.home_price, home.away_price) * 100 <= result
-  claim result <= max(home.home_price, home.away_price) * 100
-  claim if home.home_share == 100 { result == home.home_price * 100 }
-  claim if home.home_share == 0 { result == home.away_price * 100 }
-
-  home.home_price * home.home_share + home.away_price * (100 - home.home_share)
 }

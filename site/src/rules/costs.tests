@@ -35,6 +35,11 @@ test "a trip's stops are priced as elsewhere" {
   expect bill.fuel == 675 and bill.electricity == 9249
 }
 
+test "skipping the nights elsewhere takes $670 off the plug-in hybrid" {
+  expect costs_at(100, example_plug_in, Household { only_when_it_pays: true }).bill().total
+    == 44_486
+}
+
 test "a car starts at its price, and is worth its resale value in the resale year" (
   car: Car,
   home: Household,

@@ -1,12 +1,16 @@
 // How one car covers the family's days.
 import ./car { Car }
-import ./household { Day, Household, Season }
+import ./charging { Drive, Way }
+import ./household { Day, Household, Night, Season }
 import ./miles { Distance, Split }
 
 // No year is longer than the longest trip on each of its days. This shows that no cost overflows.
 pub const longest_day = 2000 * miles.per_mile
 pub const longest_year = household.days_per_year * longest_day
-pub type YearlyDistance = Int where 0 <= it <= longest_year
+
+// A weighted distance has been multiplied by the percent of nights that it applies to. So it's in
+// ten-thousandths of a mile, and still exact.
+pub type Weighted = Int where 0 <= it <= longest_year * 100
 
 pub fn range_in(season: Season, car: Car, home: Household) -> Distance {
   claim result <= car.range * miles.per_mile
@@ -17,47 +21,78 @@ pub fn range_in(season: Season, car: Car, home: Household) -> Distance {
   }
 
   if not car.plugs_in { return 0 }
-  percent_left = if season == :winter { 100 - home.winter_loss } else { 100 }
-  car.range * percent_left  // A percent of a mile is the unit of distance.
+  car.range * home.range_left(season)  // A percent of a mile is the unit of distance.
 }
 
-pub fn split_day(car: Car, home: Household, day: Day, season: Season) -> Split {
+// A rate is the cents that a mile costs, times 1,000, the car's mpg and the percent of its range
+// that the season leaves. That keeps it whole.
+pub fn drive(car: Car, home: Household, day: Day, season: Season, night: Night) -> Drive {
+  claim never panics
+
+  Drive {
+    distance: home.distance(day),
+    range: range_in(season, car, home),
+    entered: home.charges(day),
+    fuel_rate: home.fuel_price * home.range_left(season) * 1000,
+    overnight_rate: home.overnight_price(night) * car.consumption * car.mpg,
+    daytime_rate: home.daytime_price(day) * car.consumption * car.mpg,
+  }
+}
+
+pub fn way_taken(car: Car, home: Household, day: Day, season: Season, night: Night) -> Way {
+  claim never panics
+  claim home.only_when_it_pays or result == :every_charge
+
+  if not home.only_when_it_pays { return :every_charge }
+  drive(car, home, day, season, night).cheapest_way()
+}
+
+pub fn split_day(car: Car, home: Household, day: Day, season: Season, night: Night) -> Split {
+  spec taken = way_taken(car, home, day, season, night).charges(home.charges(day))
+  claim home.only_when_it_pays or taken == home.charges(day)
+  claim result.electric <= taken * range_in(season, car, home)
   claim result.electric <= home.charges(day) * range_in(season, car, home)
   claim result.electric + result.fuel == home.distance(day)
-  claim result.fuel == 0 or result.electric == home.charges(day) * range_in(season, car, home)
+  claim result.fuel == 0 or result.electric == taken * range_in(season, car, home)
 
-  miles.split_drive(home.distance(day), home.charges(day), range_in(season, car, home))
+  charges = way_taken(car, home, day, season, night).charges(home.charges(day))
+  miles.split_drive(home.distance(day), charges, range_in(season, car, home))
 }
 
 // The range rule in the numbers that were entered, so that it rests on none of the helpers above.
 // A family is never promised electric miles that would take a charge it didn't ask for.
-pub proof fn no_day_outruns_its_charges(car: Car, home: Household, season: Season) {
+pub proof fn no_day_outruns_its_charges(car: Car, home: Household, season: Season, night: Night) {
   spec percent_lost = if season == :winter { home.winter_loss } else { 0 }
   spec range = car.range * miles.per_mile * (100 - percent_lost) / 100
-  claim split_day(car, home, :commute, season).electric <= range * home.commute_charges
-  claim split_day(car, home, :other, season).electric <= range
-  claim split_day(car, home, :trip, season).electric <= range + range * home.trip_stops
+  claim split_day(car, home, :commute, season, night).electric <= range * home.commute_charges
+  claim split_day(car, home, :other, season, night).electric <= range
+  claim split_day(car, home, :trip, season, night).electric <= range + range * home.trip_stops
 }
 
-// All the days of one kind in one season.
+// All the days of one kind in one season. This and the next two give weighted distances.
 pub fn split_days(car: Car, home: Household, day: Day, season: Season) -> Split {
   claim never panics
-  claim result.total() <= home.days_in(day, season) * longest_day
-  claim result.total() == home.days_in(day, season) * home.distance(day)
-  claim result.electric == home.days_in(day, season) * split_day(car, home, day, season).electric
-  claim result.fuel == home.days_in(day, season) * split_day(car, home, day, season).fuel
 
-  split_day(car, home, day, season).times(home.days_in(day, season))
+  spec days = home.days_in(day, season)
+  spec at_home = split_day(car, home, day, season, :at_home)
+  spec away = split_day(car, home, day, season, :elsewhere)
+  spec share = home.home_share
+  claim result.total() <= days * longest_day * 100
+  claim result.total() == days * home.distance(day) * 100
+  claim result.electric == days * (at_home.electric * share + away.electric * (100 - share))
+  claim result.fuel == days * (at_home.fuel * share + away.fuel * (100 - share))
+
+  split_day(car, home, day, season, :at_home)
+    .times(home.weight(day, season, :at_home))
+    .plus(split_day(car, home, day, season, :elsewhere).times(home.weight(day, season, :elsewhere)))
 }
 
 pub fn split_season(car: Car, home: Household, season: Season) -> Split {
-  claim result.electric + result.fuel <= longest_year
+  claim result.electric + result.fuel <= longest_year * 100
 
   // It adds up the same days that the page shows.
-  claim result.electric
-    == Day.all.sum(day => home.days_in(day, season) * split_day(car, home, day, season).electric)
-  claim result.fuel
-    == Day.all.sum(day => home.days_in(day, season) * split_day(car, home, day, season).fuel)
+  claim result.electric == Day.all.sum(day => split_days(car, home, day, season).electric)
+  claim result.fuel == Day.all.sum(day => split_days(car, home, day, season).fuel)
 
   split_days(car, home, :commute, season)
     .plus(split_days(car, home, :other, season))
@@ -65,11 +100,21 @@ pub fn split_season(car: Car, home: Household, season: Season) -> Split {
 }
 
 pub fn split_year(car: Car, home: Household) -> Split {
-  claim result.electric + result.fuel == home.yearly_distance()
-  claim result.electric + result.fuel <= longest_year
+  claim result.electric + result.fuel == home.yearly_distance() * 100
+  claim result.electric + result.fuel <= longest_year * 100
   claim car.plugs_in or result.electric == 0
   claim result.electric == Season.all.sum(season => split_season(car, home, season).electric)
   claim result.fuel == Season.all.sum(season => split_season(car, home, season).fuel)
 
   split_season(car, home, :mild).plus(split_season(car, home, :winter))
+}
+
+// The year's miles as the page shows them, in hundredths. No cost is worked out from these.
+pub fn shown_year(car: Car, home: Household) -> Split {
+  claim result.electric + result.fuel == home.yearly_distance()
+  claim (result.electric * 100 - split_year(car, home).electric).abs() <= 50
+  claim home.only_when_it_pays or result.electric * 100 == split_year(car, home).electric
+
+  electric = (split_year(car, home).electric + 50) / 100
+  Split { electric, fuel: home.yearly_distance() - electric }
 }

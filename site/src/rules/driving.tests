@@ -15,24 +15,40 @@ test "trips take the place of commutes once there are no days off left" {
 
 test "a commute that fits the battery in mild weather needs fuel in winter" {
   home = Household {}
-  expect split_day(example_plug_in, home, :commute, :mild) == Split { electric: 3600, fuel: 0 }
-  expect split_day(example_plug_in, home, :commute, :winter) == Split { electric: 3150, fuel: 450 }
+  expect split_day(example_plug_in, home, :commute, :mild, :at_home)
+    == Split { electric: 3600, fuel: 0 }
+  expect split_day(example_plug_in, home, :commute, :winter, :at_home)
+    == Split { electric: 3150, fuel: 450 }
 }
 
 test "charging at work or on a trip gives that season's range again" {
   home = Household { commute_miles: 70, commute_charges: 2, other_miles: 70, trip_stops: 2 }
-  electric = Day.all.map(day => split_day(example_plug_in, home, day, :winter).electric)
+  electric = Day.all.map(day => split_day(example_plug_in, home, day, :winter, :at_home).electric)
   expect electric == [6300, 3150, 9450]
 }
 
 // Mild: 173 × 36 + 66 × 15 + 4 × 42 = 7,386. Winter: 87 × 31.5 + 33 × 15 + 2 × 31.5 = 3,298.5.
 test "a year adds up its days" {
-  expect split_year(example_plug_in, Household {}) == Split { electric: 1_068_450, fuel: 256_050 }
-  expect split_year(example_gasoline, Household {}) == Split { electric: 0, fuel: 1_324_500 }
+  expect shown_year(example_plug_in, Household {}) == Split { electric: 1_068_450, fuel: 256_050 }
+  expect shown_year(example_gasoline, Household {}) == Split { electric: 0, fuel: 1_324_500 }
 }
 
 test "a year's miles match a model that drives every day" (car: Car, home: Household) {
   (found, year) = (split_year(car, home), slow_model.drive_year(car, home))
-  expect (F64(found.electric) / 100.0 - year.electric_miles).abs() < 0.001
-  expect (F64(found.fuel) / 100.0 - year.fuel_miles).abs() < 0.001
+  expect (F64(found.electric) / 10_000.0 - year.electric_miles).abs() < 0.001
+  expect (F64(found.fuel) / 10_000.0 - year.fuel_miles).abs() < 0.001
+}
+
+// Nights at home are 33% of 10,684.5 miles, or 3,525.885.
+test "the nights are weighed exactly, and only the miles shown are rounded" {
+  home = Household { only_when_it_pays: true, home_share: 33 }
+  expect split_year(example_plug_in, home).electric == 35_258_850
+  expect shown_year(example_plug_in, home) == Split { electric: 352_589, fuel: 971_911 }
+}
+
+test "a car charges where a mile costs the same either way, and not a step above" {
+  car = Car { ..example_plug_in, mpg: 400, consumption: 300 }
+  home = Household { only_when_it_pays: true, home_share: 100, winter_months: 0 }
+  expect shown_year(car, Household { ..home, home_price: 300 }).electric == 1_109_700
+  expect shown_year(car, Household { ..home, home_price: 301 }).electric == 0
 }

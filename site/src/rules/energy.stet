@@ -1,13 +1,21 @@
-// What a year's driving takes: its fuel miles, and its electricity by when that's charged.
+// What a year's driving takes: its fuel miles, and its electricity by where that's charged.
 import ./car { Car }
-import ./driving { YearlyDistance }
-import ./household { Day, Household }
+import ./driving { Weighted }
+import ./household { Day, Household, Night, Season }
+import ./miles { Percent }
 
-// Electricity, as the distance that it would cover in mild weather. To keep it whole, that's
-// multiplied by the percent of the range that winter leaves, and by the household's `energy_parts`.
-pub type Draw = Int where 0 <= it <= driving.longest_year * 100 * household.most_energy_parts
+// Electricity, as the weighted distance that it would cover in mild weather. To keep it whole,
+// that's multiplied by the percent of the range that winter leaves, and by the household's
+// `energy_parts`.
+pub type Draw = Int where 0 <= it <= driving.longest_year * 100 * 100 * household.most_energy_parts
 
-pub data Energy { fuel: YearlyDistance, overnight: Draw, at_work: Draw, at_stops: Draw }
+pub data Energy {
+  fuel: Weighted,
+  at_home: Draw,
+  on_nights_away: Draw,
+  at_work: Draw,
+  at_stops: Draw,
+}
 
 pub fn in_a_year(car: Car, home: Household) -> Energy {
   claim never panics
@@ -15,39 +23,45 @@ pub fn in_a_year(car: Car, home: Household) -> Energy {
 
   spec year = driving.split_year(car, home)
   spec in_winter = driving.split_season(car, home, :winter).electric
+  spec overnight = result.at_home + result.on_nights_away
   claim result.fuel == year.fuel
-  claim (result.overnight > 0) == (year.electric > 0)
+  claim home.only_when_it_pays or (overnight > 0) == (year.electric > 0)
 
   // Every kWh that the year's electric miles take is charged exactly once.
-  claim result.overnight + result.at_work + result.at_stops
+  claim overnight + result.at_work + result.at_stops
     == ((year.electric - in_winter) * (100 - home.winter_loss) + in_winter * 100)
       * home.energy_parts()
 
-  // Each of a day's charges supplies an equal part, and just one of them is overnight.
-  claim result.overnight == Day.all.sum(day => from_one_charge(day, car, home))
-  claim result.at_work == from_one_charge(:commute, car, home) * (home.commute_charges - 1)
-  claim result.at_stops == from_one_charge(:trip, car, home) * home.trip_stops
+  // Each place supplies just the charges that are taken there.
+  claim result.at_home == Day.all.sum(day => overnight_on(day, :at_home, car, home))
+  claim result.on_nights_away == Day.all.sum(day => overnight_on(day, :elsewhere, car, home))
+  claim result.at_work == daytime_on(:commute, car, home)
+  claim result.at_stops == daytime_on(:trip, car, home)
 
   commutes = on_days(:commute, car, home)
   others = on_days(:other, car, home)
   trips = on_days(:trip, car, home)
   Energy {
     fuel: commutes.fuel + others.fuel + trips.fuel,
-    overnight: commutes.overnight + others.overnight + trips.overnight,
+    at_home: commutes.at_home + others.at_home + trips.at_home,
+    on_nights_away: commutes.on_nights_away + others.on_nights_away + trips.on_nights_away,
     at_work: commutes.daytime,
     at_stops: trips.daytime,
   }
 }
 
-spec fn from_one_charge(day: Day, car: Car, home: Household) -> Int {
-  opaque
-
-  mild = driving.split_days(car, home, day, :mild).electric
-  winter = driving.split_days(car, home, day, :winter).electric
-  (mild * (100 - home.winter_loss) + winter * 100) * home.parts_per_charge(day)
+spec fn overnight_on(day: Day, night: Night, car: Car, home: Household) -> Int {
+  used(car, home, day, :mild, night).overnight + used(car, home, day, :winter, night).overnight
 }
 
-data DaysEnergy { fuel: YearlyDistance, overnight: Draw, daytime: Draw }
+spec fn daytime_on(day: Day, car: Car, home: Household) -> Int {
+  used(car, home, day, :mild, :at_home).daytime
+    + used(car, home, day, :winter, :at_home).daytime
+    + used(car, home, day, :mild, :elsewhere).daytime
+    + used(car, home, day, :winter, :elsewhere).daytime
+}
+
+data DaysEnergy { fuel: Weighted, at_home: Draw, on_nights_away: Draw, daytime: Draw }
 
 // All the days of one kind.
 fn on_days(day: Day, car: Car, home: Household) -> DaysEnergy {
@@ -56,30 +70,70 @@ fn on_days(day: Day, car: Car, home: Household) -> DaysEnergy {
 
   spec in_mild = driving.split_days(car, home, day, :mild)
   spec in_winter = driving.split_days(car, home, day, :winter)
+  spec overnight = result.at_home + result.on_nights_away
   claim result.fuel == in_mild.fuel + in_winter.fuel
-  claim (result.overnight > 0) == (in_mild.electric + in_winter.electric > 0)
-  claim result.overnight == from_one_charge(day, car, home)
-  claim result.daytime == result.overnight * (home.charges(day) - 1)
-  claim result.overnight + result.daytime
+  claim home.only_when_it_pays or (overnight > 0) == (in_mild.electric + in_winter.electric > 0)
+  claim result.at_home == overnight_on(day, :at_home, car, home)
+  claim result.on_nights_away == overnight_on(day, :elsewhere, car, home)
+  claim result.daytime == daytime_on(day, car, home)
+  claim home.only_when_it_pays or result.daytime == overnight * (home.charges(day) - 1)
+  claim if home.charges(day) == 1 { result.daytime == 0 }
+  claim overnight + result.daytime
     == (in_mild.electric * (100 - home.winter_loss) + in_winter.electric * 100)
       * home.energy_parts()
 
   // These keep a year's sums within their types.
-  spec longest = home.days_a_year(day) * driving.longest_day
+  spec longest = home.days_a_year(day) * driving.longest_day * 100
   claim result.fuel <= longest
-  claim result.overnight + result.daytime <= longest * 100 * household.most_energy_parts
+  claim overnight + result.daytime <= longest * 100 * household.most_energy_parts
 
-  mild = driving.split_days(car, home, day, :mild)
-  winter = driving.split_days(car, home, day, :winter)
-
-  // In winter a full battery holds the same and covers fewer miles, so each of them takes more.
-  one_part = mild.electric * (100 - home.winter_loss) + winter.electric * 100
-  one_charge = one_part * home.parts_per_charge(day)
-  prove one_charge * home.charges(day) == one_part * home.energy_parts()
-  prove one_part * home.energy_parts() <= one_part * household.most_energy_parts
+  mild = used(car, home, day, :mild, :at_home)
+  winter = used(car, home, day, :winter, :at_home)
+  mild_away = used(car, home, day, :mild, :elsewhere)
+  winter_away = used(car, home, day, :winter, :elsewhere)
   DaysEnergy {
-    fuel: mild.fuel + winter.fuel,
-    overnight: one_charge,
-    daytime: one_charge * (home.charges(day) - 1),
+    fuel: mild.fuel + winter.fuel + mild_away.fuel + winter_away.fuel,
+    at_home: mild.overnight + winter.overnight,
+    on_nights_away: mild_away.overnight + winter_away.overnight,
+    daytime: mild.daytime + winter.daytime + mild_away.daytime + winter_away.daytime,
   }
+}
+
+data Used { fuel: Weighted, overnight: Draw, daytime: Draw }
+
+// All the days for which a car makes one choice.
+fn used(car: Car, home: Household, day: Day, season: Season, night: Night) -> Used {
+  claim never panics
+  claim terminates
+
+  spec shown = driving.split_day(car, home, day, season, night)
+  spec days = home.weight(day, season, night)
+  spec drawn = result.overnight + result.daytime
+  claim result.fuel == shown.fuel * days
+  claim drawn == shown.electric * days * draw_of_a_mile(season, home) * home.energy_parts()
+
+  // Each charge that's taken supplies an equal part, and one that's skipped supplies none.
+  spec taken = driving.way_taken(car, home, day, season, night)
+  claim match taken {
+    :every_charge => result.daytime == result.overnight * (home.charges(day) - 1)
+    :overnight_only => result.daytime == 0
+    :daytime_only => result.overnight == 0
+    :no_charge => drawn == 0
+  }
+
+  way = driving.way_taken(car, home, day, season, night)
+  (distance, entered) = (home.distance(day), home.charges(day))
+  electric = min(distance, way.charges(entered) * driving.range_in(season, car, home))
+  weight = home.weight(day, season, night)
+  one_part = electric * weight * draw_of_a_mile(season, home) * home.parts_per_charge(day)
+  Used {
+    fuel: (distance - electric) * weight,
+    overnight: one_part * way.overnight_parts(entered),
+    daytime: one_part * (entered - way.overnight_parts(entered)),
+  }
+}
+
+// In winter a full battery holds the same and covers fewer miles, so each of them takes more.
+fn draw_of_a_mile(season: Season, home: Household) -> Percent {
+  if season == :winter { 100 } else { 100 - home.winter_loss }
 }

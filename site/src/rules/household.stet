@@ -1,5 +1,6 @@
 // What's the same whichever car the family buys: its driving, its prices and its winter.
 import json { Json }
+import ./charging { Entered }
 import ./miles { Distance, Percent }
 
 part household_saved
@@ -24,6 +25,7 @@ pub data Household {
   work_price: Int where 0 <= it <= 1200 = 420,  // The same
   away_price: Int where 0 <= it <= 1200 = 420,  // The same
   home_share: Percent = 90,                     // Of the overnight charging
+  only_when_it_pays: Bool = false,              // Otherwise every charge is taken
   winter_months: Int where 0 <= it <= 12 = 4,
   winter_loss: Int where 0 <= it <= 80 = 25,  // Percent of the range
   years_kept: Age where it >= 10 = 100,
@@ -39,6 +41,30 @@ pub table Day | label: Str {
 pub table Season | label: Str {
   mild           | "Mild"
   winter         | "Winter"
+}
+
+// Where the car spends the night before a day.
+pub table Night | label: Str {
+  at_home       | "Nights at home"
+  elsewhere     | "Nights elsewhere"
+}
+
+pub fn Household.share_of(self, night: Night) -> Percent {
+  if night == :at_home { @home_share } else { 100 - @home_share }
+}
+
+pub type KwhPrice = Int where 0 <= it <= 1200
+
+pub fn Household.overnight_price(self, night: Night) -> KwhPrice {
+  if night == :at_home { @home_price } else { @away_price }
+}
+
+pub fn Household.daytime_price(self, day: Day) -> KwhPrice {
+  if day == :commute { @work_price } else { @away_price }
+}
+
+pub fn Household.range_left(self, season: Season) -> Percent {
+  if season == :winter { 100 - @winter_loss } else { 100 }
 }
 
 // A long trip counts as one day. It takes the place of a day off while there are any left, and then
@@ -65,6 +91,13 @@ pub fn Household.days_in(self, day: Day, season: Season) -> Int {
   all_year = @days_a_year(day)
   in_winter = (all_year * @winter_months + 6) / 12
   if season == :winter { in_winter } else { all_year - in_winter }
+}
+
+// How many such days a year has, in hundredths of a day.
+pub fn Household.weight(self, day: Day, season: Season, night: Night) -> Int {
+  claim 0 <= result <= days_per_year * 100
+
+  @days_in(day, season) * @share_of(night)
 }
 
 pub proof fn each_day_counts_once(household: Household) {
@@ -98,8 +131,8 @@ pub fn Household.yearly_distance(self) -> Distance {
   Day.all.sum(day => @days_a_year(day) * @distance(day))
 }
 
-// Every day begins with a full battery, from the overnight charge that counts as its first.
-pub fn Household.charges(self, day: Day) -> Int {
+// The charges that were entered for a day, counting the overnight one as its first.
+pub fn Household.charges(self, day: Day) -> Entered {
   claim result >= 1
   claim if day == :commute { result == @commute_charges }
   claim if day == :other { result == 1 }

@@ -55,6 +55,14 @@ pub fn Input.limits(self) -> Limits {
 
 pub fn Input.allows(self, value: Int) -> Bool { @limits().low <= value <= @limits().high }
 
+// Whether it sets what a mile costs, and so which charges pay.
+pub fn Input.sways_charging(self) -> Bool {
+  match self {
+    :home(input) => input is :fuel_price | :home_price | :work_price | :away_price
+    :car(_, input) => input is :mpg | :consumption
+  }
+}
+
 // The same input of the same car, once the cars have changed places.
 pub fn Input.swapped(self) -> Input {
   match self {

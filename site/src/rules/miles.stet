@@ -1,7 +1,7 @@
 // How a drive divides into electric miles and fuel miles.
 
 // Distances are counted in hundredths of a mile. A whole percentage of a whole number of miles is
-// then a whole number too, so no distance is ever rounded.
+// then a whole number too, so no day's distance is ever rounded.
 pub const per_mile = 100
 
 pub type Distance = Int where it >= 0
@@ -33,13 +33,14 @@ pub fn split_stretch(distance: Distance, range: Distance) -> Split {
   Split { electric, fuel: distance - electric }
 }
 
-// Splits a drive whose charges are evenly spaced, counting the one before it sets out. Where the
-// distance doesn't divide evenly, some stretches are a hundredth of a mile longer than the rest.
+// Splits a drive whose charges are evenly spaced, if it takes any. Where the distance doesn't
+// divide evenly, some stretches are a hundredth of a mile longer than the rest.
 pub fn split_drive(distance: Distance, charges: Int, range: Distance) -> Split {
-  require charges >= 1
+  require charges >= 0
   claim result.electric == min(distance, charges * range)
   claim result.electric + result.fuel == distance
 
+  if charges == 0 { return Split { fuel: distance } }
   (length, longer_count) = (distance / charges, distance % charges)
   shorter = split_stretch(length, range).times(charges - longer_count)
   longer = split_stretch(length + 1, range).times(longer_count)

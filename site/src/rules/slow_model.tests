@@ -33,32 +33,70 @@ fn routines(home: Household) -> List<Routine> {
   ]
 }
 
+type Place = home | work | elsewhere
+
 pub fn drive_year(car: Car, home: Household) -> Year {
-  kwh_per_mile = F64(car.consumption) / 1000.0
-  battery = if car.plugs_in { F64(car.range) * kwh_per_mile } else { 0.0 }
+  share = F64(home.home_share) / 100.0
   var year = Year {}
   for routine in routines(home) {
-    stretch = F64(routine.miles) / F64(routine.stops + 1)
     winter_days = (F64(routine.days * home.winter_months) / 12.0).round()
     for day in 0..routine.days {
       loss = if F64(day) < winter_days { F64(home.winter_loss) / 100.0 } else { 0.0 }
-      draw = kwh_per_mile / (1.0 - loss)
-      for charge in 0..=routine.stops {
-        used = min(battery, stretch * draw)
-
-        // Only a day's first charge is overnight, so only that one can be at home.
-        at_home = if charge == 0 { used * F64(home.home_share) / 100.0 } else { 0.0 }
-        at_work = if charge > 0 and routine.stops_at_work { used } else { 0.0 }
-        year.kwh_at_home += at_home
-        year.kwh_at_work += at_work
-        year.kwh_elsewhere += used - at_home - at_work
-        year.electric_miles += used / draw
-        year.fuel_miles += stretch - used / draw
-      }
+      year.add(best_day(routine, :home, loss, car, home), share)
+      year.add(best_day(routine, :elsewhere, loss, car, home), 1.0 - share)
     }
   }
 
   year
+}
+
+fn best_day(routine: Routine, night: Place, loss: F64, car: Car, home: Household) -> Year {
+  stop = if routine.stops_at_work { Place.work } else { Place.elsewhere }
+  all = List.filled_by(routine.stops + 1, charge => if charge == 0 { night } else { stop })
+  var best = drive_day(routine.miles, all, loss, car)
+  if not home.only_when_it_pays { return best }
+  for charges in [all[..1], all[1..], all[..0]] {
+    day = drive_day(routine.miles, charges, loss, car)
+
+    // A float's error mustn't break a tie.
+    if day.dollars(car, home) < best.dollars(car, home) * (1.0 - 1e-13) - 1e-13 { best = day }
+  }
+
+  best
+}
+
+fn drive_day(miles: Int, charges: [Place], loss: F64, car: Car) -> Year {
+  kwh_per_mile = F64(car.consumption) / 1000.0
+  battery = if car.plugs_in { F64(car.range) * kwh_per_mile } else { 0.0 }
+  draw = kwh_per_mile / (1.0 - loss)
+  if charges.is_empty() { return Year { fuel_miles: F64(miles) } }
+  stretch = F64(miles) / F64(charges.size)
+  var day = Year {}
+  for place in charges {
+    used = min(battery, stretch * draw)
+    match place {
+      :home => day.kwh_at_home += used
+      :work => day.kwh_at_work += used
+      :elsewhere => day.kwh_elsewhere += used
+    }
+
+    day.electric_miles += used / draw
+    day.fuel_miles += (stretch * draw - used) / draw
+  }
+
+  day
+}
+
+fn Year.add(edit self, day: Year, share: F64) {
+  @electric_miles += day.electric_miles * share
+  @fuel_miles += day.fuel_miles * share
+  @kwh_at_home += day.kwh_at_home * share
+  @kwh_at_work += day.kwh_at_work * share
+  @kwh_elsewhere += day.kwh_elsewhere * share
+}
+
+fn Year.dollars(self, car: Car, home: Household) -> F64 {
+  @fuel_dollars(car, home) + @charging_dollars(home)
 }
 
 pub fn Year.fuel_dollars(self, car: Car, home: Household) -> F64 {

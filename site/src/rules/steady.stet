@@ -84,8 +84,9 @@ spec fn priced(lost: Int, fuel: Int, charged: Int, car: Car, home: Household) ->
 spec fn charging(drawn: Energy, home: Household) -> Int {
   opaque
 
-  drawn.overnight * costs.overnight_price(home)
-    + (drawn.at_work * home.work_price + drawn.at_stops * home.away_price) * 100
+  drawn.at_home * home.home_price
+    + drawn.at_work * home.work_price
+    + (drawn.on_nights_away + drawn.at_stops) * home.away_price
 }
 
 spec fn divisor(car: Car, home: Household) -> Int {
@@ -111,7 +112,7 @@ fn value_lost(car: Car, home: Household) -> Int {
 spec fn fuel_burned(car: Car, home: Household) -> Int {
   opaque
 
-  energy_drawn(car, home).fuel * home.years_kept * scale(home) * (costs.per_dollar / 10_000)
+  energy_drawn(car, home).fuel * home.years_kept * scale(home) * (costs.per_dollar / 1_000_000)
 }
 
 spec fn energy_drawn(car: Car, home: Household) -> Energy {
@@ -180,27 +181,16 @@ spec fn slope(car: Car, home: Household, field: HomeInput) -> Int {
   opaque
 
   if field == :fuel_price { return fuel_burned(car, home) }
-  charging_slope(energy_drawn(car, home), home, field) * home.years_kept * car.consumption * car.mpg
+  charging_slope(energy_drawn(car, home), field) * home.years_kept * car.consumption * car.mpg
 }
 
-spec fn charging_slope(drawn: Energy, home: Household, field: HomeInput) -> Int {
-  opaque
-
-  drawn.overnight * overnight_price_slope(home, field)
-    + 100 * match field {
-      :work_price => drawn.at_work
-      :away_price => drawn.at_stops
-      else => 0
-    }
-}
-
-spec fn overnight_price_slope(home: Household, field: HomeInput) -> Int {
+spec fn charging_slope(drawn: Energy, field: HomeInput) -> Int {
   opaque
 
   match field {
-    :home_price => home.home_share
-    :away_price => 100 - home.home_share
-    :home_share => home.home_price - home.away_price
+    :home_price => drawn.at_home
+    :work_price => drawn.at_work
+    :away_price => drawn.on_nights_away + drawn.at_stops
     else => 0
   }
 }
@@ -209,19 +199,10 @@ spec fn differ_only_in(field: HomeInput, home: Household, neighbor: Household) -
   every other: HomeInput { other == field or other.get(neighbor) == other.get(home) }
 }
 
-proof fn overnight_price_is_straight(home: Household, after: Household, field: HomeInput) {
-  require differ_only_in(field, home, after)
-  claim costs.overnight_price(after)
-    == costs.overnight_price(home)
-      + (field.get(after) - field.get(home)) * overnight_price_slope(home, field)
-}
-
 proof fn charging_is_straight(drawn: Energy, home: Household, after: Household, field: HomeInput) {
   require differ_only_in(field, home, after)
   claim charging(drawn, after) - charging(drawn, home)
-    == (field.get(after) - field.get(home)) * charging_slope(drawn, home, field)
-
-  overnight_price_is_straight(home, after, field)
+    == (field.get(after) - field.get(home)) * charging_slope(drawn, field)
 }
 
 proof fn energy_is_straight(car: Car, home: Household, after: Household, field: HomeInput) {

@@ -184,7 +184,8 @@ fn zone_from(pair: Comparison, input: Input, from: Int) -> Zone {
       or every value in from..=inside { cheaper_at(pair, input, value) == cheaper }
     invariant zone_end(pair, input, inside, outside) == zone_end(pair, input, from, limits.high + 1)
 
-    next = if limits.is_steady { (inside + outside) / 2 } else { inside + 1 }
+    can_halve = limits.is_steady and not (pair.home.only_when_it_pays and input.sways_charging())
+    next = if can_halve { (inside + outside) / 2 } else { inside + 1 }
     if cheaper_at(pair, input, next) == cheaper { inside = next } else { outside = next }
   }
 

@@ -186,6 +186,18 @@ test "other inputs that aren't steady can tie twice too" {
   expect ties_with_upkeep(725, short_range, :home(:winter_loss)) == [between(1), between(16)]
 }
 
+test "a hybrid that refuels while fuel is cheap ties at two fuel prices" {
+  pair = Comparison {
+    home: Household { only_when_it_pays: true, home_share: 100 },
+    first: Car { ..example_gasoline, mpg: 500 },
+    second: Car { ..example_plug_in, price: 31_000, resale: 17_000, upkeep: 850 },
+  }
+
+  solution = solve(pair, :home(:fuel_price))
+  expect solution.ties.map(tie => tie.nearest(pair, :home(:fuel_price))) == [60, 238]
+  expect solution.zones.map(zone => zone.cheaper == :first) == [false, true, false]
+}
+
 // A slow model of the solver, which never asks whether an input is steady.
 fn try_every_value(pair: Comparison, input: Input) -> Solution {
   var zones = List<Zone>()
@@ -220,7 +232,6 @@ test "the solver agrees with trying every value" (pair: Comparison, pick: Size, 
 }
 
 test "it agrees for each of the example's inputs" {
-  for input in Comparison {}.inputs() {
-    expect solve(Comparison {}, input) == try_every_value(Comparison {}, input)
-  }
+  pair = Comparison { home: Household { only_when_it_pays: each(false, true) } }
+  for input in pair.inputs() { expect solve(pair, input) == try_every_value(pair, input) }
 }

@@ -29,7 +29,7 @@ view CarDays(side: Side, car: Car, home: Household) {
     return
   }
 
-  year = driving.split_year(car, home)
+  year = driving.shown_year(car, home)
 
   <p class="summary">
     <CarName side={side}/>
@@ -50,7 +50,7 @@ view CarDays(side: Side, car: Car, home: Household) {
           <SplitBar
             season={season}
             days={home.days_in(day, season)}
-            split={driving.split_day(car, home, day, season)}
+            split={driving.split_day(car, home, day, season, :at_home)}
           />
         }
       </article>
