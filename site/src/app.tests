@@ -2,7 +2,9 @@
 import random
 import test_tabs { css, open_tab }
 import ./link
+import ./rules/car { Car }
 import ./rules/comparison { Comparison }
+import ./rules/household { Household }
 import ./rules/slow_model
 import ./words/labels { Unit }
 import ./words/numbers
@@ -74,6 +76,34 @@ test "the price at work can be solved for a tie" {
   expect tab.texts(css(".entry .ties"))[2] == "Tie near 44.1¢/kWh"
 }
 
+test "the bills, the ties and the charts follow the switch" {
+  tab = open_tab("/")
+  tab.click("Energy")
+  tab.click("Charge only when it pays")
+  expect tab.texts(css("#verdict h2")) == ["Plug-in hybrid saves $3,221 over 10 years"]
+  expect tab.texts(css("#verdict .total")) == ["$47,707", "$44,486"]
+  expect tab.texts(css(".tile strong"))[1..] == ["Tie near $2.75/gal", "Tie near 24%"]
+  expect tab.texts(css(".caption")) == ["At 36 miles: Plug-in hybrid saves $3,221 over 10 years"]
+  expect tab.has_text(css("#years .readout"), "Plug-in hybrid $44,486")
+  tab.type("Share charged at home", "50")
+  expect tab.texts(css("#verdict h2")) == ["Plug-in hybrid saves $1,256 over 10 years"]
+  tab.click("Charge only when it pays")
+  expect tab.texts(css("#verdict h2")) == ["Gasoline car saves $2,097 over 10 years"]
+}
+
+test "the fuel price can have two ties, in either order of the cars" {
+  var pair = Comparison { home: Household { only_when_it_pays: true, home_share: 100 } }
+  pair.first.mpg = 500
+  pair.second = Car { ..pair.second, price: 31_000, resale: 17_000, upkeep: 850 }
+  tab = open_tab("/#{link.write(pair)}")
+  tab.click("Solve for Fuel price")
+  if each(false, true) { tab.click("Swap cars") }
+  expect tab.texts(css("#verdict h2")) == ["Plug-in hybrid saves $2,402 over 10 years"]
+  expect tab.texts(css(".tile[aria-pressed=true] strong"))
+    == ["Tie near $0.60/gal", "Tie near $2.38/gal"]
+  expect tab.texts(css(".findings b")) == ["Plug-in hybrid", "Gasoline car", "Plug-in hybrid"]
+}
+
 test "a refused entry leaves the value that was there before the typing began" {
   tab = open_tab("/")
   tab.type("Daily commute", "50")
@@ -141,7 +171,7 @@ test "the dearest car that can be entered has an exact bill" {
 test "the bills and the miles match the slow model, for numbers from all over their ranges" {
   set_time_limit(120s)
   var rng = random.new(each(1..=20))
-  var pair = Comparison {}
+  var pair = Comparison { home: Household { only_when_it_pays: each(false, true) } }
   pair.first.plugs_in = rng.below(2) == 0
   for input in copy pair.inputs() {
     limits = input.limits()
@@ -164,15 +194,19 @@ test "the bills and the miles match the slow model, for numbers from all over th
     }
 
     if car.plugs_in {
-      (electric, fuel) = (in_miles(year.electric_miles), in_miles(year.fuel_miles))
+      on_battery = in_hundredths(year.electric_miles)
+      electric = numbers.miles(on_battery)
+      fuel = numbers.miles(in_hundredths(year.electric_miles + year.fuel_miles) - on_battery)
       expect tab.texts(css("#days .summary"))[i]
         .contains("covers {electric} miles on its battery and {fuel} on fuel.")
     }
   }
 }
 
-fn in_miles(miles: F64) -> Text {
-  numbers.miles((miles * 100.0).round().to_int() else panic("a year's miles are finite"))
+// The model's miles are whole ten-thousandths, but for a float's error.
+fn in_hundredths(miles: F64) -> Int {
+  exact = (miles * 10_000.0).round().to_int() else panic("a year's miles are finite")
+  (exact + 50) / 100
 }
 
 test "the page fits a phone, and keeps the verdict in sight of the sliders" {

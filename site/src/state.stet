@@ -64,6 +64,8 @@ pub fn set_plugs_in(side: Side, plugs_in: Bool) {
   take_step(it => it.car(side).plugs_in = plugs_in)
 }
 
+pub fn set_only_when_it_pays(is_on: Bool) { take_step(it => it.home.only_when_it_pays = is_on) }
+
 pub fn swap_cars() { take_step(it => it = it.swapped()) }
 
 pub fn start_over() { take_step(it => it = Comparison {}) }

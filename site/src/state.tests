@@ -1,5 +1,5 @@
 import codec
-import test_tabs { css, open_blank_tab, open_tab }
+import test_tabs { BrowserTab, css, open_blank_tab, open_tab }
 
 with test_tabs
 
@@ -64,6 +64,31 @@ test "entries outlast a reload" {
   expect tab.value("Daily commute") == "80"
 }
 
+test "the switch and the price at work are saved, shared, reset and undone" {
+  tab = open_tab("/")
+  tab.click("Energy")
+  tab.click("Charge only when it pays")
+  tab.type("Electricity at work", "12.5")
+  tab.click("Copy link")
+  friend = open_tab("/#{(tab.copied() else "").cut('#').1 else ""}", browser: "phone")
+  for other in [friend, open_tab("/")] {
+    other.click("Energy")
+    expect charging_inputs(other) == (true, "12.5")
+  }
+
+  tab.click("Reset")
+  tab.click("Replace")
+  expect charging_inputs(tab) == (false, "42")
+  for (is_on, price) in [(true, "12.5"), (true, "42"), (false, "42")] {
+    tab.click("Undo")
+    expect charging_inputs(tab) == (is_on, price)
+  }
+}
+
+fn charging_inputs(tab: BrowserTab) -> (Bool, Text) {
+  (tab.is_checked("Charge only when it pays"), tab.value("Electricity at work"))
+}
+
 test "two tabs share their entries, and one's Undo can't erase the other's" {
   (one, other) = (open_tab("/"), open_tab("/"))
   one.type("Daily commute", "70")
@@ -125,7 +150,7 @@ test "old numbers pay their price elsewhere at work, which then stays put" {
   }
 
   tab.click("Energy")
-  expect tab.value("Electricity at work") == "30"
+  expect tab.value("Electricity at work") == "30" and not tab.is_checked("Charge only when it pays")
   expect tab.texts(css("#verdict h2")) == ["Plug-in hybrid saves $5,578 over 10 years"]
   tab.type("Electricity elsewhere", "50")
   expect tab.value("Electricity at work") == "30"

@@ -52,12 +52,25 @@ pub view InputPanel() {
       "A slider’s color shows which car is cheaper there. Press a tie to try it."
     </small>
     <div class="fields">
+      if @topic == :energy { <ChargingSwitch/> }
       for input in @topic.inputs() { <Field input={:home(input)}/> }
       if @topic == :cars {
         for side in Side.all { <CarFields side={side}/> }
       }
     </div>
   </tabs.Panel>
+}
+
+view ChargingSwitch() {
+  <label>
+    <input
+      type="checkbox"
+      role="switch"
+      checked={state.pair.home.only_when_it_pays}
+      on.change={state.set_only_when_it_pays(checked)}
+    />
+    "Charge only when it pays"
+  </label>
 }
 
 view CarFields(side: Side) {
