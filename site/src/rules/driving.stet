@@ -43,8 +43,32 @@ pub fn way_taken(car: Car, home: Household, day: Day, season: Season, night: Nig
   claim never panics
   claim home.only_when_it_pays or result == :every_charge
 
-  if not home.only_when_it_pays { return :every_charge }
+  if not (home.only_when_it_pays and car.plugs_in) { return :every_charge }
   drive(car, home, day, season, night).cheapest_way()
+}
+
+// Whether the two cars take the same charges on every day of the year.
+pub fn charge_alike(car: Car, home: Household, twin: Car, neighbor: Household) -> Bool {
+  claim never panics
+  claim terminates
+  claim result == every day: Day {
+    every season: Season {
+      every night: Night {
+        way_taken(car, home, day, season, night) == way_taken(twin, neighbor, day, season, night)
+      }
+    }
+  }
+
+  for day in Day.all {
+    for season in Season.all {
+      for night in Night.all {
+        way = way_taken(car, home, day, season, night)
+        if way != way_taken(twin, neighbor, day, season, night) { return false }
+      }
+    }
+  }
+
+  true
 }
 
 pub fn split_day(car: Car, home: Household, day: Day, season: Season, night: Night) -> Split {

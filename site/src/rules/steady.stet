@@ -6,6 +6,7 @@
 import ./car { Car }
 import ./comparison { Comparison }
 import ./costs
+import ./driving
 import ./energy { Energy }
 import ./household { Household }
 import ./inputs { CarInput, HomeInput, Input, Side }
@@ -37,6 +38,16 @@ pub spec fn has_steady_resale_curve(pair: Comparison, input: Input) -> Bool {
   every value in field.low..field.high {
     loses_steadily_at(value, field, pair.car(side), pair.home)
   }
+}
+
+// Whether each car takes the same charges at both of these values.
+pub fn charges_alike_at(pair: Comparison, input: Input, low: Int, high: Int) -> Bool {
+  require input.allows(low) and input.allows(high)
+
+  if not (pair.home.only_when_it_pays and input.sways_charging()) { return true }
+  (before, after) = (pair.having(input, low), pair.having(input, high))
+  driving.charge_alike(before.first, before.home, after.first, after.home)
+    and driving.charge_alike(before.second, before.home, after.second, after.home)
 }
 
 pub spec fn lead_of(pair: Comparison) -> Int {

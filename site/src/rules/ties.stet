@@ -184,8 +184,7 @@ fn zone_from(pair: Comparison, input: Input, from: Int) -> Zone {
       or every value in from..=inside { cheaper_at(pair, input, value) == cheaper }
     invariant zone_end(pair, input, inside, outside) == zone_end(pair, input, from, limits.high + 1)
 
-    can_halve = limits.is_steady and not (pair.home.only_when_it_pays and input.sways_charging())
-    next = if can_halve { (inside + outside) / 2 } else { inside + 1 }
+    next = next_to_try(pair, input, inside, outside)
     if cheaper_at(pair, input, next) == cheaper { inside = next } else { outside = next }
   }
 
@@ -196,6 +195,16 @@ fn zone_from(pair: Comparison, input: Input, from: Int) -> Zone {
   }
 
   Zone { from, to: inside, cheaper }
+}
+
+// A value between the two, which is near enough to `inside` that no pair of ties can hide there.
+fn next_to_try(pair: Comparison, input: Input, inside: Int, outside: Int) -> Int {
+  require input.limits().low <= inside < outside - 1 <= input.limits().high
+
+  if not input.limits().is_steady { return inside + 1 }
+  middle = (inside + outside) / 2
+  if middle == inside + 1 or steady.charges_alike_at(pair, input, inside, middle) { return middle }
+  next_to_try(pair, input, inside, middle)
 }
 
 // The value that can be entered to come closest to the tie.

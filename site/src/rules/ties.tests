@@ -1,3 +1,4 @@
+import random
 import ./car { Car, example_gasoline, example_plug_in }
 import ./household { Household }
 import ./inputs { CarInput }
@@ -234,4 +235,34 @@ test "the solver agrees with trying every value" (pair: Comparison, pick: Size, 
 test "it agrees for each of the example's inputs" {
   pair = Comparison { home: Household { only_when_it_pays: each(false, true) } }
   for input in pair.inputs() { expect solve(pair, input) == try_every_value(pair, input) }
+}
+
+// Two hybrids that choose their charges, with the upkeep that brings them level if there is one.
+fn close_race(seed: Int) -> Comparison {
+  var rng = random.new(seed)
+  var pair = Comparison { home: Household { only_when_it_pays: true }, first: example_plug_in }
+  for input in copy pair.inputs() {
+    if input is :car(_, :price | :resale) { continue }
+    limits = input.limits()
+    pair = pair.having(input, limits.low + rng.below(limits.high - limits.low + 1))
+  }
+
+  tie = solve(pair, :car(:second, :upkeep)).ties.first() else return pair
+  pair.having(:car(:second, :upkeep), tie.from)
+}
+
+test "it agrees where the cars change their ways, and a price has several ties" {
+  set_time_limit(120s)
+  var with_several = 0
+  for seed in 0..150 {
+    pair = close_race(seed)
+    for input in pair.inputs() {
+      if not input.sways_charging() and input != :home(:home_share) { continue }
+      solution = solve(pair, input)
+      expect solution == try_every_value(pair, input)
+      if solution.ties.size > 1 { with_several += 1 }
+    }
+  }
+
+  expect with_several >= 20
 }
