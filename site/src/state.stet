@@ -5,7 +5,9 @@ import extra/undo
 import ./link
 import ./rules/comparison { Comparison }
 import ./rules/inputs { Input, Side }
-import ./rules/ties
+import ./rules/ties { Solution }
+
+pub const featured: List<Input> = [:home(:commute_miles), :home(:fuel_price), :home(:home_share)]
 
 var history = undo.History<Comparison>.new()
 
@@ -23,9 +25,16 @@ pub live is_shared = @shared is not none
 pub live is_link_broken = not router.fragment().is_empty() and link.parse(router.fragment()) is none
 
 pub live pair = @shared else @saved.value
-pub live solutions = Map.of(@pair.inputs(), input => (input, ties.solve(@pair, input)))
 pub live can_undo = @history.can_undo() or (@step_start is some(start) and start != @pair)
 pub live is_example = @pair == Comparison {}
+
+// Several views show these. Any other input is solved only while it's shown, to keep sliders
+// smooth.
+live featured_solutions = Map.of(featured, input => (input, ties.solve(@pair, input)))
+
+pub fn solution(input: Input) -> Solution {
+  @featured_solutions.get(input) else ties.solve(@pair, input)
+}
 
 task follow_link {
   restart on router.fragment()

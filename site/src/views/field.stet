@@ -19,6 +19,7 @@ fn read_entry(text: Str, input: Input) -> Int? {
 pub view Field(input: Input) {
   var draft: Draft? = none
   live current = state.pair.get(input)
+  live solution = state.solution(input)
   live label = labels.label(state.pair, input)
   live unit = labels.unit(input)
   live allowed = labels.allowed_range(input)
@@ -52,8 +53,6 @@ pub view Field(input: Input) {
     state.finish_step()
   }
 
-  solution = state.solutions.get(input) else return
-
   <div class="entry">
     <label>
       <span>{labels.short_label(input)}<small class="muted">{labels.hint(input)}</small></span>
@@ -72,12 +71,12 @@ pub view Field(input: Input) {
         if not @unit.beside.is_empty() { <span class="muted">{@unit.beside}</span> }
       </span>
     </label>
-    <TieSlider solution={solution} on.pick={pick(value)}/>
+    <TieSlider solution={@solution} on.pick={pick(value)}/>
     <small class="ties">
       if @is_invalid {
         <span class="danger" role="alert">"Enter {@allowed}."</span>
       } else {
-        <TieLinks solution={solution} on.pick={pick(value)}/>
+        <TieLinks solution={@solution} on.pick={pick(value)}/>
       }
     </small>
   </div>

@@ -11,21 +11,18 @@ import ./chart { Area, Chart, Dot, Line, Rule, TieMark }
 import ./savings_curve
 import ./verdict { Headline }
 
-const featured: List<Input> = [:home(:commute_miles), :home(:fuel_price), :home(:home_share)]
-
 // Converts between an input as it's shown, and as it would be with the cars in their first order.
 fn reordered(input: Input) -> Input {
   if state.pair.is_swapped { input.swapped() } else { input }
 }
 
 pub view Tipping() {
-  var chosen = featured[0]
+  var chosen = state.featured[0]
   live choices = state.pair.inputs()
 
   // A battery's input goes when its car stops plugging in, and the first input takes its place.
   live position: Int = @choices.find(reordered(@chosen)) else 0
-
-  solution = state.solutions.get(@choices[@position]) else return
+  live solution = state.solution(@choices[@position])
 
   <section id="tipping" class="card stack">
     <hgroup>
@@ -33,11 +30,11 @@ pub view Tipping() {
       <p>"What the cheaper car saves as one input moves, and the others stay as they are"</p>
     </hgroup>
     <div class="tiles">
-      for i, input in featured key i {
+      for i, input in state.featured key i {
         <button
           class="plain tile"
           aria-label="Solve for {labels.short_label(input)}"
-          aria-pressed={input == solution.input}
+          aria-pressed={input == @solution.input}
           on.click={@chosen = input}
         >
           <Summary input={input}/>
@@ -52,13 +49,13 @@ pub view Tipping() {
         </select>
       </label>
     </div>
-    <Findings pair={state.pair} solution={solution}/>
-    <SavingsChart key={@position} pair={state.pair} solution={solution}/>
+    <Findings pair={state.pair} solution={@solution}/>
+    <SavingsChart key={@position} pair={state.pair} solution={@solution}/>
   </section>
 }
 
 view Summary(input: Input) {
-  solution = state.solutions.get(input) else return
+  solution = state.solution(input)
 
   <span>{labels.short_label(input)}</span>
   if solution.ties.is_empty() { <strong class="muted">"No tie in range"</strong> }

@@ -5,6 +5,7 @@ import ../rules/comparison { Comparison }
 import ../rules/costs
 import ../rules/household { Age }
 import ../rules/inputs { Input, Side }
+import ../rules/ties { Solution }
 import ../state
 import ../words/labels { Unit }
 import ../words/numbers { dollars }
@@ -31,6 +32,7 @@ fn curve(pair: Comparison, side: Side, from: Age, to: Age) -> List<Point> {
 pub view Years() {
   var pointed_age: Int? = none
   live age = @pointed_age else state.pair.home.years_kept
+  live solution = state.solution(years_kept)
 
   <section id="years" class="card stack">
     <hgroup>
@@ -42,7 +44,7 @@ pub view Years() {
         }
       </p>
     </hgroup>
-    <YearsChart pair={state.pair} age={@age} on.point={@pointed_age = value}/>
+    <YearsChart pair={state.pair} solution={@solution} age={@age} on.point={@pointed_age = value}/>
     <details>
       <summary>"Year by year"</summary>
       <YearsTable pair={state.pair}/>
@@ -50,9 +52,7 @@ pub view Years() {
   </section>
 }
 
-view YearsChart(pair: Comparison, age: Age, on.point: Int?) {
-  solution = state.solutions.get(years_kept) else return
-
+view YearsChart(pair: Comparison, solution: Solution, age: Age, on.point: Int?) {
   // The chart runs to the next five years after both the sale and the last tie.
   latest = max(pair.home.years_kept, solution.ties.last()?.to else 0)
   end = min((latest / 50 + 1) * 50, years_kept.limits().high)
