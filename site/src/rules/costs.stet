@@ -117,6 +117,13 @@ pub proof fn no_charge_away_is_priced_as_home(age: Age, car: Car, home: Househol
   }
 }
 
+// How far the car's shown total drops when the switch is turned on.
+pub fn saved_by_choosing(car: Car, home: Household) -> Int {
+  choosing = Household { ..home, only_when_it_pays: true }
+  costs_at(home.years_kept, car, home).bill().total
+    - costs_at(home.years_kept, car, choosing).bill().total
+}
+
 // A car loses the same share of its value each year, at the rate that leaves its resale value in
 // the resale year. It never gains value. The result is in parts of a dollar.
 pub fn value_at(age: Age, car: Car, home: Household) -> Int {

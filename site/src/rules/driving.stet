@@ -1,6 +1,6 @@
 // How one car covers the family's days.
 import ./car { Car }
-import ./charging { Drive, Way }
+import ./charging { Drive, Rate, Way }
 import ./household { Day, Household, Night, Season }
 import ./miles { Distance, Split }
 
@@ -33,10 +33,14 @@ pub fn drive(car: Car, home: Household, day: Day, season: Season, night: Night) 
     distance: home.distance(day),
     range: range_in(season, car, home),
     entered: home.charges(day),
-    fuel_rate: home.fuel_price * home.range_left(season) * 1000,
+    fuel_rate: fuel_rate(season, home),
     overnight_rate: home.overnight_price(night) * car.consumption * car.mpg,
     daytime_rate: home.daytime_price(day) * car.consumption * car.mpg,
   }
+}
+
+fn fuel_rate(season: Season, home: Household) -> Rate {
+  home.fuel_price * home.range_left(season) * 1000
 }
 
 pub fn way_taken(car: Car, home: Household, day: Day, season: Season, night: Night) -> Way {
@@ -45,6 +49,21 @@ pub fn way_taken(car: Car, home: Household, day: Day, season: Season, night: Nig
 
   if not (home.only_when_it_pays and car.plugs_in) { return :every_charge }
   drive(car, home, day, season, night).cheapest_way()
+}
+
+// The highest price of a kWh, in tenths of a cent, at which a mile costs no more than it does on fuel.
+pub fn break_even_price(season: Season, car: Car, home: Household) -> Int {
+  claim never panics
+
+  // A family that follows this advice on a day off does just what its bill counts on.
+  claim if home.only_when_it_pays and range_in(season, car, home) > 0 and home.other_miles > 0 {
+    every night: Night {
+      (way_taken(car, home, :other, season, night) == :every_charge)
+        == (home.overnight_price(night) <= result)
+    }
+  }
+
+  fuel_rate(season, home) / (car.consumption * car.mpg)
 }
 
 // Whether the two cars take the same charges on every day of the year.

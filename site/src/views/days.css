@@ -22,3 +22,6 @@ h3 small { display: block; font-weight: 400 }
 .bar .electric { background: currentColor }
 .bar .fuel { background: repeating-linear-gradient(135deg, currentColor 0 2px, transparent 2px 5px) }
 .season p { margin: 0 }
+.season .night { margin-top: 0.2rem; font-weight: 600 }
+
+.skipped { justify-self: start; padding: 0 0.5rem; border: 1px solid var(--input); border-radius: 1rem }

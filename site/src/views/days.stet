@@ -1,11 +1,13 @@
 // Each kind of day, split into electric and fuel miles.
 import icons { Icon }
 import ../rules/car { Car }
+import ../rules/charging { Way }
+import ../rules/costs
 import ../rules/driving
-import ../rules/household { Day, Household, Season }
+import ../rules/household { Day, Household, Night, Season }
 import ../rules/inputs { Side }
-import ../rules/miles { Split }
 import ../state
+import ../words/labels { Unit }
 import ../words/numbers
 import ./car_name { CarName }
 
@@ -38,6 +40,7 @@ view CarDays(side: Side, car: Car, home: Household) {
     " A charge lasts {numbers.miles(driving.range_in(:mild, car, home))} miles,"
     " or {numbers.miles(driving.range_in(:winter, car, home))} in winter."
   </p>
+  <Advice car={car} home={home}/>
   <div class="kinds">
     for day in Day.all if home.days_a_year(day) > 0 {
       charges = home.charges(day).with_noun("charge", "charges")
@@ -47,31 +50,66 @@ view CarDays(side: Side, car: Car, home: Household) {
           <small class="muted">"{numbers.miles(home.distance(day))} mi on {charges}"</small>
         </h3>
         for season in Season.all if home.days_in(day, season) > 0 {
-          <SplitBar
-            season={season}
-            days={home.days_in(day, season)}
-            split={driving.split_day(car, home, day, season, :at_home)}
-          />
+          <SeasonDays car={car} home={home} day={day} season={season}/>
         }
       </article>
     }
   </div>
 }
 
-view SplitBar(season: Season, days: Int, split: Split) {
+view Advice(car: Car, home: Household) {
+  mild = Unit.per_kwh.show(driving.break_even_price(:mild, car, home))
+  winter = Unit.per_kwh.show(driving.break_even_price(:winter, car, home))
+  saved = costs.saved_by_choosing(car, home)
+
+  <p class="advice">
+    <span>"Charging costs no more than fuel up to {mild}, or {winter} in winter."</span>
+    if saved > 0 {
+      " " <strong>"Charging only when it pays would save {numbers.dollars(saved)}."</strong>
+    }
+  </p>
+}
+
+view SeasonDays(car: Car, home: Household, day: Day, season: Season) {
+  nights = Night.all.filter(night => home.share_of(night) > 0)
+  ways = nights.map(night => driving.way_taken(car, home, day, season, night))
+
   <div class="season">
     <p class="when">
       if season == :winter { <Icon name={icons.snowflake}/> } else { <Icon name={icons.sun}/> }
-      "{season.label}, {days} a year"
+      "{season.label}, {home.days_in(day, season)} a year"
     </p>
-    <div class="bar">
-      <span class="electric" style.flex-grow="{split.electric}"></span>
-      <span class="fuel" style.flex-grow="{split.fuel}"></span>
-    </div>
-    <p class="miles">
-      <span class="electric">"{numbers.miles(split.electric)} electric"</span>
-      " "
-      <span class="fuel">"{numbers.miles(split.fuel)} fuel"</span>
-    </p>
+    if ways.first() == ways.last() {
+      <SplitBar car={car} home={home} day={day} season={season} night={nights[0]}/>
+    } else {
+      for night in nights {
+        <p class="night">{night.label}</p>
+        <SplitBar car={car} home={home} day={day} season={season} night={night}/>
+      }
+    }
   </div>
+}
+
+view SplitBar(car: Car, home: Household, day: Day, season: Season, night: Night) {
+  split = driving.split_day(car, home, day, season, night)
+  way = driving.way_taken(car, home, day, season, night)
+
+  <div class="bar">
+    <span class="electric" style.flex-grow="{split.electric}"></span>
+    <span class="fuel" style.flex-grow="{split.fuel}"></span>
+  </div>
+  <p class="miles">
+    <span class="electric">"{numbers.miles(split.electric)} electric"</span>
+    " "
+    <span class="fuel">"{numbers.miles(split.fuel)} fuel"</span>
+  </p>
+  if skipped(way, day, home) is some(words) { <p class="skipped">{words}</p> }
+}
+
+fn skipped(way: Way, day: Day, home: Household) -> Text? {
+  taken = way.charges(home.charges(day))
+  if taken == home.charges(day) { return none }
+  if taken == 0 { return "Doesn’t charge" }
+  if way == :daytime_only { return "Skips the overnight charge" }
+  if day == :commute { "Skips the charge at work" } else { "Skips the stops" }
 }

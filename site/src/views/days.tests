@@ -1,4 +1,6 @@
-import test_tabs { css, open_tab }
+import test_tabs { BrowserTab, css, open_tab }
+import ../link
+import ../rules/comparison { Comparison }
 
 with test_tabs
 
@@ -37,4 +39,97 @@ test "days that never happen aren't shown" {
   expect tab.texts(css("#days h3"))
     == ["Commuting days 100 mi on 2 charges", "Other days 15 mi on 1 charge"]
   expect tab.texts(css("#days .miles")) == ["84 electric 16 fuel", "15 electric 0 fuel"]
+}
+
+fn open_choosing(home: Household) -> BrowserTab {
+  pair = Comparison { home: Household { ..home, only_when_it_pays: true } }
+  tab = open_tab("/#{link.write(pair)}")
+  tab.click("Energy")
+  tab
+}
+
+// All the words beside one season's bars.
+fn bars(tab: BrowserTab, day: Day, season: Season) -> Text {
+  block = "#days article:nth-child({Int(day) + 1}) .season:nth-child({Int(season) + 2})"
+  tab.texts(css("{block} p"))[1..].join(" | ")
+}
+
+fn verdict(tab: BrowserTab) -> Text { tab.texts(css("#verdict h2"))[0] }
+
+const example_advice = "Charging costs no more than fuel up to 27.8¢/kWh, or 20.8¢/kWh in winter."
+
+test "the example is told what charging is worth, and then to skip its nights elsewhere" {
+  tab = open_tab("/")
+  expect tab.texts(css(".advice"))
+    == ["{example_advice} Charging only when it pays would save $670."]
+  expect tab.count(css(".night, .skipped")) == 0
+  tab.click("Energy")
+  tab.click("Charge only when it pays")
+  expect tab.texts(css(".advice")) == [example_advice]
+  expect tab.has_text(css("#days"), "covers 9,616.05 miles on its battery and 3,628.95 on fuel.")
+  expect bars(tab, :commute, :mild)
+    == "Nights at home | 36 electric 0 fuel | Nights elsewhere | 0 electric 36 fuel | Doesn’t charge"
+}
+
+// At 28 mpg, a mile on fuel costs what it does at 37.815¢/kWh, or at 28.361¢ in winter.
+test "each car has its own prices, and no saving of $0 is offered" {
+  tab = open_tab("/#{link.write(Comparison { home: Household { home_share: 100 } })}")
+  tab.click("Cars")
+  tab.click("The first car plugs in")
+  expect tab.texts(css(".advice"))
+    == ["Charging costs no more than fuel up to 37.8¢/kWh, or 28.3¢/kWh in winter.", example_advice]
+}
+
+test "at 25¢ it charges on mild days and never in winter, and a 0% share has no bar" {
+  tab = open_choosing(
+    each(
+      Household { home_share: 100, home_price: 250 },
+      Household { home_share: 0, away_price: 250 },
+    )
+  )
+  expect Day.all.map(day => bars(tab, day, :mild))
+    == ["36 electric 0 fuel", "15 electric 0 fuel", "42 electric 358 fuel"]
+  expect Day.all.map(day => bars(tab, day, :winter))
+    == [36, 15, 400].map(miles => "0 electric {miles} fuel | Doesn’t charge")
+  expect tab.has_text(css("#days"), "covers 7,386 miles on its battery and 5,859 on fuel.")
+  expect verdict(tab) == "Gasoline car saves $482 over 10 years"
+}
+
+test "the price at work decides which of a commute's charges are taken" {
+  tab = open_choosing(Household { home_share: 100, commute_charges: 2, work_price: 200 })
+  expect bars(tab, :commute, :mild) == "36 electric 0 fuel | Skips the charge at work"
+  expect bars(tab, :commute, :winter) == "31.5 electric 4.5 fuel | Skips the charge at work"
+  expect verdict(tab) == "Plug-in hybrid saves $3,712 over 10 years"
+  expect verdict(tab) == verdict(open_choosing(Household { home_share: 100 }))
+
+  tab.type("Electricity at work", "13")
+  expect tab.count(css(".skipped")) == 0 and bars(tab, :commute, :winter) == "36 electric 0 fuel"
+  expect verdict(tab) == "Plug-in hybrid saves $3,853 over 10 years"
+
+  tab.type("Electricity at work", "0")
+  expect bars(tab, :commute, :mild) == "36 electric 0 fuel | Skips the overnight charge"
+  expect bars(tab, :commute, :winter) == "31.5 electric 4.5 fuel | Skips the overnight charge"
+  expect verdict(tab) == "Plug-in hybrid saves $8,080 over 10 years"
+}
+
+test "a trip's stops at 25¢ pay only in mild weather" {
+  tab = open_choosing(Household { trip_stops: 8, away_price: 250 })
+  expect bars(tab, :trip, :mild) == "378 electric 22 fuel"
+  expect bars(tab, :trip, :winter)
+    == "Nights at home | 31.5 electric 368.5 fuel | Skips the stops | "
+      + "Nights elsewhere | 0 electric 400 fuel | Doesn’t charge"
+  expect verdict(tab) == "Plug-in hybrid saves $3,424 over 10 years"
+}
+
+test "a mile that costs the same either way is driven on the battery" {
+  tab = open_choosing(Household { home_share: 100, winter_months: 0 })
+  tab.click("Cars")
+  tab.type("Plug-in hybrid: Fuel economy", "40")
+  tab.type("Plug-in hybrid: Energy per 100 miles", "30")
+  tab.click("Energy")
+  for (price, miles) in [("30", "11,097"), ("30.1", "0")] {
+    tab.type("Electricity at home", price)
+    expect tab.has_text(css("#days"), "covers {miles} miles on its battery")
+    expect verdict(tab) == "Gasoline car saves $574 over 10 years"
+  }
 }
