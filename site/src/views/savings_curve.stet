@@ -2,16 +2,21 @@
 // keeps the picture the same when the cars change places.
 import ../rules/comparison { Comparison }
 import ../rules/costs
-import ../rules/inputs { Input }
+import ../rules/inputs { Input, Side }
 import ../rules/ties { Tie, Zone }
 import ../words/labels
 import ./plot { Axis, Plot, Point }
 
 const steps_per_zone = 60
 
+// The car whose savings are drawn above zero.
+pub fn upper_side(pair: Comparison) -> Side {
+  if labels.paint(pair, :first) == :teal { :first } else { :second }
+}
+
 pub fn point(pair: Comparison, input: Input, value: Int) -> Point {
   first_saves = F64(ties.gap_at(pair, input, value)) / F64(costs.per_dollar)
-  is_teal_first = labels.paint(pair, :first) == :teal
+  is_teal_first = upper_side(pair) == :first
   Point { at: F64(value), dollars: if is_teal_first { first_saves } else { -first_saves } }
 }
 

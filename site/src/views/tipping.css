@@ -26,6 +26,7 @@ button.tile[aria-pressed="true"] { border-color: var(--foreground) }
 
 .findings { display: flex; flex-wrap: wrap; gap: 0 0.4rem; margin: 0; padding: 0; list-style: none }
 .findings li { margin: 0 }
+.side { font-size: 0.82rem; color: var(--muted-foreground) }
 .caption { text-align: center }
 
 @media (max-width: 30rem) {

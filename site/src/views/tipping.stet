@@ -1,4 +1,5 @@
 // Any one input, solved for a tie and drawn across its whole range.
+import icons { Icon }
 import ../rules/comparison { Comparison }
 import ../rules/inputs { Input }
 import ../rules/ties { Solution }
@@ -84,7 +85,7 @@ view Findings(pair: Comparison, solution: Solution) {
       for i, tie in solution.ties if not tie.is_exact key i {
         nearest = tie.nearest(pair, input)
         yearly = numbers.miles(pair.having(input, nearest).home.yearly_distance())
-        <li>"At {labels.unit(input).show(nearest)} you’d drive {yearly} a year."</li>
+        <li>"At {labels.unit(input).show(nearest)} you’d drive {yearly} miles a year."</li>
       }
     }
   </ul>
@@ -98,7 +99,11 @@ view SavingsChart(pair: Comparison, solution: Solution) {
   input = solution.input
   at = @pointed else pair.get(input)
   there = pair.having(input, at)
+  upper = savings_curve.upper_side(pair)
 
+  <p class="side">
+    <Icon name={icons.arrow_up}/>"Above $0, " <CarName side={upper}/>" saves"
+  </p>
   <Chart
     plot={@plot}
     unit={labels.unit(input)}
@@ -125,5 +130,8 @@ view SavingsChart(pair: Comparison, solution: Solution) {
       }
     }
   </Chart>
+  <p class="side">
+    <Icon name={icons.arrow_down}/>"Below $0, " <CarName side={upper.other()}/>" saves"
+  </p>
   <p class="caption">"At {labels.unit(input).show(at)}: " <Headline pair={there}/></p>
 }

@@ -10,7 +10,7 @@ test "the mileage, the fuel price and the share at home are solved at once" {
   expect tab.texts(css(".findings li")) == [
     "Gasoline car is cheaper from 0 to 21 miles.",
     "Plug-in hybrid is cheaper from 22 to 200 miles.",
-    "At 21 miles you’d drive 9,345 a year.",
+    "At 21 miles you’d drive 9,345 miles a year.",
   ]
 }
 
@@ -32,6 +32,13 @@ test "the curve runs from the loss at one end to the saving at the other" {
   teal = tab.attribute(css("#tipping polyline.paint-teal"), "points") else ""
   expect orange.starts_with("0.00,84.11 ") and orange.ends_with(" 29.71,60.00")
   expect teal.starts_with("29.71,60.00 ") and teal.ends_with(" 100.00,2.98")
+}
+
+test "each side of $0 is named for the car that saves there, in either order" {
+  tab = open_tab("/")
+  if each(false, true) { tab.click("Swap cars") }
+  expect tab.texts(css("#tipping .side"))
+    == ["Above $0, Plug-in hybrid saves", "Below $0, Gasoline car saves"]
 }
 
 test "pointing reads off a saving, which isn't carried over to another input" {
