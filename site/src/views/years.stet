@@ -42,6 +42,14 @@ pub view Years() {
         for side in Side.all {
           <span>" " <CarName side={side}/> " {dollars(state.pair.dollars_at(@age, side))}"</span>
         }
+        <span class="ahead">
+          " "
+          if state.pair.saving_at(@age) is some(saving) {
+            <CarName side={saving.side}/>" is ahead by {numbers.saving(saving.dollars)}."
+          } else {
+            "Both cost the same."
+          }
+        </span>
       </p>
     </hgroup>
     <YearsChart pair={state.pair} solution={@solution} age={@age} on.point={@pointed_age = value}/>

@@ -1,4 +1,5 @@
 import test_tabs { css, open_tab }
+import ../link
 
 with test_tabs
 
@@ -20,11 +21,20 @@ test "the tie is marked at 4.6 years, and pointing reads off any year" {
   expect ((mark.x + mark.width / 2.0 - chart.x) / chart.width * 15.0 - 4.6).abs() < 0.01
 
   tab.point_at(css("#years .chart"), chart.width / 5.0, 50.0)
-  expect tab.texts(css("#years .readout"))
-    == ["If you sell after 3 years: Gasoline car $17,191 Plug-in hybrid $17,509"]
+  expect tab.texts(css("#years .readout")) == [
+    "If you sell after 3 years: Gasoline car $17,191 Plug-in hybrid $17,509 "
+      + "Gasoline car is ahead by $318.",
+  ]
   tab.hover(css("h1"))
-  expect tab.texts(css("#years .readout"))
-    == ["If you sell after 10 years: Gasoline car $47,707 Plug-in hybrid $45,156"]
+  expect tab.texts(css("#years .readout")) == [
+    "If you sell after 10 years: Gasoline car $47,707 Plug-in hybrid $45,156 "
+      + "Plug-in hybrid is ahead by $2,551.",
+  ]
+}
+
+test "neither of two cars that cost the same is ahead" {
+  tab = open_tab("/#{link.write(Comparison { first: Comparison {}.second })}")
+  expect tab.texts(css("#years .ahead")) == ["Both cost the same."]
 }
 
 test "the table has both totals for each of twenty years" {
