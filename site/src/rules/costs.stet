@@ -107,7 +107,7 @@ pub fn costs_at(age: Age, car: Car, home: Household) -> Costs {
 pub proof fn no_charge_away_is_priced_as_home(age: Age, car: Car, home: Household) {
   spec drawn = energy.in_a_year(car, home)
   spec priced = drawn.at_work * home.work_price + drawn.at_stops * home.away_price
-  claim costs_at(age, car, home).electricity >= priced * 100 * age * car.consumption * car.mpg
+  claim costs_at(age, car, home).electricity >= priced * age * car.consumption * car.mpg
   claim if home.commute_charges == 1 { drawn.at_work == 0 }
   claim if home.trip_stops == 0 { drawn.at_stops == 0 }
 
@@ -164,6 +164,17 @@ pub fn fuel_cost(yearly: Weighted, age: Age, home: Household) -> Money {
 }
 
 fn charging_cost(yearly: Energy, age: Age, car: Car, home: Household) -> Money {
+  claim never panics
+
+  spec elsewhere = yearly.on_nights_away + yearly.at_stops
+  spec not_at_home = yearly.at_work * home.work_price + elsewhere * home.away_price
+  claim result == (yearly.at_home * home.home_price + not_at_home) * age * car.consumption * car.mpg
+  claim (result > 0)
+    == (age > 0
+      and ((yearly.at_home > 0 and home.home_price > 0)
+        or (yearly.at_work > 0 and home.work_price > 0)
+        or (elsewhere > 0 and home.away_price > 0)))
+
   priced = yearly.at_home * home.home_price
     + yearly.at_work * home.work_price
     + (yearly.on_nights_away + yearly.at_stops) * home.away_price

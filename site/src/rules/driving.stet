@@ -51,7 +51,8 @@ pub fn way_taken(car: Car, home: Household, day: Day, season: Season, night: Nig
   drive(car, home, day, season, night).cheapest_way()
 }
 
-// The highest price of a kWh, in tenths of a cent, at which a mile costs no more than it does on fuel.
+// The highest price of a kWh, in tenths of a cent, at which a mile costs no more than it does on
+// fuel.
 pub fn break_even_price(season: Season, car: Car, home: Household) -> Int {
   claim never panics
 
@@ -92,11 +93,13 @@ pub fn charge_alike(car: Car, home: Household, twin: Car, neighbor: Household) -
 
 pub fn split_day(car: Car, home: Household, day: Day, season: Season, night: Night) -> Split {
   spec taken = way_taken(car, home, day, season, night).charges(home.charges(day))
-  claim home.only_when_it_pays or taken == home.charges(day)
   claim result.electric <= taken * range_in(season, car, home)
   claim result.electric <= home.charges(day) * range_in(season, car, home)
   claim result.electric + result.fuel == home.distance(day)
   claim result.fuel == 0 or result.electric == taken * range_in(season, car, home)
+  claim if not home.only_when_it_pays {
+    result.fuel == 0 or result.electric == home.charges(day) * range_in(season, car, home)
+  }
 
   charges = way_taken(car, home, day, season, night).charges(home.charges(day))
   miles.split_drive(home.distance(day), charges, range_in(season, car, home))
@@ -122,6 +125,7 @@ pub fn split_days(car: Car, home: Household, day: Day, season: Season) -> Split 
   spec share = home.home_share
   claim result.total() <= days * longest_day * 100
   claim result.total() == days * home.distance(day) * 100
+  claim car.plugs_in or result.electric == 0
   claim result.electric == days * (at_home.electric * share + away.electric * (100 - share))
   claim result.fuel == days * (at_home.fuel * share + away.fuel * (100 - share))
 
@@ -132,6 +136,7 @@ pub fn split_days(car: Car, home: Household, day: Day, season: Season) -> Split 
 
 pub fn split_season(car: Car, home: Household, season: Season) -> Split {
   claim result.electric + result.fuel <= longest_year * 100
+  claim car.plugs_in or result.electric == 0
 
   // It adds up the same days that the page shows.
   claim result.electric == Day.all.sum(day => split_days(car, home, day, season).electric)
@@ -146,10 +151,24 @@ pub fn split_year(car: Car, home: Household) -> Split {
   claim result.electric + result.fuel == home.yearly_distance() * 100
   claim result.electric + result.fuel <= longest_year * 100
   claim car.plugs_in or result.electric == 0
-  claim result.electric == Season.all.sum(season => split_season(car, home, season).electric)
-  claim result.fuel == Season.all.sum(season => split_season(car, home, season).fuel)
+
+  spec mild = split_season(car, home, :mild)
+  spec winter = split_season(car, home, :winter)
+  claim result.electric == mild.electric + winter.electric
+  claim result.fuel == mild.fuel + winter.fuel
+
+  proof {
+    seasons_add_up(car, home, :commute)
+    seasons_add_up(car, home, :other)
+    seasons_add_up(car, home, :trip)
+  }
 
   split_season(car, home, :mild).plus(split_season(car, home, :winter))
+}
+
+proof fn seasons_add_up(car: Car, home: Household, day: Day) {
+  claim split_days(car, home, day, :mild).total() + split_days(car, home, day, :winter).total()
+    == home.days_a_year(day) * home.distance(day) * 100
 }
 
 // The year's miles as the page shows them, in hundredths. No cost is worked out from these.

@@ -25,6 +25,7 @@ pub fn in_a_year(car: Car, home: Household) -> Energy {
   spec in_winter = driving.split_season(car, home, :winter).electric
   spec overnight = result.at_home + result.on_nights_away
   claim result.fuel == year.fuel
+  claim (overnight + result.at_work + result.at_stops > 0) == (year.electric > 0)
   claim home.only_when_it_pays or (overnight > 0) == (year.electric > 0)
 
   // Every kWh that the year's electric miles take is charged exactly once.
@@ -33,10 +34,13 @@ pub fn in_a_year(car: Car, home: Household) -> Energy {
       * home.energy_parts()
 
   // Each place supplies just the charges that are taken there.
-  claim result.at_home == Day.all.sum(day => overnight_on(day, :at_home, car, home))
-  claim result.on_nights_away == Day.all.sum(day => overnight_on(day, :elsewhere, car, home))
+  claim result.at_home == overnight_all_year(:at_home, car, home)
+  claim result.on_nights_away == overnight_all_year(:elsewhere, car, home)
   claim result.at_work == daytime_on(:commute, car, home)
   claim result.at_stops == daytime_on(:trip, car, home)
+
+  // While every charge is taken, the share at home is a share of the overnight kWh too.
+  claim home.only_when_it_pays or result.at_home * 100 == overnight * home.home_share
 
   commutes = on_days(:commute, car, home)
   others = on_days(:other, car, home)
@@ -50,11 +54,21 @@ pub fn in_a_year(car: Car, home: Household) -> Energy {
   }
 }
 
+spec fn overnight_all_year(night: Night, car: Car, home: Household) -> Int {
+  overnight_on(:commute, night, car, home)
+    + overnight_on(:other, night, car, home)
+    + overnight_on(:trip, night, car, home)
+}
+
 spec fn overnight_on(day: Day, night: Night, car: Car, home: Household) -> Int {
+  opaque
+
   used(car, home, day, :mild, night).overnight + used(car, home, day, :winter, night).overnight
 }
 
 spec fn daytime_on(day: Day, car: Car, home: Household) -> Int {
+  opaque
+
   used(car, home, day, :mild, :at_home).daytime
     + used(car, home, day, :winter, :at_home).daytime
     + used(car, home, day, :mild, :elsewhere).daytime
@@ -77,7 +91,9 @@ fn on_days(day: Day, car: Car, home: Household) -> DaysEnergy {
   claim result.on_nights_away == overnight_on(day, :elsewhere, car, home)
   claim result.daytime == daytime_on(day, car, home)
   claim home.only_when_it_pays or result.daytime == overnight * (home.charges(day) - 1)
+  claim home.only_when_it_pays or result.at_home * 100 == overnight * home.home_share
   claim if home.charges(day) == 1 { result.daytime == 0 }
+  claim if home.days_a_year(day) == 0 or home.distance(day) == 0 { overnight == 0 }
   claim overnight + result.daytime
     == (in_mild.electric * (100 - home.winter_loss) + in_winter.electric * 100)
       * home.energy_parts()
@@ -91,12 +107,41 @@ fn on_days(day: Day, car: Car, home: Household) -> DaysEnergy {
   winter = used(car, home, day, :winter, :at_home)
   mild_away = used(car, home, day, :mild, :elsewhere)
   winter_away = used(car, home, day, :winter, :elsewhere)
+  proof {
+    household.each_night_counts_once(home, day)
+    nights_are_shared(car, home, day, :mild)
+    nights_are_shared(car, home, day, :winter)
+  }
+
   DaysEnergy {
     fuel: mild.fuel + winter.fuel + mild_away.fuel + winter_away.fuel,
     at_home: mild.overnight + winter.overnight,
     on_nights_away: mild_away.overnight + winter_away.overnight,
     daytime: mild.daytime + winter.daytime + mild_away.daytime + winter_away.daytime,
   }
+}
+
+proof fn nights_are_shared(car: Car, home: Household, day: Day, season: Season) {
+  spec at_home = used(car, home, day, season, :at_home).overnight
+  spec away = used(car, home, day, season, :elsewhere).overnight
+  claim home.only_when_it_pays or at_home * 100 == (at_home + away) * home.home_share
+
+  night_has_its_share(car, home, day, season, :at_home)
+  night_has_its_share(car, home, day, season, :elsewhere)
+}
+
+proof fn night_has_its_share(car: Car, home: Household, day: Day, season: Season, night: Night) {
+  claim home.only_when_it_pays
+    or used(car, home, day, season, night).overnight
+      == for_one_percent(car, home, day, season) * home.share_of(night)
+}
+
+// What's charged overnight for each percent of the nights, if every charge is taken.
+spec fn for_one_percent(car: Car, home: Household, day: Day, season: Season) -> Int {
+  opaque
+
+  electric = min(home.distance(day), home.charges(day) * driving.range_in(season, car, home))
+  electric * home.days_in(day, season) * draw_of_a_mile(season, home) * home.parts_per_charge(day)
 }
 
 data Used { fuel: Weighted, overnight: Draw, daytime: Draw }
@@ -121,11 +166,25 @@ fn used(car: Car, home: Household, day: Day, season: Season, night: Night) -> Us
     :no_charge => drawn == 0
   }
 
+  spec each_part = shown.electric * days * draw_of_a_mile(season, home) * home.parts_per_charge(day)
+  claim result.overnight == each_part * taken.overnight_parts(home.charges(day))
+  claim if home.charges(day) == 1 { result.daytime == 0 }
+
+  // These keep a year's sums within their types.
+  claim result.fuel <= days * driving.longest_day
+  claim drawn <= days * driving.longest_day * 100 * household.most_energy_parts
+
   way = driving.way_taken(car, home, day, season, night)
   (distance, entered) = (home.distance(day), home.charges(day))
   electric = min(distance, way.charges(entered) * driving.range_in(season, car, home))
   weight = home.weight(day, season, night)
-  one_part = electric * weight * draw_of_a_mile(season, home) * home.parts_per_charge(day)
+  whole = electric * weight * draw_of_a_mile(season, home)
+  one_part = whole * home.parts_per_charge(day)
+  prove electric * weight <= weight * driving.longest_day
+  prove whole <= weight * driving.longest_day * 100
+  prove one_part * entered == whole * home.energy_parts()
+  prove whole * home.energy_parts() <= whole * household.most_energy_parts
+  prove 0 <= one_part * way.overnight_parts(entered) <= one_part * entered
   Used {
     fuel: (distance - electric) * weight,
     overnight: one_part * way.overnight_parts(entered),

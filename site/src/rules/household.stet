@@ -107,6 +107,14 @@ pub proof fn each_day_counts_once(household: Household) {
   }
 }
 
+pub proof fn each_night_counts_once(household: Household, day: Day) {
+  claim household.weight(day, :mild, :at_home)
+      + household.weight(day, :mild, :elsewhere)
+      + household.weight(day, :winter, :at_home)
+      + household.weight(day, :winter, :elsewhere)
+    == household.days_a_year(day) * 100
+}
+
 // Every trip is taken, and a commute is given up only if there's no day off left.
 pub proof fn days_are_as_entered(household: Household) {
   claim household.days_a_year(:trip) == household.trips
