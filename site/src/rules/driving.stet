@@ -46,6 +46,9 @@ fn fuel_rate(season: Season, home: Household) -> Rate {
 pub fn way_taken(car: Car, home: Household, day: Day, season: Season, night: Night) -> Way {
   claim never panics
   claim home.only_when_it_pays or result == :every_charge
+  claim if home.only_when_it_pays {
+    result == drive(car, home, day, season, night).cheapest_way()
+  }
 
   if not (home.only_when_it_pays and car.plugs_in) { return :every_charge }
   drive(car, home, day, season, night).cheapest_way()

@@ -4,6 +4,8 @@ import ./driving { Weighted }
 import ./household { Day, Household, Night, Season }
 import ./miles { Percent }
 
+part energy_by_day
+
 // Electricity, as the weighted distance that it would cover in mild weather. To keep it whole,
 // that's multiplied by the percent of the range that winter leaves, and by the household's
 // `energy_parts`.
