@@ -36,7 +36,13 @@ pub spec fn scale(home: Household, day: Day, season: Season, night: Night) -> In
 
   claim result >= 0
 
-  home.weight(day, season, night) * draw_of_a_mile(season, home) * home.parts_per_charge(day)
+  home.share_of(night) * scale_of_a_percent(home, day, season)
+}
+
+pub spec fn scale_of_a_percent(home: Household, day: Day, season: Season) -> Int {
+  opaque
+
+  home.days_in(day, season) * draw_of_a_mile(season, home) * home.parts_per_charge(day)
 }
 
 // The cost of some fuel miles, and of electricity that's been multiplied by its prices.
@@ -164,7 +170,22 @@ proof fn days_cost_what_they_use(
   daytime = split.electric * (drive.entered - parts)
   prove day_cost(car, home, day, season, night)
     == on_fuel + overnight * drive.overnight_rate + daytime * drive.daytime_rate
+  draws_in_scale(car, home, day, season, night)
   rates_match_prices(days, split.fuel, overnight, daytime, car, home, day, season, night)
+}
+
+proof fn draws_in_scale(car: Car, home: Household, day: Day, season: Season, night: Night) {
+  spec days = used(car, home, day, season, night)
+  spec electric = driving.split_day(car, home, day, season, night).electric
+  spec parts = driving.way_taken(car, home, day, season, night).overnight_parts(home.charges(day))
+  spec times = scale(home, day, season, night)
+  claim days.overnight == times * electric * parts
+  claim days.overnight + days.daytime == times * electric * home.charges(day)
+
+  prove times
+    == home.weight(day, season, night) * draw_of_a_mile(season, home) * home.parts_per_charge(day)
+  prove times * home.charges(day)
+    == home.weight(day, season, night) * draw_of_a_mile(season, home) * home.energy_parts()
 }
 
 proof fn rates_match_prices(
