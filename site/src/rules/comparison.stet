@@ -54,6 +54,7 @@ pub fn Comparison.having(take self, input: Input, value: Int) -> Comparison {
   claim result.get(input) == value
   claim every other: Input { other == input or result.get(other) == (old self).get(other) }
   claim result.is_swapped == old @is_swapped
+  claim result.home.only_when_it_pays == old @home.only_when_it_pays
   claim every side: Side {
     result.car(side).plugs_in == (old self).car(side).plugs_in
       and result.car(side).name == (old self).car(side).name
@@ -93,6 +94,7 @@ pub fn Comparison.gap(self) -> i128 {
   // It's off by less than one part.
   spec both = @costs(:first).divisor * @costs(:second).divisor
   claim -both < result * both - lead(@costs(:first), @costs(:second)) < both
+  claim result == divide_away_from_zero(lead(@costs(:first), @costs(:second)), both)
 
   (first, second) = (@costs(:first), @costs(:second))
   divide_away_from_zero(lead(first, second), first.divisor * second.divisor)
@@ -116,6 +118,9 @@ pub fn Comparison.cheaper(self) -> Side? {
     (result == side) == (own.total() * other.divisor < other.total() * own.divisor)
   }
 
+  spec first_lead = lead(@costs(:first), @costs(:second))
+  claim (result == :first) == (first_lead > 0) and (result == :second) == (first_lead < 0)
+
   ahead_by = lead(@costs(:first), @costs(:second))
   if ahead_by > 0 { :first } else if ahead_by < 0 { :second } else { none }
 }
@@ -125,12 +130,16 @@ pub data Saving { side: Side, dollars: Int }
 // The cheaper car and what it saves, if both were sold at this age. Returns none if they'd cost
 // exactly the same.
 pub fn Comparison.saving_at(self, age: Age) -> Saving? {
+  claim never panics
   claim if age == @home.years_kept { result?.side == @cheaper() }
 
   saving(costs.costs_at(age, @first, @home), costs.costs_at(age, @second, @home))
 }
 
 fn saving(first: Costs, second: Costs) -> Saving? {
+  claim (result?.side == :first) == (lead(first, second) > 0)
+  claim (result?.side == :second) == (lead(first, second) < 0)
+
   // It's the nearest dollar to the exact difference.
   claim if result is some(found) {
     whole = costs.per_dollar * first.divisor * second.divisor

@@ -11,9 +11,9 @@ pub fn Side.other(self) -> Side {
 // An input's value is a whole number of its smallest step, such as cents for the price of fuel.
 // `low` and `high` are the ends of its allowed range.
 //
-// A steady input only ever favors one car as it grows, so it has at most one tie. steady.stet
-// proves that of each input that's marked here. The others can have several. A longer commute, say,
-// favors a battery until it runs out, and then the better mpg.
+// A steady input only ever favors one car as it grows, so long as both go on taking the same
+// charges. steady.stet proves that of each input that's marked here. The others can turn back even
+// then. A longer commute, say, favors a battery until it runs out, and then the better mpg.
 pub table HomeInput | low: Int | high: Int | is_steady: Bool {
   commute_miles     | 0        | 200       | false
   commute_days      | 0        | 7         | false

@@ -1,15 +1,24 @@
 // The proof that each input that's marked steady really is, so that the solver may search it by
 // halving. Marking any other input steady makes this proof fail.
 //
-// No steady input moves a mile, and no cost of a mile is rounded. So the lead is a straight line in
-// each of them, or for a price or a resale value, in what that car loses.
+// While both cars take the same charges, no steady input moves a day's miles, and no cost of a mile
+// is rounded. So the lead is a straight line in each of them, or for a price or a resale value, in
+// what that car loses.
 import ./car { Car }
 import ./comparison { Comparison }
 import ./costs
 import ./driving
-import ./energy { Energy }
+import ./energy
 import ./household { Household }
 import ./inputs { CarInput, HomeInput, Input, Side }
+import ./straight { Case, Steps, Trio }
+
+fn value_lost(car: Car, home: Household) -> Int {
+  claim never panics
+  claim terminates
+
+  car.price * costs.per_dollar - costs.value_at(home.years_kept, car, home)
+}
 
 // A dollar more of price never makes a car lose less, and a dollar more of resale value never makes
 // it lose more.
@@ -40,11 +49,19 @@ pub spec fn has_steady_resale_curve(pair: Comparison, input: Input) -> Bool {
   }
 }
 
-// Whether each car takes the same charges at both of these values.
+// Whether moving the input could change which charges a car takes.
+pub fn can_bend(pair: Comparison, input: Input) -> Bool {
+  pair.home.only_when_it_pays and input.sways_charging()
+}
+
+// Whether each car takes the same charges at both of these values of a steady input.
 pub fn charges_alike_at(pair: Comparison, input: Input, low: Int, high: Int) -> Bool {
   require input.allows(low) and input.allows(high)
+  claim never panics
+  claim terminates
+  claim result or can_bend(pair, input)
 
-  if not (pair.home.only_when_it_pays and input.sways_charging()) { return true }
+  if not can_bend(pair, input) { return true }
   (before, after) = (pair.having(input, low), pair.having(input, high))
   driving.charge_alike(before.first, before.home, after.first, after.home)
     and driving.charge_alike(before.second, before.home, after.second, after.home)
@@ -54,236 +71,319 @@ pub spec fn lead_of(pair: Comparison) -> Int {
   comparison.lead(pair.costs(:first), pair.costs(:second))
 }
 
-// As a steady input grows, the lead that decides the cheaper car never turns back.
+// Between two such values, the lead that decides the cheaper car never turns back.
 pub proof fn lead_moves_one_way(pair: Comparison, input: Input, low: Int, middle: Int, high: Int) {
   require input.limits().is_steady and has_steady_resale_curve(pair, input)
   require input.limits().low <= low <= middle <= high <= input.limits().high
+  require charges_alike_at(pair, input, low, high)
 
   spec at_low = lead_of(pair.having(input, low))
   spec at_high = lead_of(pair.having(input, high))
   claim min(at_low, at_high) <= lead_of(pair.having(input, middle)) <= max(at_low, at_high)
 
-  match input {
-    :home(field) => {
-      lead_follows_slopes(pair, field, low, middle)
-      lead_follows_slopes(pair, field, middle, high)
-    }
-    :car(side, field) => {
-      lead_follows_one_car(pair, side, field, low, middle)
-      lead_follows_one_car(pair, side, field, middle, high)
-    }
+  sweep = Sweep {
+    input,
+    low: pair.having(input, low),
+    middle: pair.having(input, middle),
+    high: pair.having(input, high),
+  }
+
+  lead_in_totals(sweep.low)
+  lead_in_totals(sweep.middle)
+  lead_in_totals(sweep.high)
+  changes_one_input(pair, input, low, middle)
+  changes_one_input(pair, input, low, high)
+  changes_one_input(pair, input, middle, high)
+  if input is :car(side, field) and field is :price | :resale {
+    loss_moves_one_way(pair, side, field, low, middle)
+    loss_moves_one_way(pair, side, field, middle, high)
+    lead_follows_loss(sweep.low, sweep.middle, side, field)
+    lead_follows_loss(sweep.middle, sweep.high, side, field)
+  } else if low < middle < high {
+    steps = Steps { to_middle: middle - low, to_high: high - middle }
+    lead_is_straight(sweep, steps)
+    straight.middle_is_between(steps, lead(sweep.low), lead(sweep.middle), lead(sweep.high))
   }
 }
 
-// A car's total over the years that it's kept, its divisor, and the three amounts that it's made
-// of.
-spec fn total(car: Car, home: Household) -> Int {
+spec fn total(pair: Comparison, side: Side) -> Int {
   opaque
 
-  charged = charging(energy_drawn(car, home), home)
-  priced(value_lost(car, home), fuel_burned(car, home), charged, car, home)
+  costs.total_of(pair.home.years_kept, pair.car(side), pair.home)
 }
 
-spec fn priced(lost: Int, fuel: Int, charged: Int, car: Car, home: Household) -> Int {
+spec fn divisor(pair: Comparison, side: Side) -> Int {
   opaque
 
-  (lost + car.upkeep * home.years_kept * (costs.per_dollar / 10)) * divisor(car, home)
-    + fuel * home.fuel_price
-    + charged * home.years_kept * car.consumption * car.mpg
+  claim result > 0
+
+  costs.divisor_of(pair.car(side), pair.home)
 }
 
-spec fn charging(drawn: Energy, home: Household) -> Int {
+spec fn lead(pair: Comparison) -> Int {
   opaque
 
-  drawn.at_home * home.home_price
-    + drawn.at_work * home.work_price
-    + (drawn.on_nights_away + drawn.at_stops) * home.away_price
-}
-
-spec fn divisor(car: Car, home: Household) -> Int {
-  opaque
-
-  car.mpg * scale(home)
-}
-
-// The household's part of the divisor.
-spec fn scale(home: Household) -> Int {
-  opaque
-
-  (100 - home.winter_loss) * home.energy_parts()
-}
-
-fn value_lost(car: Car, home: Household) -> Int {
-  claim never panics
-  claim terminates
-
-  car.price * costs.per_dollar - costs.value_at(home.years_kept, car, home)
-}
-
-spec fn fuel_burned(car: Car, home: Household) -> Int {
-  opaque
-
-  energy_drawn(car, home).fuel * home.years_kept * scale(home) * (costs.per_dollar / 1_000_000)
-}
-
-spec fn energy_drawn(car: Car, home: Household) -> Energy {
-  opaque
-
-  energy.in_a_year(car, home)
-}
-
-proof fn costs_in_amounts(car: Car, home: Household) {
-  spec parts = costs.costs_at(home.years_kept, car, home)
-  claim parts.divisor == divisor(car, home)
-  claim parts.total() == total(car, home)
-
-  prove parts.fuel == costs.fuel_cost(energy_drawn(car, home).fuel, home.years_kept, home)
-  prove parts.lost_value == value_lost(car, home) * divisor(car, home)
-  prove parts.upkeep == car.upkeep * home.years_kept * (costs.per_dollar / 10) * divisor(car, home)
-  prove parts.fuel == fuel_burned(car, home) * home.fuel_price
-  prove parts.electricity
-    == charging(energy_drawn(car, home), home) * home.years_kept * car.consumption * car.mpg
+  total(pair, :second) * divisor(pair, :first) - total(pair, :first) * divisor(pair, :second)
 }
 
 proof fn lead_in_totals(pair: Comparison) {
-  claim lead_of(pair) == lead_over(pair.second, pair.first, pair.home)
-  claim lead_of(pair) == -lead_over(pair.first, pair.second, pair.home)
+  claim lead_of(pair) == lead(pair)
 
-  costs_in_amounts(pair.first, pair.home)
-  costs_in_amounts(pair.second, pair.home)
+  costs.total_adds_up_the_days(pair.home.years_kept, pair.first, pair.home)
+  costs.total_adds_up_the_days(pair.home.years_kept, pair.second, pair.home)
   spec first = pair.costs(:first)
   spec second = pair.costs(:second)
-  prove first.total() == total(pair.first, pair.home)
-  prove second.total() == total(pair.second, pair.home)
-  prove first.divisor == divisor(pair.first, pair.home)
-  prove second.divisor == divisor(pair.second, pair.home)
+  prove first.total() == total(pair, :first) and first.divisor == divisor(pair, :first)
+  prove second.total() == total(pair, :second) and second.divisor == divisor(pair, :second)
   prove lead_of(pair) == second.total() * first.divisor - first.total() * second.divisor
 }
 
-spec fn lead_over(rival: Car, car: Car, home: Household) -> Int {
+spec fn differ_only_in(input: Input, before: Comparison, after: Comparison) -> Bool {
   opaque
 
-  total(rival, home) * divisor(car, home) - total(car, home) * divisor(rival, home)
+  input.allows(after.get(input)) and after == before.having(input, after.get(input))
 }
 
-// The cars have the same battery, and the households differ only in what they pay for energy.
-spec fn drive_alike(car: Car, home: Household, twin: Car, neighbor: Household) -> Bool {
-  car.plugs_in == twin.plugs_in
-    and car.range == twin.range
-    and neighbor == Household {
-      ..home,
-      fuel_price: neighbor.fuel_price,
-      home_price: neighbor.home_price,
-      work_price: neighbor.work_price,
-      away_price: neighbor.away_price,
-      home_share: neighbor.home_share,
-    }
+proof fn changes_one_input(pair: Comparison, input: Input, from: Int, to: Int) {
+  require input.allows(from) and input.allows(to)
+  claim differ_only_in(input, pair.having(input, from), pair.having(input, to))
 }
 
-proof fn same_amounts(car: Car, home: Household, twin: Car, neighbor: Household) {
-  require drive_alike(car, home, twin, neighbor)
-  claim value_lost(car, home) == value_lost(car, neighbor)
-  claim fuel_burned(car, home) == fuel_burned(twin, neighbor)
-  claim energy_drawn(car, home) == energy_drawn(twin, neighbor)
+// A comparison at three values of one input.
+spec data Sweep { input: Input, low: Comparison, middle: Comparison, high: Comparison }
+
+spec fn Sweep.is_steady(self, steps: Steps) -> Bool {
+  @input.limits().is_steady
+    and @input is not :car(_, :price | :resale)
+    and differ_only_in(@input, @low, @middle)
+    and differ_only_in(@input, @low, @high)
+    and steps.to_middle == @middle.get(@input) - @low.get(@input)
+    and steps.to_high == @high.get(@input) - @middle.get(@input)
 }
 
-// What each step of one of the household's steady inputs adds to a car's total.
-spec fn slope(car: Car, home: Household, field: HomeInput) -> Int {
-  opaque
-
-  if field == :fuel_price { return fuel_burned(car, home) }
-  charging_slope(energy_drawn(car, home), field) * home.years_kept * car.consumption * car.mpg
+spec fn Sweep.keeps_charges(self, side: Side) -> Bool {
+  driving.charge_alike(@low.car(side), @low.home, @high.car(side), @high.home)
 }
 
-spec fn charging_slope(drawn: Energy, field: HomeInput) -> Int {
-  opaque
+spec fn case_of(pair: Comparison, side: Side) -> Case {
+  Case { car: pair.car(side), home: pair.home }
+}
 
-  match field {
-    :home_price => drawn.at_home
-    :work_price => drawn.at_work
-    :away_price => drawn.on_nights_away + drawn.at_stops
-    else => 0
+spec fn Sweep.trio(self, steps: Steps, side: Side) -> Trio {
+  Trio {
+    steps,
+    low: case_of(@low, side),
+    middle: case_of(@middle, side),
+    high: case_of(@high, side),
   }
 }
 
-spec fn differ_only_in(field: HomeInput, home: Household, neighbor: Household) -> Bool {
-  every other: HomeInput { other == field or other.get(neighbor) == other.get(home) }
+proof fn lead_is_straight(sweep: Sweep, steps: Steps) {
+  require sweep.is_steady(steps)
+  require if can_bend(sweep.low, sweep.input) {
+    sweep.keeps_charges(:first) and sweep.keeps_charges(:second)
+  }
+
+  claim steps.line_up(lead(sweep.low), lead(sweep.middle), lead(sweep.high))
+
+  half_of_lead_is_straight(sweep, steps, :first)
+  half_of_lead_is_straight(sweep, steps, :second)
 }
 
-proof fn charging_is_straight(drawn: Energy, home: Household, after: Household, field: HomeInput) {
-  require differ_only_in(field, home, after)
-  claim charging(drawn, after) - charging(drawn, home)
-    == (field.get(after) - field.get(home)) * charging_slope(drawn, field)
+// No input moves both a car's total and its rival's divisor.
+proof fn half_of_lead_is_straight(sweep: Sweep, steps: Steps, side: Side) {
+  require sweep.is_steady(steps)
+  require if can_bend(sweep.low, sweep.input) { sweep.keeps_charges(side) }
+
+  spec rival = side.other()
+  claim steps.line_up(
+    total(sweep.low, side) * divisor(sweep.low, rival),
+    total(sweep.middle, side) * divisor(sweep.middle, rival),
+    total(sweep.high, side) * divisor(sweep.high, rival),
+  )
+
+  (low, middle, high) = (sweep.low, sweep.middle, sweep.high)
+  one_factor_stays(sweep.input, low, middle, side)
+  one_factor_stays(sweep.input, low, high, side)
+  if sweep.input == :car(rival, :mpg) {
+    one_thing_moves(sweep, steps, rival)
+    straight.multiples_line_up(
+      steps,
+      divisor(low, rival),
+      divisor(middle, rival),
+      divisor(high, rival),
+      total(low, side),
+    )
+  } else {
+    total_is_straight(sweep, steps, side)
+    straight.multiples_line_up(
+      steps,
+      total(low, side),
+      total(middle, side),
+      total(high, side),
+      divisor(low, rival),
+    )
+  }
 }
 
-proof fn energy_is_straight(car: Car, home: Household, after: Household, field: HomeInput) {
-  require field.is_steady and differ_only_in(field, home, after)
-
-  spec lost = value_lost(car, home)
-  spec fuel = fuel_burned(car, home)
-  spec drawn = energy_drawn(car, home)
-  spec rise = priced(lost, fuel, charging(drawn, after), car, after)
-    - priced(lost, fuel, charging(drawn, home), car, home)
-  claim rise == (field.get(after) - field.get(home)) * slope(car, home, field)
-
-  charging_is_straight(drawn, home, after, field)
-  prove rise
-    == fuel * (after.fuel_price - home.fuel_price)
-      + (charging(drawn, after) - charging(drawn, home)) * home.years_kept * car.consumption
-        * car.mpg
+proof fn one_factor_stays(input: Input, before: Comparison, after: Comparison, side: Side) {
+  require input.limits().is_steady and differ_only_in(input, before, after)
+  claim if input == :car(side.other(), :mpg) {
+    total(after, side) == total(before, side)
+  } else {
+    divisor(after, side.other()) == divisor(before, side.other())
+  }
 }
 
-proof fn total_is_straight(car: Car, home: Household, after: Household, field: HomeInput) {
-  require field.is_steady and differ_only_in(field, home, after)
-  claim divisor(car, after) == divisor(car, home)
-  claim total(car, after) - total(car, home)
-    == (field.get(after) - field.get(home)) * slope(car, home, field)
+spec fn owning(one: Case) -> Int { loss_and_upkeep(one) * costs.divisor_of(one.car, one.home) }
 
-  same_amounts(car, home, car, after)
-  energy_is_straight(car, home, after, field)
+spec fn loss_and_upkeep(one: Case) -> Int {
+  costs.owning_cost(one.home.years_kept, one.car, one.home)
 }
 
-spec fn shared_slope(rival: Car, car: Car, home: Household, field: HomeInput) -> Int {
-  opaque
-
-  slope(rival, home, field) * divisor(car, home) - slope(car, home, field) * divisor(rival, home)
+spec fn running(pair: Comparison, side: Side) -> Int {
+  energy.running_cost(pair.car(side), pair.home)
 }
 
-proof fn lead_is_straight(
-  rival: Car,
-  car: Car,
-  home: Household,
-  after: Household,
-  field: HomeInput,
-) {
-  require field.is_steady and differ_only_in(field, home, after)
-  claim lead_over(rival, car, after) - lead_over(rival, car, home)
-    == (field.get(after) - field.get(home)) * shared_slope(rival, car, home, field)
+proof fn total_is_straight(sweep: Sweep, steps: Steps, side: Side) {
+  require sweep.is_steady(steps)
+  require if can_bend(sweep.low, sweep.input) { sweep.keeps_charges(side) }
+  claim steps.line_up(total(sweep.low, side), total(sweep.middle, side), total(sweep.high, side))
 
-  total_is_straight(car, home, after, field)
-  total_is_straight(rival, home, after, field)
+  (low, middle, high) = (sweep.low, sweep.middle, sweep.high)
+  years = low.home.years_kept
+  if not can_bend(low, sweep.input) { charges_stay(sweep.input, low, high, side) }
+  one_thing_moves(sweep, steps, side)
+  straight.running_cost_is_straight(sweep.trio(steps, side))
+  straight.multiples_line_up(
+    steps,
+    running(low, side),
+    running(middle, side),
+    running(high, side),
+    years,
+  )
+  prove middle.home.years_kept == years and high.home.years_kept == years
+  total_in_halves(low, side)
+  total_in_halves(middle, side)
+  total_in_halves(high, side)
 }
 
-proof fn lead_follows_slopes(pair: Comparison, field: HomeInput, low: Int, high: Int) {
-  require field.is_steady and field.low <= low <= high <= field.high
-
-  spec before = pair.having(:home(field), low)
-  spec after = pair.having(:home(field), high)
-  spec per_step = shared_slope(pair.second, pair.first, pair.home, field)
-  spec rise = lead_of(after) - lead_of(before)
-  claim if per_step >= 0 { rise >= 0 } else { rise <= 0 }
-
-  // At both values the lead is a difference of totals, so the steeper total decides its direction.
-  lead_in_totals(before)
-  lead_in_totals(after)
-  lead_is_straight(pair.second, pair.first, pair.home, before.home, field)
-  lead_is_straight(pair.second, pair.first, pair.home, after.home, field)
-  sign_of_product(high - low, per_step)
+proof fn total_in_halves(pair: Comparison, side: Side) {
+  claim total(pair, side)
+    == owning(case_of(pair, side)) + running(pair, side) * pair.home.years_kept
 }
 
-proof fn sign_of_product(steps: Int, per_step: Int) {
-  require steps >= 0
-  claim if per_step >= 0 { steps * per_step >= 0 } else { steps * per_step <= 0 }
+proof fn one_thing_moves(sweep: Sweep, steps: Steps, side: Side) {
+  require sweep.is_steady(steps)
+
+  spec trio = sweep.trio(steps, side)
+  claim if sweep.input == :home(:home_share) {
+    trio.only_share_moves()
+  } else {
+    trio.only_rates_move()
+  }
+
+  claim owning_lines_up(trio)
+
+  match sweep.input {
+    :home(field) => home_input_moves(trio, field)
+    :car(owner, field) => if owner == side {
+      car_input_moves(trio, field)
+    } else {
+      nothing_moves(trio)
+    }
+  }
+}
+
+spec fn owning_lines_up(trio: Trio) -> Bool {
+  (low, middle, high) = divisors(trio)
+  trio.steps.line_up(low, middle, high)
+    and trio.steps.line_up(owning(trio.low), owning(trio.middle), owning(trio.high))
+}
+
+spec fn are_neighbors_but_for(field: HomeInput, one: Case, other: Case) -> Bool {
+  other.car == one.car
+    and other.home.only_when_it_pays == one.home.only_when_it_pays
+    and every input: HomeInput {
+      input == field or input.get(other.home) == input.get(one.home)
+    }
+}
+
+proof fn home_input_moves(trio: Trio, field: HomeInput) {
+  require field.is_steady
+  require are_neighbors_but_for(field, trio.low, trio.middle)
+  require are_neighbors_but_for(field, trio.low, trio.high)
+  require trio.steps.line_up(
+    field.get(trio.low.home),
+    field.get(trio.middle.home),
+    field.get(trio.high.home),
+  )
+  claim if field == :home_share { trio.only_share_moves() } else { trio.only_rates_move() } by {
+    cases field
+  }
+
+  claim owning_lines_up(trio)
+}
+
+spec fn are_twins_but_for(field: CarInput, one: Case, other: Case) -> Bool {
+  other.home == one.home
+    and other.car.plugs_in == one.car.plugs_in
+    and every input: CarInput { input == field or input.get(other.car) == input.get(one.car) }
+}
+
+proof fn car_input_moves(trio: Trio, field: CarInput) {
+  require field is :upkeep | :mpg | :consumption
+  require are_twins_but_for(field, trio.low, trio.middle)
+  require are_twins_but_for(field, trio.low, trio.high)
+  require trio.steps.line_up(
+    field.get(trio.low.car),
+    field.get(trio.middle.car),
+    field.get(trio.high.car),
+  )
+  claim trio.only_rates_move()
+  claim owning_lines_up(trio)
+
+  (steps, home) = (trio.steps, trio.low.home)
+  (low, middle, high) = (trio.low.car, trio.middle.car, trio.high.car)
+  straight.products_line_up(
+    steps,
+    (low.consumption, middle.consumption, high.consumption),
+    (low.mpg, middle.mpg, high.mpg),
+  )
+  straight.efficiency_moves_only_rates(trio)
+  prove value_lost(middle, home) == value_lost(low, home)
+  prove value_lost(high, home) == value_lost(low, home)
+  straight.multiples_line_up(
+    steps,
+    low.mpg,
+    middle.mpg,
+    high.mpg,
+    (100 - home.winter_loss) * home.energy_parts(),
+  )
+  straight.products_line_up(steps, losses_and_upkeep(trio), divisors(trio))
+}
+
+spec fn losses_and_upkeep(trio: Trio) -> (Int, Int, Int) {
+  (loss_and_upkeep(trio.low), loss_and_upkeep(trio.middle), loss_and_upkeep(trio.high))
+}
+
+spec fn divisors(trio: Trio) -> (Int, Int, Int) {
+  (
+    costs.divisor_of(trio.low.car, trio.low.home),
+    costs.divisor_of(trio.middle.car, trio.middle.home),
+    costs.divisor_of(trio.high.car, trio.high.home),
+  )
+}
+
+proof fn nothing_moves(trio: Trio) {
+  require trio.middle == trio.low and trio.high == trio.low
+  claim trio.only_rates_move() and owning_lines_up(trio)
+}
+
+proof fn charges_stay(input: Input, before: Comparison, after: Comparison, side: Side) {
+  require input.limits().is_steady and not can_bend(before, input)
+  require differ_only_in(input, before, after)
+  claim driving.charge_alike(before.car(side), before.home, after.car(side), after.home)
 }
 
 proof fn loss_moves_one_way(pair: Comparison, side: Side, field: CarInput, low: Int, high: Int) {
@@ -302,110 +402,50 @@ proof fn loss_moves_one_way(pair: Comparison, side: Side, field: CarInput, low: 
   if low < high { loss_moves_one_way(pair, side, field, low, high - 1) }
 }
 
-// What each step of one of a car's steady inputs adds to its total. For its price and its resale
-// value, a step is one part of a dollar more or less that it loses.
-spec fn car_slope(charged: Int, car: Car, home: Household, field: CarInput) -> Int {
-  opaque
+proof fn lead_follows_loss(before: Comparison, after: Comparison, side: Side, field: CarInput) {
+  require field is :price | :resale and differ_only_in(:car(side, field), before, after)
 
-  per_upkeep = home.years_kept * (costs.per_dollar / 10)
-  match field {
-    :price => divisor(car, home)
-    :resale => -divisor(car, home)
-    :upkeep => per_upkeep * divisor(car, home)
-    :consumption => charged * home.years_kept * car.mpg
-    else => {
-      fixed = value_lost(car, home) + car.upkeep * per_upkeep
-      fixed * scale(home) + charged * home.years_kept * car.consumption
-    }
+  spec more_lost =
+    value_lost(after.car(side), before.home) - value_lost(before.car(side), before.home)
+  spec setback = if side == :first {
+    lead(before) - lead(after)
+  } else {
+    lead(after) - lead(before)
   }
+
+  claim if more_lost >= 0 { setback >= 0 }
+  claim if more_lost <= 0 { setback <= 0 }
+
+  total_follows_loss(before, after, side, field)
+  prove setback == more_lost * divisor(before, :first) * divisor(before, :second)
 }
 
-// What such a step adds to the car's divisor.
-spec fn divisor_slope(home: Household, field: CarInput) -> Int {
-  opaque
+proof fn total_follows_loss(before: Comparison, after: Comparison, side: Side, field: CarInput) {
+  require field is :price | :resale and differ_only_in(:car(side, field), before, after)
 
-  if field == :mpg { scale(home) } else { 0 }
+  spec more_lost =
+    value_lost(after.car(side), before.home) - value_lost(before.car(side), before.home)
+  claim divisor(after, :first) == divisor(before, :first)
+  claim divisor(after, :second) == divisor(before, :second)
+  claim total(after, side.other()) == total(before, side.other())
+  claim total(after, side) == total(before, side) + more_lost * divisor(before, side)
+
+  running_cost_stays(case_of(before, side), case_of(after, side), field)
+  prove after.home == before.home and divisor(after, side) == divisor(before, side)
+  prove loss_and_upkeep(case_of(after, side)) == loss_and_upkeep(case_of(before, side)) + more_lost
+  prove owning(case_of(after, side))
+    == owning(case_of(before, side)) + more_lost * divisor(before, side)
+  total_in_halves(before, side)
+  total_in_halves(after, side)
 }
 
-// What such a step adds to the car's lead.
-spec fn own_slope(rival: Car, car: Car, home: Household, field: CarInput) -> Int {
-  opaque
+// A straight line that ends where it began is level.
+proof fn running_cost_stays(one: Case, twin: Case, field: CarInput) {
+  require field is :price | :resale and are_twins_but_for(field, one, twin)
+  claim energy.running_cost(twin.car, twin.home) == energy.running_cost(one.car, one.home)
 
-  charged = charging(energy_drawn(car, home), home)
-  total(rival, home) * divisor_slope(home, field)
-    - car_slope(charged, car, home, field) * divisor(rival, home)
-}
-
-spec fn steps_between(before: Car, after: Car, home: Household, field: CarInput) -> Int {
-  match field {
-    :price => value_lost(after, home) - value_lost(before, home)
-    :resale => value_lost(before, home) - value_lost(after, home)
-    else => field.get(after) - field.get(before)
-  }
-}
-
-spec fn are_twins_but_for(field: CarInput, car: Car, twin: Car) -> Bool {
-  twin.plugs_in == car.plugs_in
-    and every other: CarInput { other == field or other.get(twin) == other.get(car) }
-}
-
-proof fn priced_is_straight(
-  fuel: Int,
-  charged: Int,
-  car: Car,
-  twin: Car,
-  home: Household,
-  field: CarInput,
-) {
-  require field.is_steady and are_twins_but_for(field, car, twin)
-  claim priced(value_lost(twin, home), fuel, charged, twin, home)
-      - priced(value_lost(car, home), fuel, charged, car, home)
-    == steps_between(car, twin, home, field) * car_slope(charged, car, home, field)
-
-  prove field is :price | :resale or value_lost(twin, home) == value_lost(car, home)
-}
-
-proof fn own_total_is_straight(car: Car, twin: Car, home: Household, field: CarInput) {
-  require field.is_steady and are_twins_but_for(field, car, twin)
-
-  spec steps = steps_between(car, twin, home, field)
-  spec charged = charging(energy_drawn(car, home), home)
-  claim divisor(twin, home) - divisor(car, home) == steps * divisor_slope(home, field)
-  claim total(twin, home) - total(car, home) == steps * car_slope(charged, car, home, field)
-
-  same_amounts(car, home, twin, home)
-  priced_is_straight(fuel_burned(car, home), charged, car, twin, home, field)
-}
-
-proof fn own_lead_is_straight(rival: Car, car: Car, twin: Car, home: Household, field: CarInput) {
-  require field.is_steady and are_twins_but_for(field, car, twin)
-  claim lead_over(rival, twin, home) - lead_over(rival, car, home)
-    == steps_between(car, twin, home, field) * own_slope(rival, car, home, field)
-
-  own_total_is_straight(car, twin, home, field)
-}
-
-proof fn lead_follows_one_car(pair: Comparison, side: Side, field: CarInput, low: Int, high: Int) {
-  require field.is_steady and has_steady_resale_curve(pair, :car(side, field))
-  require field.low <= low <= high <= field.high
-
-  spec before = pair.having(:car(side, field), low)
-  spec after = pair.having(:car(side, field), high)
-  spec rival = pair.car(side.other())
-  spec per_step = own_slope(rival, pair.car(side), pair.home, field)
-  spec rise = lead_of(after) - lead_of(before)
-  claim if (per_step >= 0) == (side == :first) { rise >= 0 } else { rise <= 0 }
-
-  // At both values the lead is a difference of totals, and only this car's moves.
-  lead_in_totals(before)
-  lead_in_totals(after)
-  loss_moves_one_way(pair, side, field, low, high)
-  own_lead_is_straight(rival, pair.car(side), before.car(side), pair.home, field)
-  own_lead_is_straight(rival, pair.car(side), after.car(side), pair.home, field)
-  spec steps = steps_between(before.car(side), after.car(side), pair.home, field)
-  prove lead_over(rival, after.car(side), pair.home) - lead_over(rival, before.car(side), pair.home)
-    == steps * per_step
-  sign_of_product(steps, per_step)
+  steps = Steps { to_middle: 1, to_high: 1 }
+  straight.running_cost_is_straight(Trio { steps, low: one, middle: twin, high: one })
 }
 
 // The values that the solver skips have an answer too.

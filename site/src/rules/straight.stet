@@ -26,6 +26,12 @@ pub proof fn multiples_line_up(steps: Steps, low: Int, middle: Int, high: Int, f
   claim steps.line_up(low * factor, middle * factor, high * factor)
 }
 
+pub proof fn products_line_up(steps: Steps, left: (Int, Int, Int), right: (Int, Int, Int)) {
+  require steps.line_up(left.0, left.1, left.2) and steps.line_up(right.0, right.1, right.2)
+  require (left.0 == left.1 and left.1 == left.2) or (right.0 == right.1 and right.1 == right.2)
+  claim steps.line_up(left.0 * right.0, left.1 * right.1, left.2 * right.2)
+}
+
 pub spec data Case { car: Car, home: Household }
 
 // They have the same battery and the same days, and may differ in what they pay.
@@ -69,6 +75,18 @@ pub spec fn Trio.only_rates_move(self) -> Bool {
 
 spec fn Trio.rates_line_up(self, low: Int, middle: Int, high: Int) -> Bool {
   @steps.line_up(@low.rate(low), @middle.rate(middle), @high.rate(high))
+}
+
+pub proof fn efficiency_moves_only_rates(trio: Trio) {
+  require trio.middle.home == trio.low.home and trio.middle.drives_like(trio.low)
+  require trio.high.home == trio.low.home and trio.high.drives_like(trio.low)
+  require trio.rates_line_up(1, 1, 1)
+  claim trio.only_rates_move()
+
+  (low, middle, high) = (trio.low.rate(1), trio.middle.rate(1), trio.high.rate(1))
+  multiples_line_up(trio.steps, low, middle, high, trio.low.home.home_price)
+  multiples_line_up(trio.steps, low, middle, high, trio.low.home.work_price)
+  multiples_line_up(trio.steps, low, middle, high, trio.low.home.away_price)
 }
 
 pub spec fn Trio.only_share_moves(self) -> Bool {

@@ -1,7 +1,7 @@
 // Solves one input for a tie, while all the others stay as they are.
 import ./comparison { Comparison }
 import ./inputs { Input, Side }
-import ./steady { has_steady_resale_curve }
+import ./steady { can_bend, charges_alike_at, has_steady_resale_curve }
 
 part ties_halving
 part ties_order
@@ -105,12 +105,14 @@ pub fn solve(pair: Comparison, input: Input) -> Solution {
   // The ties are in order, and none is reported twice.
   claim every i in 1..result.ties.size { is_before(result.ties[i - 1], result.ties[i].from) }
 
-  // No tie is missed, and a steady input has no second one.
+  // No tie is missed, and a steady input has no second one unless it changes the charges taken.
   claim if has_steady_resale_curve(pair, input) {
     has_ties_below(input.limits().high + 1, pair, input, result.ties)
   }
 
-  claim if input.limits().is_steady and has_steady_resale_curve(pair, input) {
+  claim if input.limits().is_steady
+      and not can_bend(pair, input)
+      and has_steady_resale_curve(pair, input) {
     result.ties.size <= 1
   }
 
@@ -180,18 +182,22 @@ fn zone_from(pair: Comparison, input: Input, from: Int) -> Zone {
     // The zone reaches at least as far as `inside`, and ends before `outside`.
     invariant from <= inside < outside <= limits.high + 1
       and cheaper_at(pair, input, inside) == cheaper
-    invariant limits.is_steady
-      or every value in from..=inside { cheaper_at(pair, input, value) == cheaper }
+    invariant if has_steady_resale_curve(pair, input) {
+      every value in from..=inside { cheaper_at(pair, input, value) == cheaper }
+    }
+
     invariant zone_end(pair, input, inside, outside) == zone_end(pair, input, from, limits.high + 1)
 
     next = next_to_try(pair, input, inside, outside)
-    if cheaper_at(pair, input, next) == cheaper { inside = next } else { outside = next }
-  }
+    if cheaper_at(pair, input, next) == cheaper {
+      proof if next > inside + 1 and has_steady_resale_curve(pair, input) {
+        halving_skips_no_change(pair, input, inside, next)
+      }
 
-  prove if limits.is_steady and has_steady_resale_curve(pair, input) {
-    every value in from..=inside { cheaper_at(pair, input, value) == cheaper }
-  } by {
-    halving_skips_no_change(pair, input, from, inside)
+      inside = next
+    } else {
+      outside = next
+    }
   }
 
   Zone { from, to: inside, cheaper }
@@ -200,11 +206,23 @@ fn zone_from(pair: Comparison, input: Input, from: Int) -> Zone {
 // A value between the two, which is near enough to `inside` that no pair of ties can hide there.
 fn next_to_try(pair: Comparison, input: Input, inside: Int, outside: Int) -> Int {
   require input.limits().low <= inside < outside - 1 <= input.limits().high
+  claim never panics
+  claim terminates
+  claim inside < result < outside
+  claim result == inside + 1
+    or (input.limits().is_steady and charges_alike_at(pair, input, inside, result))
+  claim result == next_from(pair, input, inside, outside)
 
   if not input.limits().is_steady { return inside + 1 }
-  middle = (inside + outside) / 2
-  if middle == inside + 1 or steady.charges_alike_at(pair, input, inside, middle) { return middle }
-  next_to_try(pair, input, inside, middle)
+  var next = (inside + outside) / 2
+  while next > inside + 1 and not charges_alike_at(pair, input, inside, next) {
+    invariant inside < next < outside
+    invariant halved(pair, input, inside, next) == next_from(pair, input, inside, outside)
+
+    next = (inside + next) / 2
+  }
+
+  next
 }
 
 // The value that can be entered to come closest to the tie.

@@ -5,6 +5,7 @@ part of ties
 proof fn lead_changes_once(pair: Comparison, input: Input, low: Int, middle: Int, high: Int) {
   require input.limits().is_steady and has_steady_resale_curve(pair, input)
   require input.limits().low <= low <= middle <= high <= input.limits().high
+  require charges_alike_at(pair, input, low, high)
 
   spec at_low = cheaper_at(pair, input, low)
   spec between = cheaper_at(pair, input, middle)
@@ -18,6 +19,7 @@ proof fn lead_changes_once(pair: Comparison, input: Input, low: Int, middle: Int
 proof fn halving_skips_no_change(pair: Comparison, input: Input, from: Int, to: Int) {
   require input.limits().is_steady and has_steady_resale_curve(pair, input)
   require input.limits().low <= from <= to <= input.limits().high
+  require charges_alike_at(pair, input, from, to)
   require cheaper_at(pair, input, from) == cheaper_at(pair, input, to)
   claim every value in from..=to {
     (cheaper_at(pair, input, value) returns _)
@@ -34,9 +36,12 @@ proof fn no_second_tie(pair: Comparison, input: Input, ties: [Tie]) {
 
   require every tie in ties { is_real(pair, input, tie) }
   require ties.size < 2 or is_before(ties[0], ties[1].from)
-  claim if input.limits().is_steady and has_steady_resale_curve(pair, input) { ties.size <= 1 }
 
-  if input.limits().is_steady and has_steady_resale_curve(pair, input) and ties.size >= 2 {
+  spec never_turns =
+    input.limits().is_steady and not can_bend(pair, input) and has_steady_resale_curve(pair, input)
+  claim if never_turns { ties.size <= 1 }
+
+  if never_turns and ties.size >= 2 {
     // The car that leads just after the first tie would lead at both ends of the second.
     (earlier, later) = (ties[0], ties[1])
     just_after = if earlier.is_exact { earlier.to + 1 } else { earlier.to }

@@ -1,7 +1,7 @@
 // The proof that the cars' order changes no zone and no tie.
 part of ties
 
-// These three are the solver's loops written as recursion, so that a lemma can follow both orders
+// These are the solver's loops written as recursion, so that a lemma can follow both orders
 // step by step.
 spec fn zone_end(pair: Comparison, input: Input, inside: Int, outside: Int) -> Int {
   require input.limits().low <= inside < outside <= input.limits().high + 1
@@ -9,12 +9,29 @@ spec fn zone_end(pair: Comparison, input: Input, inside: Int, outside: Int) -> I
   claim inside <= result < outside
 
   if outside - inside == 1 { return inside }
-  next = if input.limits().is_steady { (inside + outside) / 2 } else { inside + 1 }
+  next = next_from(pair, input, inside, outside)
   if cheaper_at(pair, input, next) == cheaper_at(pair, input, inside) {
     zone_end(pair, input, next, outside)
   } else {
     zone_end(pair, input, inside, next)
   }
+}
+
+spec fn next_from(pair: Comparison, input: Input, inside: Int, outside: Int) -> Int {
+  require input.limits().low <= inside < outside - 1 <= input.limits().high
+  claim inside < result < outside
+
+  if not input.limits().is_steady { return inside + 1 }
+  halved(pair, input, inside, (inside + outside) / 2)
+}
+
+spec fn halved(pair: Comparison, input: Input, inside: Int, next: Int) -> Int {
+  require input.limits().low <= inside < next <= input.limits().high
+  decreases next - inside
+  claim inside < result <= next
+
+  if next == inside + 1 or charges_alike_at(pair, input, inside, next) { return next }
+  halved(pair, input, inside, (inside + next) / 2)
 }
 
 spec fn zones_from(pair: Comparison, input: Input, from: Int) -> [Zone] {
@@ -48,6 +65,29 @@ spec fn is_mirrored(pair: Comparison, input: Input) -> Bool {
     }
 }
 
+proof fn same_halving(pair: Comparison, input: Input, inside: Int, next: Int) {
+  require input.limits().low <= inside < next <= input.limits().high
+  decreases next - inside
+  claim halved(pair.swapped(), input.swapped(), inside, next) == halved(pair, input, inside, next)
+
+  same_charges(pair, input, inside, next)
+  if next > inside + 1 { same_halving(pair, input, inside, (inside + next) / 2) }
+}
+
+proof fn same_charges(pair: Comparison, input: Input, low: Int, high: Int) {
+  require input.allows(low) and input.allows(high)
+  claim charges_alike_at(pair.swapped(), input.swapped(), low, high)
+    == charges_alike_at(pair, input, low, high)
+
+  same_trial(pair, input, low)
+  same_trial(pair, input, high)
+}
+
+proof fn same_trial(pair: Comparison, input: Input, value: Int) {
+  require input.allows(value)
+  claim pair.swapped().having(input.swapped(), value) == pair.having(input, value).swapped()
+}
+
 proof fn same_zone_end(pair: Comparison, input: Input, inside: Int, outside: Int) {
   require is_mirrored(pair, input)
   require input.limits().low <= inside < outside <= input.limits().high + 1
@@ -56,7 +96,8 @@ proof fn same_zone_end(pair: Comparison, input: Input, inside: Int, outside: Int
     == zone_end(pair, input, inside, outside)
 
   if outside - inside > 1 {
-    next = if input.limits().is_steady { (inside + outside) / 2 } else { inside + 1 }
+    next = next_from(pair, input, inside, outside)
+    same_halving(pair, input, inside, (inside + outside) / 2)
     same_zone_end(pair, input, next, outside)
     same_zone_end(pair, input, inside, next)
   }
@@ -94,8 +135,7 @@ proof fn same_saving(pair: Comparison, input: Input, value: Int) {
   claim cheaper_at(pair.swapped(), input.swapped(), value)
     == cheaper_at(pair, input, value)?.other()
 
-  prove pair.swapped().having(input.swapped(), value) == pair.having(input, value).swapped()
-
+  same_trial(pair, input, value)
   comparison.order_changes_no_cost(pair.having(input, value), :first, 0)
 }
 
