@@ -7,29 +7,36 @@ A web page that compares what two cars cost to own, and finds the mileage, fuel 
     stet prove          # proves the claims
     stet release        # writes the site to site/dist
 
+## A question for the owner
+
+Should a saving always equal the difference of the two totals shown? It used to, but three savings in the ticket "Charge only when it pays" are $1 off that, such as $3,712 for totals of $47,707 and $43,994. The page follows the ticket, and rounds the exact difference.
+
 ## Using it
 
 Replace the example's numbers under **Driving**, **Energy** and **Cars**. Either car can plug in, or both.
 
 - Each slider has the color of the car that's cheaper at each value. Its ties are under it, and you can press one to try it.
-- **Where the answer changes** solves any input for a tie, and draws the saving across its range. An input can have more than one tie.
-- **Total cost over the years** shows what each car would have cost if you sold it at any age. Point at either chart to read it.
-- **Battery first, then fuel** splits each kind of day into electric and fuel miles, for winter and for the rest of the year.
+- **Charge only when it pays,** under Energy, lets each plug-in car skip charges. Every figure follows it.
+- **Where the answer changes** solves any input for a tie, and draws the saving across its range, with the car that saves named on each side of $0. An input can have more than one tie.
+- **Total cost over the years** shows what each car would have cost if you sold it at any age, and which is ahead by how much. Point at either chart to read it.
+- **Battery first, then fuel** splits each kind of day into electric and fuel miles, for winter and for the rest of the year. It says which charges are skipped, with two bars if nights at home and elsewhere differ. It also gives the price up to which charging costs no more than fuel, and what turning the switch on would save.
 - Your numbers are saved in the browser. **Copy link** shares them, and opening a link leaves the saved ones alone unless you keep it. Changes to a link's numbers stay in the address, so they outlast a reload, and Back returns to them.
 - **Reset** and **Keep it as mine** ask first, and never replace your saved numbers until you press Replace. Cancel or Escape changes no number, no Undo step and no address, and going Back or to another link drops the question. Undo takes a Replace back, but only until a reload, a link or another tab's change.
 - **Keep it as mine** doesn't ask if what's saved at that moment, by any tab, is the example or the same as the link's. Saved text that can't be read counts as the example, which the page shows in its place.
 
 ## The rules
 
-The rules are in site/src/rules. These are proved for all allowed inputs, of calls that return. Working out a car's costs and solving an input are also proved to finish without a panic. A † marks a proof that rests on one tested fact, when the input being solved is a car's price or resale value.
+The rules are in site/src/rules. These are proved for all allowed inputs, with the switch on or off, of calls that return. Working out a car's costs and solving an input are also proved to finish without a panic. A † marks a proof that rests on one tested fact, when the input being solved is a car's price or resale value.
 
-- **Electric miles between charges never exceed that season's range,** and a day has just the charges that were entered. No fuel is burned until the battery is empty. Winter's range is exactly the mild one less the loss that was entered.
-- **Electric and fuel miles add up exactly to the miles driven,** between charges, in a day and in a year. The year has 365 days and every trip, and a commute is given up only if no day off is left. Each day is in one season, and winter's share is right to half a day.
-- **A car pays for just those miles.** Its fuel and electricity are exactly what the year's miles take, times their prices. A bill's lines add up to its total, and each is within a dollar of its unrounded amount.
-- **Every kWh is paid for exactly once, and none that's charged at work or at a stop has the home price.** Each of a day's charges supplies an equal part, and only the overnight one is priced by the share charged at home. With one charge a day and no stops, all of it is overnight.
+- **Electric miles between charges never exceed that season's range,** and a day has no more charges than were entered. With the switch off it has them all. No fuel is burned until the charges taken are used up. Winter's range is exactly the mild one less the loss that was entered.
+- **Electric and fuel miles add up exactly to the miles driven,** between charges, in a day and in a year, and as the year is shown. The year has 365 days and every trip, and a commute is given up only if no day off is left. Each day is in one season, and winter's share is right to half a day.
+- **A car pays for just those miles.** Its fuel and electricity are exactly what the year's miles take, times their prices. A bill's lines add up to its total, and each is within a dollar of its unrounded amount. A saving is the nearest dollar to the exact difference.
+- **Every kWh is paid for exactly once, and none that's charged at work or at a stop has the home price.** Each charge taken supplies an equal part, and one that's skipped supplies none. With one charge a day and no stops, all of it is overnight.
+- **With the switch on, a car takes the cheapest of the four ways,** and the earliest of equal ones. Its bill adds up the same daily costs that it chose by. On a day off, it charges just when the price is at most the one that the page gives, if it has miles to drive and a range.
+- **Turning the switch on never makes a car cost more. While it's on, allowing a charge at work never does either.** That holds at any age, of the exact total and of the one shown.
 - **Any input can be solved,** except for the battery of a car that doesn't plug in. Trying a value changes nothing else.
 - **A tie is reported only within the input's allowed range,** and only once. It's also real: a different car is cheaper at each of two neighboring values, or the cars cost the same at both of its ends and all through†. Its figure is whichever end brings the costs closer.
-- **No tie is missed†.** Energy prices, the share charged at home, and a car's price, resale value, upkeep and efficiency are searched by halving, and each has at most one tie†. For the rest every value is tried, and marking one of them for halving fails the proof.
+- **No tie is missed†.** Energy prices, the share charged at home, and a car's price, resale value, upkeep and efficiency are searched by halving, which skips only between values at which both cars take the same charges. Each has at most one tie†, except that this isn't claimed of an energy price or an efficiency while the switch is on. For the rest every value is tried, and marking one of them for halving fails the proof.
 - **The zones that color a slider cover its whole range,** with no gap or overlap. Each names the car that's cheaper at every value in it†.
 - **Changing the cars' order changes no figure** among their costs at any age, the cheaper car, the saving, the zones, the ties and each tie's figure. Each car keeps its name and color.
 - **Reset and "Keep it as mine" go ahead only after a yes,** or for Keep, after finding that there's nothing to lose. These two claims are in app.stet, and assume that a page runs as Stet's experimental model says. Finding what there is to lose, the buttons' labels and that Cancel changes nothing are only tested.
@@ -37,8 +44,8 @@ The rules are in site/src/rules. These are proved for all allowed inputs, of cal
 ### Where the proofs stop
 
 - **† The resale curve is only tested,** since the prover can't follow its `pow`. The marked proofs assume that a dearer car never loses fewer dollars, and that a higher resale value never makes it lose more. That's tested at every dollar from $0 to $150,000, for generated cars and extreme ones. A car's value at each age is compared with a slow model, and so is the share that it's said to lose a year. Without these tests, it's still proved that a car never gains value, and that a tie is found if the range's two ends disagree.
-- The price of an overnight kWh is proved to lie between the home and away prices, and to be one of them at 0% and 100%. It's proved to move in a straight line between. The units are only tested. For that, the miles and energy costs are compared with a slow model that drives through a year one charge at a time and calls none of the rules, and the bills with sums done by hand.
-- What the page writes and draws from these figures is only tested, in either order of the cars. Page tests read back the figures, the drawings and the wording of ties, and compare the bills and miles with the slow model. They cover typing, Undo, saving, links and both questions, in generated sessions too.
+- The units are only tested. For that, the miles and energy costs are compared with a slow model that drives through a year one charge at a time, tries each way of charging and calls none of the rules, and the bills with sums done by hand.
+- What the page writes and draws from these figures is only tested, in either order of the cars. Page tests read back the figures, the drawings and the wording of ties, and compare the bills and miles with the slow model. They cover typing, Undo, saving, links and both questions, in generated sessions too. The words for skipped charges, what the switch would save and opening old numbers are only tested too.
 
 ## Where the brief was silent
 
@@ -46,7 +53,7 @@ The rules are in site/src/rules. These are proved for all allowed inputs, of cal
 - The charges taken count as evenly spaced. So a day's electric miles are the smaller of its miles and that many times the season's range. Each charge supplies an equal part, even where one would have covered the day.
 - While "Charge only when it pays" is off, every charge is taken. While it's on, each plug-in car chooses for each kind of day, season and kind of night. It takes the cheapest of four ways, and the earliest of equal ones: all the charges, only the overnight one, only the others, or none.
 - The share charged at home weighs the two kinds of night exactly. The year's electric miles are shown to the nearest hundredth, with a half rounded up, and its fuel miles as the rest.
-- Numbers that were saved or linked before work had its own price open with the switch off, and with their "Electricity elsewhere" as the price at work.
+- Numbers that were saved or linked before work had its own price open with the switch off, and with their "Electricity elsewhere" as the price at work. An older copy of the page can't read the new ones.
 - A long trip counts as one day, even at 2,000 miles. It replaces one day's driving, and on the way it charges only at the stops entered.
 - Winter gets whole days, so that the miles shown add up exactly. Each added trip is then all mild or all winter, so very close cars can change places more than once as trips are added.
 - In winter a full battery costs the same and covers fewer miles. Fuel economy doesn't change.
@@ -60,6 +67,6 @@ The rules are in site/src/rules. These are proved for all allowed inputs, of cal
 
 ## The code
 
-In site/src, rules/ has the arithmetic, words/ has the labels and number formats, state.stet has saving and Undo, and views/ draws the page. The longer proofs are in rules/steady.stet, ties_halving.stet and ties_order.stet.
+In site/src, rules/ has the arithmetic, words/ has the labels and number formats, state.stet has saving and Undo, and views/ draws the page. The longer proofs are in rules/: energy_by_day.stet and choice_never_costs.stet are about the switch, and straight.stet, steady.stet, ties_halving.stet and ties_order.stet are about the solver.
 
 It uses Stet's look, tabs, dialog, toasts, icons, extra/data_table and extra/undo. The charts are drawn by hand, since there's no part for them. Two parts were left out. The list of inputs is short enough for a plain select in place of the combobox. Hints and chart readings are written on the page in place of tooltips, so they also show on a phone.

@@ -160,7 +160,7 @@ fn tie_at_end(pair: Comparison, input: Input, zone: Zone) -> Tie? {
   Tie { from: zone.to, to: zone.to + 1, is_exact: false }
 }
 
-// Finds the end of the zone by halving if the input is steady, and otherwise tries every value.
+// Finds the end of the zone by halving where that's safe, and otherwise tries every value.
 fn zone_from(pair: Comparison, input: Input, from: Int) -> Zone {
   require input.allows(from)
   claim never panics

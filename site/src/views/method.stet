@@ -10,10 +10,16 @@ pub view Method() {
         "days, so very close cars can change places more than once as trips are added."
       </Note>
       <Note topic="Charging">
-        "A day has one overnight charge, and any others are evenly spaced. Each fills the battery, "
-        "and supplies an equal part of that day’s electricity. The share charged at home applies "
-        "only to the overnight part. All the rest, including every charge at work or at a trip’s "
-        "stops, is priced at “Electricity elsewhere”."
+        "The charges taken in a day are evenly spaced, and each supplies an equal part of its "
+        "electricity, at its own price. The overnight one is at home on the share of nights that "
+        "you enter, and elsewhere on the rest. A commute’s second charge is at work, and a trip’s "
+        "stops are elsewhere."
+      </Note>
+      <Note topic="Only when it pays">
+        "With the switch on, each car chooses for each kind of day, season and night. It takes the "
+        "cheapest of all its charges, only the overnight one, only the others, or none, and the "
+        "first of these if they’re equal. So it may skip a charge that beats fuel, to use more of a "
+        "cheaper one. The year’s miles are rounded only to be shown."
       </Note>
       <Note topic="Winter">
         "A full battery costs the same and covers fewer miles, so each electric mile costs more. "
@@ -32,7 +38,8 @@ pub view Method() {
       </Note>
       <Note topic="Ties">
         "A tie is looked for only within an input’s range. It usually falls between two values that "
-        "you can enter, so a small saving may be left when you try it."
+        "you can enter, so a small saving may be left when you try it. With the switch on, the cars "
+        "choose afresh at each value, so even a price can have several ties."
       </Note>
     </dl>
   </section>
