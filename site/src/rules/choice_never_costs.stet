@@ -57,13 +57,11 @@ proof fn years_are_no_dearer(age: Age, car: Car, wider: Household, home: Househo
   claim costs.divisor_of(car, wider) == costs.divisor_of(car, home) * ratio
   claim costs.total_of(age, car, wider) <= costs.total_of(age, car, home) * ratio
 
+  // No kind of day costs more, so the year doesn't.
   kind_is_no_dearer(car, wider, home, ratio, :commute)
   kind_is_no_dearer(car, wider, home, ratio, :other)
   kind_is_no_dearer(car, wider, home, ratio, :trip)
   prove energy.running_cost(car, wider) <= energy.running_cost(car, home) * ratio
-  prove costs.divisor_of(car, wider) == costs.divisor_of(car, home) * ratio
-  prove costs.owning_cost(age, car, wider) == costs.owning_cost(age, car, home)
-  prove age * energy.running_cost(car, wider) <= age * energy.running_cost(car, home) * ratio
 }
 
 proof fn kind_is_no_dearer(car: Car, wider: Household, home: Household, ratio: Ratio, day: Day) {
@@ -111,11 +109,7 @@ proof fn day_is_no_dearer(
   before = driving.drive(car, home, day, season, night)
   after = driving.drive(car, wider, day, season, night)
   way = driving.way_taken(car, home, day, season, night)
-  if day == :commute and ratio == 2 {
-    one_charge_is_still_a_way(before, after, way)
-  } else {
-    prove after == before
-  }
+  if day == :commute and ratio == 2 { one_charge_is_still_a_way(before, after, way) }
 }
 
 proof fn one_charge_is_still_a_way(before: Drive, after: Drive, way: Way) {

@@ -128,9 +128,6 @@ pub proof fn total_adds_up_the_days(age: Age, car: Car, home: Household) {
   claim parts.divisor == divisor_of(car, home)
   claim parts.total() == total_of(age, car, home)
 
-  yearly = energy.in_a_year(car, home)
-  prove parts.fuel == fuel_cost(yearly.fuel, age, home)
-  prove parts.electricity == charging_cost(yearly, age, car, home)
   prove parts.lost_value + parts.upkeep == owning_cost(age, car, home) * divisor_of(car, home)
   energy_adds_up_the_days(age, car, home)
 }

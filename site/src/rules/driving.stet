@@ -142,8 +142,11 @@ pub fn split_season(car: Car, home: Household, season: Season) -> Split {
   claim car.plugs_in or result.electric == 0
 
   // It adds up the same days that the page shows.
-  claim result.electric == Day.all.sum(day => split_days(car, home, day, season).electric)
-  claim result.fuel == Day.all.sum(day => split_days(car, home, day, season).fuel)
+  spec commutes = split_days(car, home, :commute, season)
+  spec others = split_days(car, home, :other, season)
+  spec trips = split_days(car, home, :trip, season)
+  claim result.electric == commutes.electric + others.electric + trips.electric
+  claim result.fuel == commutes.fuel + others.fuel + trips.fuel
 
   split_days(car, home, :commute, season)
     .plus(split_days(car, home, :other, season))

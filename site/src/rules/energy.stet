@@ -110,7 +110,6 @@ fn on_days(day: Day, car: Car, home: Household) -> DaysEnergy {
   mild_away = used(car, home, day, :mild, :elsewhere)
   winter_away = used(car, home, day, :winter, :elsewhere)
   proof {
-    household.each_night_counts_once(home, day)
     nights_are_shared(car, home, day, :mild)
     nights_are_shared(car, home, day, :winter)
   }
@@ -128,6 +127,7 @@ proof fn nights_are_shared(car: Car, home: Household, day: Day, season: Season) 
   spec away = used(car, home, day, season, :elsewhere).overnight
   claim home.only_when_it_pays or at_home * 100 == (at_home + away) * home.home_share
 
+  // Both are multiples of one amount.
   night_has_its_share(car, home, day, season, :at_home)
   night_has_its_share(car, home, day, season, :elsewhere)
 }
@@ -182,7 +182,6 @@ fn used(car: Car, home: Household, day: Day, season: Season, night: Night) -> Us
   weight = home.weight(day, season, night)
   whole = electric * weight * draw_of_a_mile(season, home)
   one_part = whole * home.parts_per_charge(day)
-  prove electric * weight <= weight * driving.longest_day
   prove whole <= weight * driving.longest_day * 100
   prove one_part * entered == whole * home.energy_parts()
   prove whole * home.energy_parts() <= whole * household.most_energy_parts

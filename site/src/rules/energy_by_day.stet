@@ -81,6 +81,7 @@ spec fn Used.cost(self, car: Car, home: Household, day: Day, night: Night) -> In
 pub proof fn year_costs_its_days(car: Car, home: Household) {
   claim running_cost(car, home) == in_a_year(car, home).cost(car, home)
 
+  // It holds of each kind of day, and costs add up.
   kind_costs_its_days(car, home, :commute)
   kind_costs_its_days(car, home, :other)
   kind_costs_its_days(car, home, :trip)
@@ -115,6 +116,7 @@ proof fn kind_costs_its_days(car: Car, home: Household, day: Day) {
   spec days = on_days(day, car, home)
   claim kind_cost(car, home, day) == days.cost(car, home, day)
 
+  // It holds of each season and night, and costs add up.
   days_cost_what_they_use(car, home, day, :mild, :at_home)
   days_cost_what_they_use(car, home, day, :mild, :elsewhere)
   days_cost_what_they_use(car, home, day, :winter, :at_home)
@@ -184,8 +186,6 @@ proof fn draws_in_scale(car: Car, home: Household, day: Day, season: Season, nig
 
   prove times
     == home.weight(day, season, night) * draw_of_a_mile(season, home) * home.parts_per_charge(day)
-  prove times * home.charges(day)
-    == home.weight(day, season, night) * draw_of_a_mile(season, home) * home.energy_parts()
 }
 
 proof fn rates_match_prices(

@@ -91,6 +91,8 @@ pub proof fn lead_moves_one_way(pair: Comparison, input: Input, low: Int, middle
   lead_in_totals(sweep.low)
   lead_in_totals(sweep.middle)
   lead_in_totals(sweep.high)
+
+  // The three differ in nothing else.
   changes_one_input(pair, input, low, middle)
   changes_one_input(pair, input, low, high)
   changes_one_input(pair, input, middle, high)
@@ -203,10 +205,11 @@ proof fn half_of_lead_is_straight(sweep: Sweep, steps: Steps, side: Side) {
   )
 
   (low, middle, high) = (sweep.low, sweep.middle, sweep.high)
+
+  // One factor is the same at all three values, and the other is a straight line.
   one_factor_stays(sweep.input, low, middle, side)
   one_factor_stays(sweep.input, low, high, side)
   if sweep.input == :car(rival, :mpg) {
-    one_thing_moves(sweep, steps, rival)
     straight.multiples_line_up(
       steps,
       divisor(low, rival),
@@ -216,13 +219,6 @@ proof fn half_of_lead_is_straight(sweep: Sweep, steps: Steps, side: Side) {
     )
   } else {
     total_is_straight(sweep, steps, side)
-    straight.multiples_line_up(
-      steps,
-      total(low, side),
-      total(middle, side),
-      total(high, side),
-      divisor(low, rival),
-    )
   }
 }
 
@@ -263,6 +259,8 @@ proof fn total_is_straight(sweep: Sweep, steps: Steps, side: Side) {
     years,
   )
   prove middle.home.years_kept == years and high.home.years_kept == years
+
+  // The total is the sum of two straight lines.
   total_in_halves(low, side)
   total_in_halves(middle, side)
   total_in_halves(high, side)
@@ -318,9 +316,7 @@ proof fn home_input_moves(trio: Trio, field: HomeInput) {
     field.get(trio.middle.home),
     field.get(trio.high.home),
   )
-  claim if field == :home_share { trio.only_share_moves() } else { trio.only_rates_move() } by {
-    cases field
-  }
+  claim if field == :home_share { trio.only_share_moves() } else { trio.only_rates_move() }
 
   claim owning_lines_up(trio)
 }
@@ -417,7 +413,6 @@ proof fn lead_follows_loss(before: Comparison, after: Comparison, side: Side, fi
   claim if more_lost <= 0 { setback <= 0 }
 
   total_follows_loss(before, after, side, field)
-  prove setback == more_lost * divisor(before, :first) * divisor(before, :second)
 }
 
 proof fn total_follows_loss(before: Comparison, after: Comparison, side: Side, field: CarInput) {
@@ -433,8 +428,6 @@ proof fn total_follows_loss(before: Comparison, after: Comparison, side: Side, f
   running_cost_stays(case_of(before, side), case_of(after, side), field)
   prove after.home == before.home and divisor(after, side) == divisor(before, side)
   prove loss_and_upkeep(case_of(after, side)) == loss_and_upkeep(case_of(before, side)) + more_lost
-  prove owning(case_of(after, side))
-    == owning(case_of(before, side)) + more_lost * divisor(before, side)
   total_in_halves(before, side)
   total_in_halves(after, side)
 }

@@ -82,11 +82,6 @@ pub proof fn efficiency_moves_only_rates(trio: Trio) {
   require trio.high.home == trio.low.home and trio.high.drives_like(trio.low)
   require trio.rates_line_up(1, 1, 1)
   claim trio.only_rates_move()
-
-  (low, middle, high) = (trio.low.rate(1), trio.middle.rate(1), trio.high.rate(1))
-  multiples_line_up(trio.steps, low, middle, high, trio.low.home.home_price)
-  multiples_line_up(trio.steps, low, middle, high, trio.low.home.work_price)
-  multiples_line_up(trio.steps, low, middle, high, trio.low.home.away_price)
 }
 
 pub spec fn Trio.only_share_moves(self) -> Bool {
@@ -139,19 +134,11 @@ proof fn days_cost_is_straight(trio: Trio, day: Day, season: Season, night: Nigh
     energy.days_cost(trio.high.car, trio.high.home, day, season, night),
   )
 
-  cost = energy.day_cost(trio.low.car, trio.low.home, day, season, night)
-  scale = energy.scale(trio.low.home, day, season, night)
   if trio.only_share_moves() {
     share_moves_only_the_scale(trio, day, season, night)
-    middle = energy.scale(trio.middle.home, day, season, night)
-    high = energy.scale(trio.high.home, day, season, night)
-    multiples_line_up(trio.steps, scale, middle, high, cost)
   } else {
     rates_move_no_mile(trio, day, season, night)
     day_cost_is_straight(trio, day, season, night)
-    middle = energy.day_cost(trio.middle.car, trio.middle.home, day, season, night)
-    high = energy.day_cost(trio.high.car, trio.high.home, day, season, night)
-    multiples_line_up(trio.steps, cost, middle, high, scale)
   }
 }
 
@@ -167,8 +154,6 @@ proof fn share_moves_only_the_scale(trio: Trio, day: Day, season: Season, night:
     energy.scale(trio.high.home, day, season, night),
   )
 
-  prove trio.middle.drive(day, season, night) == trio.low.drive(day, season, night)
-  prove trio.high.drive(day, season, night) == trio.low.drive(day, season, night)
   (low, middle, high) = (trio.low.home, trio.middle.home, trio.high.home)
   scale = energy.scale_of_a_percent(low, day, season)
   prove energy.scale_of_a_percent(middle, day, season) == scale

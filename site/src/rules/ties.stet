@@ -134,6 +134,8 @@ pub fn solve(pair: Comparison, input: Input) -> Solution {
 
     invariant if has_steady_resale_curve(pair, input) { has_ties_below(from, pair, input, ties) }
     invariant every tie in ties { is_before(tie, from) }
+
+    // The zones so far cover every value below `from`.
     invariant tile(zones, input.limits().low, from)
     invariant if zones.size > 0 and from <= input.limits().high {
       cheaper_at(pair, input, from) != zones[zones.size - 1].cheaper
@@ -182,6 +184,8 @@ fn zone_from(pair: Comparison, input: Input, from: Int) -> Zone {
     // The zone reaches at least as far as `inside`, and ends before `outside`.
     invariant from <= inside < outside <= limits.high + 1
       and cheaper_at(pair, input, inside) == cheaper
+
+    // No value that was skipped belongs to another zone.
     invariant if has_steady_resale_curve(pair, input) {
       every value in from..=inside { cheaper_at(pair, input, value) == cheaper }
     }
@@ -216,9 +220,6 @@ fn next_to_try(pair: Comparison, input: Input, inside: Int, outside: Int) -> Int
   if not input.limits().is_steady { return inside + 1 }
   var next = (inside + outside) / 2
   while next > inside + 1 and not charges_alike_at(pair, input, inside, next) {
-    invariant inside < next < outside
-    invariant halved(pair, input, inside, next) == next_from(pair, input, inside, outside)
-
     next = (inside + next) / 2
   }
 

@@ -70,17 +70,7 @@ proof fn same_halving(pair: Comparison, input: Input, inside: Int, next: Int) {
   decreases next - inside
   claim halved(pair.swapped(), input.swapped(), inside, next) == halved(pair, input, inside, next)
 
-  same_charges(pair, input, inside, next)
   if next > inside + 1 { same_halving(pair, input, inside, (inside + next) / 2) }
-}
-
-proof fn same_charges(pair: Comparison, input: Input, low: Int, high: Int) {
-  require input.allows(low) and input.allows(high)
-  claim charges_alike_at(pair.swapped(), input.swapped(), low, high)
-    == charges_alike_at(pair, input, low, high)
-
-  same_trial(pair, input, low)
-  same_trial(pair, input, high)
 }
 
 proof fn same_trial(pair: Comparison, input: Input, value: Int) {
