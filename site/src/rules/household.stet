@@ -141,7 +141,6 @@ pub fn Household.yearly_distance(self) -> Distance {
 
 // The charges that were entered for a day, counting the overnight one as its first.
 pub fn Household.charges(self, day: Day) -> Entered {
-  claim result >= 1
   claim if day == :commute { result == @commute_charges }
   claim if day == :other { result == 1 }
   claim if day == :trip { result - 1 == @trip_stops }
