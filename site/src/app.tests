@@ -137,8 +137,9 @@ test "a resale value above the price is counted as the price, and says so" {
 }
 
 test "the whole page draws with every input at an end of its range" {
+  set_time_limit(120s)
   is_highest = each(false, true)
-  var pair = Comparison {}
+  var pair = Comparison { home: Household { only_when_it_pays: each(false, true) } }
   for input in Comparison {}.inputs() {
     pair = pair.having(input, if is_highest { input.limits().high } else { input.limits().low })
   }
