@@ -116,6 +116,8 @@ pub fn Comparison.cheaper(self) -> Side? {
   claim every side: Side {
     (own, other) = (@costs(side), @costs(side.other()))
     (result == side) == (own.total() * other.divisor < other.total() * own.divisor)
+  } by {
+    cases side
   }
 
   spec first_lead = lead(@costs(:first), @costs(:second))

@@ -138,6 +138,12 @@ proof fn energy_adds_up_the_days(age: Age, car: Car, home: Household) {
     == age * energy.running_cost(car, home)
 
   energy.year_costs_its_days(car, home)
+  both_lines_add_up(yearly, age, car, home)
+}
+
+proof fn both_lines_add_up(yearly: Energy, age: Age, car: Car, home: Household) {
+  claim fuel_cost(yearly.fuel, age, home) + charging_cost(yearly, age, car, home)
+    == age * yearly.cost(car, home)
 }
 
 // However cheap it is at home, and whatever share is entered, a family is never told that what it
