@@ -7,9 +7,12 @@ A web page that compares what two cars cost to own, and finds the mileage, fuel 
     stet prove          # proves the claims
     stet release        # writes the site to site/dist
 
-## A question for the owner
+## An open question about whole miles
 
-Should a saving always equal the difference of the two totals shown? It used to, but three savings in the ticket "Charge only when it pays" are $1 off that, such as $3,712 for totals of $47,707 and $43,994. The page follows the ticket, and rounds the exact difference.
+May the whole miles that are written break the brief's rules? Rounded to the nearest mile, the example's winter commute would read "32 electric 5 fuel". That's 37 miles of a 36-mile day, and 32 on a charge that lasts 31.5. The ticket "Show whole miles" doesn't lift either rule, so the page keeps both, and departs from the ticket in just these two cases:
+
+- Where a bar's electric miles would round up past what its charges last, they go down, and fuel has the rest. That commute reads "31 electric 5 fuel", and 29.82 and 6.18 read 29 and 7.
+- Where both of a year's figures end in a half, only the electric one goes up. The example's 10,684.5 and 2,560.5 read 10,685 and 2,560, which make its 13,245 miles.
 
 ## Using it
 
@@ -52,7 +55,8 @@ The rules are in site/src/rules. These are proved for all allowed inputs, with t
 - A day has one overnight charge, priced at "Electricity at home" on the share of nights charged at home, and at "Electricity elsewhere" on the rest. A commute's second charge is priced at "Electricity at work", and a trip's stops as elsewhere.
 - The charges taken count as evenly spaced. So a day's electric miles are the smaller of its miles and that many times the season's range. Each charge supplies an equal part, even where one would have covered the day.
 - While "Charge only when it pays" is off, every charge is taken. While it's on, each plug-in car chooses for each kind of day, season and kind of night. It takes the cheapest of four ways, and the earliest of equal ones: all the charges, only the overnight one, only the others, or none.
-- The share charged at home weighs the two kinds of night exactly. The year's electric miles are shown to the nearest hundredth, with a half rounded up, and its fuel miles as the rest.
+- The share charged at home weighs the two kinds of night exactly.
+- Electric and fuel miles are written as whole numbers, and fuel has whatever the electric miles leave. A year's electric miles are the nearest to its exact ones, with a half going up, and aren't added up from the bars. A bar's are rounded down, since they only have a fraction when its charges are used up. The bars' lengths and "A charge lasts" are exact.
 - Numbers that were saved or linked before work had its own price open with the switch off, and with their "Electricity elsewhere" as the price at work. An older copy of the page can't read the new ones.
 - A long trip counts as one day, even at 2,000 miles. It replaces one day's driving, and on the way it charges only at the stops entered.
 - Winter gets whole days, so that the miles shown add up exactly. Each added trip is then all mild or all winter, so very close cars can change places more than once as trips are added.
@@ -62,7 +66,7 @@ The rules are in site/src/rules. These are proved for all allowed inputs, with t
 - A tie moves one input alone. So solving for a price leaves that car's resale value as it is.
 - Inputs move in steps, such as a mile or a cent, and finer entries are rounded. An entry is refused if it's outside the range, or has a $ or a % that isn't its field's. The ranges are in rules/inputs.stet.
 - Fuel and electricity are compared as exact fractions, and rounded only to be shown. A sale price is worked out to a billionth of a dollar.
-- What the cheaper car saves is the exact difference, to the nearest dollar. So it can be $1 off the difference of the totals shown, which is the table's "Gap".
+- What the cheaper car saves is the difference of the two totals shown for that age, in the headline, both charts' readings and the table's "Gap". The exact costs decide which car is cheaper, and every tie. If only the shown totals are equal, the cheaper car saves "less than $1", and the Gap is $0.
 - Units are American, and there's no inflation or interest.
 
 ## The code
