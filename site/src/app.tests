@@ -24,10 +24,40 @@ test "the first screen has the example's verdict and both bills" {
 }
 
 // The totals are $47,706.71 and $43,994.26.
-test "a saving is rounded from the exact costs" {
+test "a saving is the difference of the totals shown" {
   tab = open_tab("/#{link.write(Comparison {}.having(:home(:home_share), 100))}")
   expect tab.texts(css("#verdict .total")) == ["$47,707", "$43,994"]
-  expect tab.texts(css("#verdict h2")) == ["Plug-in hybrid saves $3,712 over 10 years"]
+  expect tab.texts(css("#verdict h2")) == ["Plug-in hybrid saves $3,713 over 10 years"]
+}
+
+test "the headline, both charts and the table give one saving, in either order of the cars" {
+  tab = open_tab("/")
+  tab.click("Energy")
+  tab.type("Winter range loss", "30")
+  tab.type("Fuel price", "3.63")
+  expect tab.texts(css("#verdict .total")) == ["$47,849", "$45,380"]
+  if each(false, true) { tab.click("Swap cars") }
+  tab.click("Year by year")
+  expect tab.texts(css("#verdict .paint-orange .total")) == ["$47,849"]
+  expect tab.texts(css("#verdict .paint-teal .total")) == ["$45,380"]
+  expect tab.texts(css("#verdict h2")) == ["Plug-in hybrid saves $2,469 over 10 years"]
+  expect tab.texts(css(".caption")) == ["At 36 miles: Plug-in hybrid saves $2,469 over 10 years"]
+  expect tab.texts(css("#years .ahead")) == ["Plug-in hybrid is ahead by $2,469."]
+  expect tab.texts(css("#years tbody tr:nth-child(10) td:last-child")) == ["$2,469"]
+}
+
+test "the exact costs name the cheaper car when the totals shown are equal" {
+  tab = open_tab("/")
+  tab.click("Energy")
+  tab.type("Winter range loss", "30")
+  tab.click("Cars")
+  tab.type("Plug-in hybrid: Price", "39,367")
+  if each(false, true) { tab.click("Swap cars") }
+  headline = "Plug-in hybrid saves less than $1 over 10 years"
+  expect tab.texts(css("#verdict .total")) == ["$47,707", "$47,707"]
+  expect tab.texts(css("#verdict h2")) == [headline]
+  expect tab.texts(css(".caption")) == ["At 36 miles: {headline}"]
+  expect tab.texts(css("#years .ahead")) == ["Plug-in hybrid is ahead by less than $1."]
 }
 
 // At $2.00, the fuel costs $9,461 and $1,348, and the totals are $40,138 and $44,078.
@@ -72,7 +102,7 @@ test "the price at work can be solved for a tie" {
   tab.click("Energy")
   expect tab.value("Electricity at work") == "42" and tab.is_visible("At public chargers")
   tab.type("Electricity at work", "0")
-  expect tab.texts(css("#verdict h2")) == ["Plug-in hybrid saves $15,855 over 10 years"]
+  expect tab.texts(css("#verdict h2")) == ["Plug-in hybrid saves $15,854 over 10 years"]
   expect tab.texts(css(".entry .ties"))[2] == "Tie near 44.1¢/kWh"
 }
 

@@ -135,6 +135,17 @@ pub fn Comparison.saving_at(self, age: Age) -> Saving? {
   claim never panics
   claim if age == @home.years_kept { result?.side == @cheaper() }
 
+  // Anyone who subtracts the totals shown gets the saving, in the chart and in the bills.
+  claim match result {
+    some(found) =>
+      found.dollars == @dollars_at(age, found.side.other()) - @dollars_at(age, found.side)
+    none => @dollars_at(age, :first) == @dollars_at(age, :second)
+  }
+
+  claim if age == @home.years_kept and result is some(found) {
+    found.dollars == @costs(found.side.other()).bill().total - @costs(found.side).bill().total
+  }
+
   saving(costs.costs_at(age, @first, @home), costs.costs_at(age, @second, @home))
 }
 
@@ -142,18 +153,17 @@ fn saving(first: Costs, second: Costs) -> Saving? {
   claim (result?.side == :first) == (lead(first, second) > 0)
   claim (result?.side == :second) == (lead(first, second) < 0)
 
-  // It's the nearest dollar to the exact difference.
+  // The car that's named never shows the higher total, and rounding moves its saving by under $1.
   claim if result is some(found) {
     whole = costs.per_dollar * first.divisor * second.divisor
-    (found.dollars * whole - lead(first, second).abs()).abs() * 2 <= whole
+    found.dollars >= 0 and (found.dollars * whole - lead(first, second).abs()).abs() < whole
   }
 
   ahead_by = lead(first, second)
   if ahead_by == 0 { return none }
-  dollar = i128(first.divisor * second.divisor) * costs.per_dollar
   Saving {
     side: if ahead_by > 0 { :first } else { :second },
-    dollars: Int((ahead_by.abs() + dollar / 2) / dollar),
+    dollars: (first.bill().total - second.bill().total).abs(),
   }
 }
 

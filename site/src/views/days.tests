@@ -99,7 +99,7 @@ test "the price at work decides which of a commute's charges are taken" {
   tab = open_choosing(Household { home_share: 100, commute_charges: 2, work_price: 200 })
   expect bars(tab, :commute, :mild) == "36 electric 0 fuel | Skips the charge at work"
   expect bars(tab, :commute, :winter) == "31.5 electric 4.5 fuel | Skips the charge at work"
-  expect verdict(tab) == "Plug-in hybrid saves $3,712 over 10 years"
+  expect verdict(tab) == "Plug-in hybrid saves $3,713 over 10 years"
   expect verdict(tab) == verdict(open_choosing(Household { home_share: 100 }))
 
   tab.type("Electricity at work", "13")
@@ -109,7 +109,7 @@ test "the price at work decides which of a commute's charges are taken" {
   tab.type("Electricity at work", "0")
   expect bars(tab, :commute, :mild) == "36 electric 0 fuel | Skips the overnight charge"
   expect bars(tab, :commute, :winter) == "31.5 electric 4.5 fuel | Skips the overnight charge"
-  expect verdict(tab) == "Plug-in hybrid saves $8,080 over 10 years"
+  expect verdict(tab) == "Plug-in hybrid saves $8,081 over 10 years"
 }
 
 test "a trip's stops at 25¢ pay only in mild weather" {

@@ -33,8 +33,9 @@ pub view Method() {
       </Note>
       <Note topic="Money">
         "Prices stay as they are, with no inflation or interest. A line of the bill may be rounded "
-        "either way, so that the lines add up. A saving is rounded from the exact costs, so it can "
-        "be $1 off the difference of the totals. The starting numbers are only an example."
+        "either way, so that the lines add up. A saving is the difference of the two totals shown. "
+        "The exact costs decide which car is cheaper, so it can save “less than $1” when the totals "
+        "look the same. The starting numbers are only an example."
       </Note>
       <Note topic="Ties">
         "A tie is looked for only within an input’s range. It usually falls between two values that "
