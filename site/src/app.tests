@@ -7,7 +7,6 @@ import ./rules/comparison { Comparison }
 import ./rules/household { Household }
 import ./rules/slow_model
 import ./words/labels { Unit }
-import ./words/numbers
 
 with test_tabs
 
@@ -225,9 +224,9 @@ test "the bills and the miles match the slow model, for numbers from all over th
     }
 
     if car.plugs_in {
-      on_battery = in_hundredths(year.electric_miles)
-      electric = numbers.miles(on_battery)
-      fuel = numbers.miles(in_hundredths(year.electric_miles + year.fuel_miles) - on_battery)
+      on_battery = in_whole_miles(year.electric_miles)
+      electric = on_battery.with_commas()
+      fuel = (in_whole_miles(year.electric_miles + year.fuel_miles) - on_battery).with_commas()
       expect tab.texts(css("#days .summary"))[i]
         .contains("covers {electric} miles on its battery and {fuel} on fuel.")
     }
@@ -235,9 +234,9 @@ test "the bills and the miles match the slow model, for numbers from all over th
 }
 
 // The model's miles are whole ten-thousandths, but for a float's error.
-fn in_hundredths(miles: F64) -> Int {
+fn in_whole_miles(miles: F64) -> Int {
   exact = (miles * 10_000.0).round().to_int() else panic("a year's miles are finite")
-  (exact + 50) / 100
+  (exact + 5000) / 10_000
 }
 
 test "the page fits a phone, and keeps the verdict in sight of the sliders" {

@@ -177,12 +177,18 @@ proof fn seasons_add_up(car: Car, home: Household, day: Day) {
     == home.days_a_year(day) * home.distance(day) * 100
 }
 
-// The year's miles as the page shows them, in hundredths. No cost is worked out from these.
+// The year's miles as the page writes them, which is whole. No cost is worked out from these.
+// Fuel has the rest, since two halves that both went up would add a mile that nobody drives.
 pub fn shown_year(car: Car, home: Household) -> Split {
   claim result.electric + result.fuel == home.yearly_distance()
-  claim (result.electric * 100 - split_year(car, home).electric).abs() <= 50
-  claim home.only_when_it_pays or result.electric * 100 == split_year(car, home).electric
+  claim result.is_whole()
 
-  electric = (split_year(car, home).electric + 50) / 100
+  // Each is the nearest mile to the exact year's, and half an electric mile goes up.
+  spec exact = split_year(car, home)
+  claim -5000 < result.electric * 100 - exact.electric <= 5000
+  claim (result.fuel * 100 - exact.fuel).abs() <= 5000
+
+  weighted_mile = miles.per_mile * 100
+  electric = (split_year(car, home).electric + weighted_mile / 2) / weighted_mile * miles.per_mile
   Split { electric, fuel: home.yearly_distance() - electric }
 }

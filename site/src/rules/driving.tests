@@ -28,8 +28,10 @@ test "charging at work or on a trip gives that season's range again" {
 }
 
 // Mild: 173 × 36 + 66 × 15 + 4 × 42 = 7,386. Winter: 87 × 31.5 + 33 × 15 + 2 × 31.5 = 3,298.5.
-test "a year adds up its days" {
-  expect shown_year(example_plug_in, Household {}) == Split { electric: 1_068_450, fuel: 256_050 }
+test "a year adds up its days, and of its two halves only the electric one goes up" {
+  expect split_year(example_plug_in, Household {})
+    == Split { electric: 106_845_000, fuel: 25_605_000 }
+  expect shown_year(example_plug_in, Household {}) == Split { electric: 1_068_500, fuel: 256_000 }
   expect shown_year(example_gasoline, Household {}) == Split { electric: 0, fuel: 1_324_500 }
 }
 
@@ -43,7 +45,7 @@ test "a year's miles match a model that drives every day" (car: Car, home: House
 test "the nights are weighed exactly, and only the miles shown are rounded" {
   home = Household { only_when_it_pays: true, home_share: 33 }
   expect split_year(example_plug_in, home).electric == 35_258_850
-  expect shown_year(example_plug_in, home) == Split { electric: 352_589, fuel: 971_911 }
+  expect shown_year(example_plug_in, home) == Split { electric: 352_600, fuel: 971_900 }
 }
 
 test "a car charges where a mile costs the same either way, and not a step above" {

@@ -11,6 +11,8 @@ pub data Split { electric: Distance = 0, fuel: Distance = 0 }
 
 pub fn Split.total(self) -> Distance { @electric + @fuel }
 
+pub spec fn Split.is_whole(self) -> Bool { @electric % per_mile == 0 and @fuel % per_mile == 0 }
+
 pub fn Split.plus(self, other: Split) -> Split {
   Split { electric: @electric + other.electric, fuel: @fuel + other.fuel }
 }

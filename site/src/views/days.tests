@@ -9,7 +9,7 @@ test "each kind of day is split for both seasons" {
   expect tab.is_visible("You drive 13,245 miles a year.")
   expect tab.texts(css("#days .summary")) == [
     "Gasoline car covers every mile on fuel.",
-    "Plug-in hybrid covers 10,684.5 miles on its battery and 2,560.5 on fuel. "
+    "Plug-in hybrid covers 10,685 miles on its battery and 2,560 on fuel. "
       + "A charge lasts 42 miles, or 31.5 in winter.",
   ]
   expect tab.texts(css("#days .when")) == [
@@ -66,7 +66,7 @@ test "the example is told what charging is worth, and then to skip its nights el
   tab.click("Energy")
   tab.click("Charge only when it pays")
   expect tab.texts(css(".advice")) == [example_advice]
-  expect tab.has_text(css("#days"), "covers 9,616.05 miles on its battery and 3,628.95 on fuel.")
+  expect tab.has_text(css("#days"), "covers 9,616 miles on its battery and 3,629 on fuel.")
   expect bars(tab, :commute, :mild)
     == "Nights at home | 36 electric 0 fuel | Nights elsewhere | 0 electric 36 fuel | Doesn’t charge"
 }
@@ -132,4 +132,18 @@ test "a mile that costs the same either way is driven on the battery" {
     expect tab.has_text(css("#days"), "covers {miles} miles on its battery")
     expect verdict(tab) == "Gasoline car saves $574 over 10 years"
   }
+}
+
+// The bars' whole miles would add up to 10,462.
+test "a year is rounded from its exact miles, and a charge keeps its decimals" {
+  tab = open_tab("/#{link.write(Comparison { home: Household { winter_loss: 30 } })}")
+  expect tab.texts(css("#days .summary"))[1]
+    == "Plug-in hybrid covers 10,498 miles on its battery and 2,747 on fuel. "
+      + "A charge lasts 42 miles, or 29.4 in winter."
+  expect verdict(tab) == "Plug-in hybrid saves $2,348 over 10 years"
+}
+
+test "a year of 2,204.496 electric miles isn't rounded twice" {
+  tab = open_choosing(Household { winter_loss: 30, home_share: 21 })
+  expect tab.has_text(css("#days"), "covers 2,204 miles on its battery and 11,041 on fuel.")
 }
