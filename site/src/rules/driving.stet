@@ -108,6 +108,24 @@ pub fn split_day(car: Car, home: Household, day: Day, season: Season, night: Nig
   miles.split_drive(home.distance(day), charges, range_in(season, car, home))
 }
 
+// A day's miles as they're written under its bar, which is whole. Its electric miles only have a
+// fraction when its charges are used up, so rounding them up would promise more than the range.
+pub fn shown_day(car: Car, home: Household, day: Day, season: Season, night: Night) -> Split {
+  claim result.electric + result.fuel == home.distance(day)
+  claim result.is_whole()
+
+  spec taken = way_taken(car, home, day, season, night).charges(home.charges(day))
+  spec reach = taken * range_in(season, car, home)
+  claim result.electric <= reach
+
+  // It's the nearest mile, with a half going up, unless that's out of reach. Then it's one less.
+  spec nearest = (split_day(car, home, day, season, night).electric + 50) / 100 * 100
+  claim result.electric == if nearest <= reach { nearest } else { nearest - 100 }
+
+  electric = split_day(car, home, day, season, night).electric / miles.per_mile * miles.per_mile
+  Split { electric, fuel: home.distance(day) - electric }
+}
+
 // The range rule in the numbers that were entered, so that it rests on none of the helpers above.
 // A family is never promised electric miles that would take a charge it didn't ask for.
 pub proof fn no_day_outruns_its_charges(car: Car, home: Household, season: Season, night: Night) {
@@ -116,6 +134,12 @@ pub proof fn no_day_outruns_its_charges(car: Car, home: Household, season: Seaso
   claim split_day(car, home, :commute, season, night).electric <= range * home.commute_charges
   claim split_day(car, home, :other, season, night).electric <= range
   claim split_day(car, home, :trip, season, night).electric <= range + range * home.trip_stops
+
+  // Nor does rounding promise any.
+  claim every day: Day {
+    shown_day(car, home, day, season, night).electric
+      <= split_day(car, home, day, season, night).electric
+  }
 }
 
 // All the days of one kind in one season. This and the next two give weighted distances.

@@ -92,6 +92,7 @@ view SeasonDays(car: Car, home: Household, day: Day, season: Season) {
 
 view SplitBar(car: Car, home: Household, day: Day, season: Season, night: Night) {
   split = driving.split_day(car, home, day, season, night)
+  shown = driving.shown_day(car, home, day, season, night)
   way = driving.way_taken(car, home, day, season, night)
 
   <div class="bar">
@@ -99,9 +100,9 @@ view SplitBar(car: Car, home: Household, day: Day, season: Season, night: Night)
     <span class="fuel" style.flex-grow="{split.fuel}"></span>
   </div>
   <p class="miles">
-    <span class="electric">"{numbers.miles(split.electric)} electric"</span>
+    <span class="electric">"{numbers.miles(shown.electric)} electric"</span>
     " "
-    <span class="fuel">"{numbers.miles(split.fuel)} fuel"</span>
+    <span class="fuel">"{numbers.miles(shown.fuel)} fuel"</span>
   </p>
   if skipped(way, day, home) is some(words) { <p class="skipped">{words}</p> }
 }

@@ -17,8 +17,8 @@ test "each kind of day is split for both seasons" {
     "Mild, 4 a year", "Winter, 2 a year",
   ]
   expect tab.texts(css("#days .miles")) == [
-    "36 electric 0 fuel", "31.5 electric 4.5 fuel", "15 electric 0 fuel", "15 electric 0 fuel",
-    "42 electric 358 fuel", "31.5 electric 368.5 fuel",
+    "36 electric 0 fuel", "31 electric 5 fuel", "15 electric 0 fuel", "15 electric 0 fuel",
+    "42 electric 358 fuel", "31 electric 369 fuel",
   ]
 }
 
@@ -98,7 +98,7 @@ test "at 25¢ it charges on mild days and never in winter, and a 0% share has no
 test "the price at work decides which of a commute's charges are taken" {
   tab = open_choosing(Household { home_share: 100, commute_charges: 2, work_price: 200 })
   expect bars(tab, :commute, :mild) == "36 electric 0 fuel | Skips the charge at work"
-  expect bars(tab, :commute, :winter) == "31.5 electric 4.5 fuel | Skips the charge at work"
+  expect bars(tab, :commute, :winter) == "31 electric 5 fuel | Skips the charge at work"
   expect verdict(tab) == "Plug-in hybrid saves $3,713 over 10 years"
   expect verdict(tab) == verdict(open_choosing(Household { home_share: 100 }))
 
@@ -108,7 +108,7 @@ test "the price at work decides which of a commute's charges are taken" {
 
   tab.type("Electricity at work", "0")
   expect bars(tab, :commute, :mild) == "36 electric 0 fuel | Skips the overnight charge"
-  expect bars(tab, :commute, :winter) == "31.5 electric 4.5 fuel | Skips the overnight charge"
+  expect bars(tab, :commute, :winter) == "31 electric 5 fuel | Skips the overnight charge"
   expect verdict(tab) == "Plug-in hybrid saves $8,081 over 10 years"
 }
 
@@ -116,7 +116,7 @@ test "a trip's stops at 25¢ pay only in mild weather" {
   tab = open_choosing(Household { trip_stops: 8, away_price: 250 })
   expect bars(tab, :trip, :mild) == "378 electric 22 fuel"
   expect bars(tab, :trip, :winter)
-    == "Nights at home | 31.5 electric 368.5 fuel | Skips the stops | "
+    == "Nights at home | 31 electric 369 fuel | Skips the stops | "
       + "Nights elsewhere | 0 electric 400 fuel | Doesn’t charge"
   expect verdict(tab) == "Plug-in hybrid saves $3,424 over 10 years"
 }
@@ -140,10 +140,50 @@ test "a year is rounded from its exact miles, and a charge keeps its decimals" {
   expect tab.texts(css("#days .summary"))[1]
     == "Plug-in hybrid covers 10,498 miles on its battery and 2,747 on fuel. "
       + "A charge lasts 42 miles, or 29.4 in winter."
+  expect bars(tab, :commute, :mild) == "36 electric 0 fuel"
+  expect bars(tab, :commute, :winter) == "29 electric 7 fuel"
+  expect bars(tab, :trip, :winter) == "29 electric 371 fuel"
   expect verdict(tab) == "Plug-in hybrid saves $2,348 over 10 years"
+}
+
+test "each kind of night has its own whole miles" {
+  tab = open_choosing(Household { winter_loss: 30 })
+  expect tab.has_text(css("#days"), "covers 9,448 miles on its battery and 3,797 on fuel.")
+  expect bars(tab, :commute, :winter)
+    == "Nights at home | 29 electric 7 fuel | Nights elsewhere | 0 electric 36 fuel | Doesn’t charge"
+  expect verdict(tab) == "Plug-in hybrid saves $3,043 over 10 years"
 }
 
 test "a year of 2,204.496 electric miles isn't rounded twice" {
   tab = open_choosing(Household { winter_loss: 30, home_share: 21 })
   expect tab.has_text(css("#days"), "covers 2,204 miles on its battery and 11,041 on fuel.")
+}
+
+test "a day with two charges has whole miles too" {
+  home = Household { winter_loss: 40, commute_miles: 80, commute_charges: 2, trip_stops: 1 }
+  tab = open_tab("/#{link.write(Comparison { home })}")
+  expect bars(tab, :commute, :winter) == "50 electric 30 fuel"
+  expect bars(tab, :trip, :winter) == "50 electric 350 fuel"
+  expect tab.has_text(css("#days"), "covers 20,147 miles on its battery and 4,538 on fuel.")
+  expect verdict(tab) == "Gasoline car saves $538 over 10 years"
+}
+
+test "a charge that rounds to no miles isn't said to be skipped" {
+  pair = Comparison { home: Household { winter_loss: 80 } }.having(:car(:second, :range), 1)
+  tab = open_tab("/#{link.write(pair)}")
+  expect tab.has_text(css("#days"), "covers 267 miles on its battery and 12,978 on fuel.")
+  expect tab.has_text(css("#days"), "or 0.2 in winter.")
+  expect bars(tab, :commute, :winter) == "0 electric 36 fuel"
+}
+
+// Two charges of 29.82 miles last 59.64, and three last 89.46. Two of 31.5 last exactly 63.
+test "a bar never says more electric miles than its charges last, and rounds the day just once" {
+  (winter_loss, trip_stops, words) = each(
+    (29, 0, "29 electric 371 fuel"),
+    (29, 1, "59 electric 341 fuel"),
+    (29, 2, "89 electric 311 fuel"),
+    (25, 1, "63 electric 337 fuel"),
+  )
+  tab = open_tab("/#{link.write(Comparison { home: Household { winter_loss, trip_stops } })}")
+  expect bars(tab, :trip, :winter) == words
 }

@@ -19,7 +19,13 @@ pub view Method() {
         "With the switch on, each car chooses for each kind of day, season and night. It takes the "
         "cheapest of all its charges, only the overnight one, only the others, or none, and the "
         "first of these if they’re equal. So it may skip a charge that beats fuel, to use more of a "
-        "cheaper one. The year’s miles are rounded only to be shown."
+        "cheaper one."
+      </Note>
+      <Note topic="Whole miles">
+        "Electric and fuel miles are rounded only to be written, so the bars and the bills use the "
+        "exact ones. A year’s electric miles are the nearest to its exact total, with a half going "
+        "up. A day’s are rounded down, so they’re never more than its charges last. Fuel has the "
+        "rest, so the two add up to the miles you drive."
       </Note>
       <Note topic="Winter">
         "A full battery costs the same and covers fewer miles, so each electric mile costs more. "

@@ -24,7 +24,7 @@ pub fn short_dollars(amount: Int) -> Text {
   if amount >= 1000 { "${trimmed(amount, 3)}k" } else { dollars(amount) }
 }
 
-// This rounds nothing, so the miles that are shown add up exactly.
+// This rounds nothing. The rules round electric and fuel miles together, so that they add up.
 pub fn miles(distance: Int) -> Text { trimmed(distance, 2) }
 
 // Reads "31,000", "3.5" or ".75". Extra decimals are rounded, since fuel is sold at $3.599.
