@@ -153,12 +153,19 @@ fn saving(first: Costs, second: Costs) -> Saving? {
   claim (result?.side == :first) == (lead(first, second) > 0)
   claim (result?.side == :second) == (lead(first, second) < 0)
 
+  spec shown_lead = second.bill().total - first.bill().total
+  claim match result {
+    some(found) => found.dollars == if found.side == :first { shown_lead } else { -shown_lead }
+    none => shown_lead == 0
+  }
+
   // The car that's named never shows the higher total, and rounding moves its saving by under $1.
   claim if result is some(found) {
     whole = costs.per_dollar * first.divisor * second.divisor
-    found.dollars >= 0 and (found.dollars * whole - lead(first, second).abs()).abs() < whole
+    found.dollars >= 0 and -whole < found.dollars * whole - lead(first, second).abs() < whole
   }
 
+  proof totals_follow_the_lead(first, second)
   ahead_by = lead(first, second)
   if ahead_by == 0 { return none }
   Saving {
@@ -167,9 +174,35 @@ fn saving(first: Costs, second: Costs) -> Saving? {
   }
 }
 
+// Both totals round a half up, so rounding can't put them in the other order.
+proof fn totals_follow_the_lead(first: Costs, second: Costs) {
+  spec shown_lead = second.bill().total - first.bill().total
+  spec whole = costs.per_dollar * first.divisor * second.divisor
+  claim -whole < shown_lead * whole - lead(first, second) < whole
+  claim if lead(first, second) >= 0 { shown_lead >= 0 }
+  claim if lead(first, second) <= 0 { shown_lead <= 0 }
+
+  total_is_near(first, second.divisor)
+  total_is_near(second, first.divisor)
+}
+
+// A total's rounding, over both cars' divisors.
+proof fn total_is_near(own: Costs, other_divisor: Int) {
+  require other_divisor > 0
+
+  spec whole = costs.per_dollar * own.divisor * other_divisor
+  claim -whole < (own.bill().total * whole - own.total() * other_divisor) * 2 <= whole
+}
+
 pub proof fn order_changes_no_saving(pair: Comparison, age: Age) {
   claim pair.swapped().saving_at(age)?.dollars == pair.saving_at(age)?.dollars
   claim pair.swapped().saving_at(age)?.side == pair.saving_at(age)?.side.other()
+
+  spec first = costs.costs_at(age, pair.first, pair.home)
+  spec second = costs.costs_at(age, pair.second, pair.home)
+  same_gap(first, second)
+  prove pair.saving_at(age) == saving(first, second)
+  prove pair.swapped().saving_at(age) == saving(second, first)
 }
 
 pub proof fn order_changes_no_cost(pair: Comparison, side: Side, age: Age) {

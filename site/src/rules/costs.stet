@@ -35,7 +35,7 @@ pub data Bill { lost_value: Int, upkeep: Int, fuel: Int, electricity: Int, total
 // Rounds the running total and not each line, so that the lines still add up.
 pub fn Costs.bill(self) -> Bill {
   spec dollar = per_dollar * @divisor
-  claim (result.total * dollar - @total()).abs() * 2 <= dollar
+  claim -dollar < (result.total * dollar - @total()) * 2 <= dollar  // A half goes up.
   claim result.total == result.lost_value + result.upkeep + result.fuel + result.electricity
   claim (result.lost_value * dollar - @lost_value).abs() < dollar
   claim (result.upkeep * dollar - @upkeep).abs() < dollar
