@@ -117,7 +117,7 @@ pub fn Comparison.cheaper(self) -> Side? {
     (own, other) = (@costs(side), @costs(side.other()))
     (result == side) == (own.total() * other.divisor < other.total() * own.divisor)
   } by {
-    cases side
+    cases side  // Without this, the proof needs the longer search.
   }
 
   spec first_lead = lead(@costs(:first), @costs(:second))

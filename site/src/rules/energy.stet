@@ -110,6 +110,7 @@ fn on_days(day: Day, car: Car, home: Household) -> DaysEnergy {
   mild_away = used(car, home, day, :mild, :elsewhere)
   winter_away = used(car, home, day, :winter, :elsewhere)
   proof {
+    // Both seasons share their nights alike.
     nights_are_shared(car, home, day, :mild)
     nights_are_shared(car, home, day, :winter)
   }
