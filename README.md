@@ -22,7 +22,7 @@ Replace the example's numbers under **Driving**, **Energy** and **Cars**. Either
 - **Charge only when it pays,** under Energy, lets each plug-in car skip charges. Every figure follows it.
 - **Where the answer changes** solves any input for a tie, and draws the saving across its range, with the car that saves named on each side of $0. An input can have more than one tie.
 - **Total cost over the years** shows what each car would have cost if you sold it at any age, and which is ahead by how much. Point at either chart to read it.
-- **Battery first, then fuel** splits each kind of day into electric and fuel miles, for winter and for the rest of the year. It says which charges are skipped, with two bars if nights at home and elsewhere differ. It also gives the price up to which charging costs no more than fuel, and what turning the switch on would save.
+- **Battery first, then fuel** splits each kind of day into whole electric and fuel miles, for winter and for the rest of the year. It says which charges are skipped, with two bars if nights at home and elsewhere differ. It also gives the price up to which charging costs no more than fuel, and what turning the switch on would save.
 - Your numbers are saved in the browser. **Copy link** shares them, and opening a link leaves the saved ones alone unless you keep it. Changes to a link's numbers stay in the address, so they outlast a reload, and Back returns to them.
 - **Reset** and **Keep it as mine** ask first, and never replace your saved numbers until you press Replace. Cancel or Escape changes no number, no Undo step and no address, and going Back or to another link drops the question. Undo takes a Replace back, but only until a reload, a link or another tab's change.
 - **Keep it as mine** doesn't ask if what's saved at that moment, by any tab, is the example or the same as the link's. Saved text that can't be read counts as the example, which the page shows in its place.
@@ -31,9 +31,11 @@ Replace the example's numbers under **Driving**, **Energy** and **Cars**. Either
 
 The rules are in site/src/rules. These are proved for all allowed inputs, with the switch on or off, of calls that return. Working out a car's costs and solving an input are also proved to finish without a panic. A † marks a proof that rests on one tested fact, when the input being solved is a car's price or resale value.
 
-- **Electric miles between charges never exceed that season's range,** and a day has no more charges than were entered. With the switch off it has them all. No fuel is burned until the charges taken are used up. Winter's range is exactly the mild one less the loss that was entered.
-- **Electric and fuel miles add up exactly to the miles driven,** between charges, in a day and in a year, and as the year is shown. The year has 365 days and every trip, and a commute is given up only if no day off is left. Each day is in one season, and winter's share is right to half a day.
-- **A car pays for just those miles.** Its fuel and electricity are exactly what the year's miles take, times their prices. A bill's lines add up to its total, and each is within a dollar of its unrounded amount. A saving is the nearest dollar to the exact difference.
+- **Electric miles between charges never exceed that season's range,** and a day has no more charges than were entered. The whole miles under a bar are never more than its charges last, either. With the switch off a day has all its charges. No fuel is burned until the charges taken are used up. Winter's range is exactly the mild one less the loss that was entered.
+- **Electric and fuel miles add up exactly to the miles driven,** between charges, in a day and in a year, and as a day or a year is shown. The year has 365 days and every trip, and a commute is given up only if no day off is left. Each day is in one season, and winter's share is right to half a day.
+- **The electric and fuel miles shown are whole.** A year's are each within half a mile of the exact year's, and half an electric mile goes up. A bar's electric miles are the nearest, or one less if its charges don't last that far.
+- **A car pays for just the exact miles.** Its fuel and electricity are exactly what the year's miles take, times their prices. A bill's lines add up to its total, and each is within a dollar of its unrounded amount.
+- **What the cheaper car saves is the difference of the two totals shown,** at any age. It's less than a dollar from the exact difference. The exact costs name that car, and it never shows the higher total. The table works out its own Gap, which is only tested.
 - **Every kWh is paid for exactly once, and none that's charged at work or at a stop has the home price.** Each charge taken supplies an equal part, and one that's skipped supplies none. With one charge a day and no stops, all of it is overnight.
 - **With the switch on, a car takes the cheapest of the four ways,** and the earliest of equal ones. Its bill adds up the same daily costs that it chose by. On a day off, it charges just when the price is at most the one that the page gives, if it has miles to drive and a range.
 - **Turning the switch on never makes a car cost more. While it's on, allowing a charge at work never does either.** That holds at any age, of the exact total and of the one shown.
