@@ -29,28 +29,47 @@ Replace the example's numbers under **Driving**, **Energy** and **Cars**. Either
 
 ## The rules
 
-The rules are in site/src/rules. These are proved for all allowed inputs, with the switch on or off, of calls that return. Working out a car's costs and solving an input are also proved to finish without a panic. A † marks a proof that rests on one tested fact, when the input being solved is a car's price or resale value.
+These rules are in site/src/rules, and are proved for all allowed inputs, with the switch ("Charge only when it pays") on or off. Working out a car's costs and solving an input are also proved to finish without a panic. The other proofs cover only calls that return. A † marks a proof that rests on a test when the input being solved is a car's price or resale value. "Where the proofs stop" has that gap and the others.
 
-- **Electric miles between charges never exceed that season's range,** and a day has no more charges than were entered. The whole miles under a bar are never more than its charges last, either. With the switch off a day has all its charges. No fuel is burned until the charges taken are used up. Winter's range is exactly the mild one less the loss that was entered.
-- **Electric and fuel miles add up exactly to the miles driven,** between charges, in a day and in a year, and as a day or a year is shown. The year has 365 days and every trip, and a commute is given up only if no day off is left. Each day is in one season, and winter's share is right to half a day.
-- **The electric and fuel miles shown are whole.** A year's are each within half a mile of the exact year's, and half an electric mile goes up. A bar's electric miles are the nearest, or one less if its charges don't last that far.
-- **A car pays for just the exact miles.** Its fuel and electricity are exactly what the year's miles take, times their prices. A bill's lines add up to its total, and each is within a dollar of its unrounded amount.
-- **What the cheaper car saves is the difference of the two totals shown,** at any age. It's less than a dollar from the exact difference. The exact costs name that car, and it never shows the higher total. The table works out its own Gap, which is only tested.
-- **Every kWh is paid for exactly once, and none that's charged at work or at a stop has the home price.** Each charge taken supplies an equal part, and one that's skipped supplies none. With one charge a day and no stops, all of it is overnight.
-- **With the switch on, a car takes the cheapest of the four ways,** and the earliest of equal ones. Its bill adds up the same daily costs that it chose by. On a day off, it charges just when the price is at most the one that the page gives, if it has miles to drive and a range.
+### Miles
+
+- **Electric miles between charges never exceed that season's range.** Winter's range is exactly the mild one less the loss that was entered. No fuel is burned until the charges taken are used up.
+- **A day has no more charges than were entered,** and with the switch off it has all of them.
+- **Electric and fuel miles add up exactly to the miles driven,** between charges, in a day and in a year. So do the whole miles that are shown.
+- **The year has 365 days and every trip.** A trip replaces a commute only if no day off is left. Winter gets its share of each kind of day, to within half a day.
+- **The electric and fuel miles shown are whole.** A bar's electric miles are rounded down, so they're never more than its charges last. A year's are the nearest mile, with a half going up.
+
+### Money
+
+- **A car pays for just the exact miles.** Its fuel and electricity are exactly what the year's miles take, times their prices.
+- **A bill's lines add up to its total,** and each is within a dollar of its exact amount.
+- **What the cheaper car saves is the difference of the two totals shown,** at any age. That's less than a dollar from the exact difference. The exact costs decide which car is cheaper, and it never shows the higher total.
+- **Every kWh is paid for exactly once, at the price of the place where it's charged.** So a charge at work or at a stop never has the home price. Each charge taken supplies an equal part of the day's electricity, and one that's skipped supplies none.
+- **With the switch on, a car charges in the cheapest of four ways:** all of a day's charges, only the overnight one, only the others, or none. Of equal ways it takes the first, and its bill uses the same costs that it chose by.
+- **With the switch on, a car follows the page's advice on a day off.** If it has miles to drive and a range, it charges just when electricity costs no more than the price that the page gives.
 - **Turning the switch on never makes a car cost more. While it's on, allowing a charge at work never does either.** That holds at any age, of the exact total and of the one shown.
+
+### Ties
+
 - **Any input can be solved,** except for the battery of a car that doesn't plug in. Trying a value changes nothing else.
-- **A tie is reported only within the input's allowed range,** and only once. It's also real: a different car is cheaper at each of two neighboring values, or the cars cost the same at both of its ends and all through†. Its figure is whichever end brings the costs closer.
-- **No tie is missed†.** Energy prices, the share charged at home, and a car's price, resale value, upkeep and efficiency are searched by halving, which skips only between values at which both cars take the same charges. Each has at most one tie†, except that this isn't claimed of an energy price or an efficiency while the switch is on. For the rest every value is tried, and marking one of them for halving fails the proof.
-- **The zones that color a slider cover its whole range,** with no gap or overlap. Each names the car that's cheaper at every value in it†.
-- **Changing the cars' order changes no figure** among their costs at any age, the cheaper car, the saving, the zones, the ties and each tie's figure. Each car keeps its name and color.
+- **A tie is reported only within the input's allowed range,** and only once.
+- **Each tie is real.** Either the cheaper car changes between two neighboring values, or the cars cost the same at one value or all through a run of them†. Of two neighbors, the tie's figure is the one that brings the costs closer, which may still be far apart.
+- **No tie is missed†,** among the values that can be entered. If the cars change places and back within one step, such as a mile or a cent, that isn't seen.
+- **Some inputs have at most one tie†.** They're the share charged at home, and a car's price, resale value and upkeep. With the switch off, so are the energy prices, a car's fuel economy and its energy per 100 miles.
+- **A slider's colors cover its whole range,** with no gap or overlap. At every value, the color is the cheaper car's†.
+
+### Swapping and replacing
+
+- **Changing the cars' order changes no figure:** not their costs at any age, the cheaper car, the saving, the sliders' colors or the ties. Each car keeps its name and color.
 - **Reset and "Keep it as mine" go ahead only after a yes,** or for Keep, after finding that there's nothing to lose. These two claims are in app.stet, and assume that a page runs as Stet's experimental model says. Finding what there is to lose, the buttons' labels and that Cancel changes nothing are only tested.
 
 ### Where the proofs stop
 
-- **† The resale curve is only tested,** since the prover can't follow its `pow`. The marked proofs assume that a dearer car never loses fewer dollars, and that a higher resale value never makes it lose more. That's tested at every dollar from $0 to $150,000, for generated cars and extreme ones. A car's value at each age is compared with a slow model, and so is the share that it's said to lose a year. Without these tests, it's still proved that a car never gains value, and that a tie is found if the range's two ends disagree.
-- The units are only tested. For that, the miles and energy costs are compared with a slow model that drives through a year one charge at a time, tries each way of charging and calls none of the rules, and the bills with sums done by hand.
-- What the page writes and draws from these figures is only tested, in either order of the cars. Page tests read back the figures, the drawings and the wording of ties, and compare the bills and miles with the slow model. They cover typing, Undo, saving, links and both questions, in generated sessions too. The words for skipped charges, what the switch would save and opening old numbers are only tested too.
+- **A car's value as it ages is only tested, and so is "Lost value",** often the largest line of a bill. It's proved to stay between $0 and the car's price. That it falls each year, meets the resale value and loses the share that the page gives is tested, with a slow model.
+- **† The marked proofs assume** that a dearer car never loses fewer dollars, and that a higher resale value never makes it lose more. That's tested at every dollar from $0 to $150,000, for generated cars and extreme ones. Even without it, a tie is proved to be found if a different car is cheaper at each end of the range.
+- **The units are only tested,** and so is just how many charges are left when a car skips some. The miles and energy costs are compared with a slow model, which drives through a year one charge at a time and calls none of the rules. The bills are compared with sums done by hand.
+- **What the page writes and draws from these figures is only tested,** in either order of the cars. That includes the table's Gap, what the switch would save, and the words for ties and skipped charges.
+- **Typing, Undo, saving, links and opening old numbers are only tested.**
 
 ## Where the brief was silent
 
@@ -73,6 +92,6 @@ The rules are in site/src/rules. These are proved for all allowed inputs, with t
 
 ## The code
 
-In site/src, rules/ has the arithmetic, words/ has the labels and number formats, state.stet has saving and Undo, and views/ draws the page. The longer proofs are in rules/: energy_by_day.stet and choice_never_costs.stet are about the switch, and straight.stet, steady.stet, ties_halving.stet and ties_order.stet are about the solver.
+In site/src, rules/ has the arithmetic, words/ has the labels and number formats, state.stet has saving and Undo, and views/ draws the page. The solver searches the inputs that are marked steady by halving, and tries every value of the rest. The longer proofs are in rules/: energy_by_day.stet and choice_never_costs.stet are about the switch, and straight.stet, steady.stet, ties_halving.stet and ties_order.stet are about the solver.
 
 It uses Stet's look, tabs, dialog, toasts, icons, extra/data_table and extra/undo. The charts are drawn by hand, since there's no part for them. Two parts were left out. The list of inputs is short enough for a plain select in place of the combobox. Hints and chart readings are written on the page in place of tooltips, so they also show on a phone.
