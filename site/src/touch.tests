@@ -1,0 +1,63 @@
+// What a finger does to the page, on a phone.
+import test_tabs { BrowserTab, css, open_blank_tab }
+
+with test_tabs
+
+const commute = "Daily commute slider"
+const thumb_width = 18.0
+
+fn open_phone(address: Str) -> BrowserTab {
+  tab = open_blank_tab()
+  tab.add_touch_screen()
+  tab.resize(390, 800)
+  tab.visit(address)
+  tab
+}
+
+// Where the middle of the commute's thumb is at this many miles.
+fn thumb_at(tab: BrowserTab, miles: F64) -> F64 {
+  thumb_width / 2.0 + (tab.bounding_box(commute).width - thumb_width) * miles / 200.0
+}
+
+// Swipes from `x` pixels along a control, and returns whether that scrolled the page.
+fn swipe(tab: BrowserTab, target: Str, x: F64, right: F64, up: F64) -> Bool {
+  y = tab.bounding_box(target).height / 2.0
+  tab.finger_down(target, x, y)
+  top = tab.bounding_box(css("h1")).y
+  tab.finger_move(target, x + right, y - up)
+  tab.finger_up()
+  tab.bounding_box(css("h1")).y != top
+}
+
+fn verdict(tab: BrowserTab) -> Text { tab.texts(css("#verdict h2"))[0] }
+
+test "a swipe up from a slider scrolls the page, and leaves the number that was typed" {
+  tab = open_phone("/")
+  tab.type("Daily commute", "50")
+  for x in [tab.bounding_box(commute).width * 0.75, thumb_at(tab, 50.0) + 6.0] {
+    expect swipe(tab, commute, x, 0.0, 120.0)
+    expect tab.value("Daily commute") == "50" and tab.value(commute) == "50"
+    expect verdict(tab) == "Plug-in hybrid saves $4,205 over 10 years"
+  }
+
+  if each(false, true) {
+    tab.reload()
+    expect verdict(tab) == "Plug-in hybrid saves $4,205 over 10 years"
+  } else {
+    tab.click("Undo")
+    expect tab.value("Daily commute") == "36" and tab.value(commute) == "36"
+    expect tab.is_disabled("Undo")
+  }
+}
+
+test "a sideways drag moves the slider as it goes, and is one step to undo" {
+  tab = open_phone("/")
+  tab.finger_down(commute, thumb_at(tab, 36.0), 12.0)
+  tab.finger_move(commute, thumb_at(tab, 70.0), 12.0)
+  expect tab.value("Daily commute") == "70"
+  tab.finger_move(commute, thumb_at(tab, 100.0), 12.0)
+  tab.finger_up()
+  expect verdict(tab) == "Plug-in hybrid saves $8,603 over 10 years"
+  tab.click("Undo")
+  expect tab.value("Daily commute") == "36" and tab.is_disabled("Undo")
+}
