@@ -1,5 +1,9 @@
 // What a finger does to the page, on a phone.
+import random
 import test_tabs { BrowserTab, css, open_blank_tab }
+import ./link
+import ./rules/comparison { Comparison }
+import ./words/labels
 
 with test_tabs
 
@@ -60,4 +64,37 @@ test "a sideways drag moves the slider as it goes, and is one step to undo" {
   expect verdict(tab) == "Plug-in hybrid saves $8,603 over 10 years"
   tab.click("Undo")
   expect tab.value("Daily commute") == "36" and tab.is_disabled("Undo")
+}
+
+test "a scroll changes nothing, whichever control it starts on and however it slants" {
+  set_time_limit(120s)
+  pair = Comparison {}
+  (topic, address, others) = each(
+    ("Driving", "/", ["Swap cars", css("button.link", text: "Tie near 21 miles"), css("select")]),
+    ("Energy", "/#{link.write(pair)}", ["Charge only when it pays", "Keep it as mine", "Cars"]),
+    ("Cars", "/", ["The first car plugs in", css("#tipping .chart"), css("#years .chart")]),
+  )
+
+  var rng = random.new(1)
+  tab = open_phone(address)
+  tab.click(topic)
+  fields = pair.inputs().map(input => labels.label(pair, input))
+  sliders = fields.map(field => "{field} slider").filter(slider => tab.count(slider) > 0)
+  expect sliders.size == tab.count(css("[type=range]"))
+
+  // The screen has the address, every number, and whether there's anything to undo.
+  screen = tab.screen()
+  for control in sliders + [sliders[0].replace(" slider", "")] + others {
+    for slant in [0.0, rng.float() * 1.9 - 0.95] {
+      x = tab.bounding_box(control).width * (0.05 + 0.75 * rng.float())
+      expect swipe(tab, control, x, 40.0 * slant, 40.0)
+      expect tab.screen() == screen and tab.stored(:local, "comparison") is none
+    }
+  }
+}
+
+test "a swipe on the diagonal scrolls or slides, and never does both" {
+  tab = open_phone("/")
+  has_scrolled = swipe(tab, commute, thumb_at(tab, 36.0), each(79.0, 80.0, 81.0), 80.0)
+  expect has_scrolled == (tab.value("Daily commute") == "36")
 }
