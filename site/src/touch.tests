@@ -23,12 +23,13 @@ fn thumb_at(tab: BrowserTab, miles: F64) -> F64 {
   thumb_width / 2.0 + (tab.bounding_box(commute).width - thumb_width) * miles / 200.0
 }
 
-// Swipes from `x` pixels along a control, and returns whether that scrolled the page.
+// Swipes from `x` pixels along a control, and returns whether that scrolled the page. It goes down
+// if the screen has no room above.
 fn swipe(tab: BrowserTab, target: Str, x: F64, right: F64, up: F64) -> Bool {
   y = tab.bounding_box(target).height / 2.0
   tab.finger_down(target, x, y)
   top = tab.bounding_box(css("h1")).y
-  tab.finger_move(target, x + right, y - up)
+  tab.finger_move(target, x + right, if tab.bounding_box(target).y < up { y + up } else { y - up })
   tab.finger_up()
   tab.bounding_box(css("h1")).y != top
 }
@@ -97,4 +98,57 @@ test "a swipe on the diagonal scrolls or slides, and never does both" {
   tab = open_phone("/")
   has_scrolled = swipe(tab, commute, thumb_at(tab, 36.0), each(79.0, 80.0, 81.0), 80.0)
   expect has_scrolled == (tab.value("Daily commute") == "36")
+}
+
+test "a scroll doesn't interrupt typing" {
+  tab = open_phone("/")
+  tab.type("Daily commute", "5")
+  expect swipe(tab, commute, thumb_at(tab, 150.0), 0.0, 40.0)
+  tab.type("Daily commute", "500")
+  expect swipe(tab, commute, thumb_at(tab, 150.0), 0.0, 40.0)
+  expect tab.value("Daily commute") == "500" and tab.value(commute) == "36"
+  expect tab.is_disabled("Undo")
+}
+
+test "a tap does nothing, and nor does a drag that the browser takes over" {
+  tab = open_phone("/")
+  tab.finger_down(commute, thumb_at(tab, 150.0), 12.0)
+  expect tab.value(commute) == "36"
+  if each(false, true) {
+    tab.finger_up()
+  } else {
+    tab.finger_move(commute, thumb_at(tab, 100.0), 12.0)
+    expect tab.value("Daily commute") == "100"
+    tab.cancel_touch()
+  }
+
+  expect tab.value("Daily commute") == "36" and tab.value(commute) == "36"
+  expect tab.is_disabled("Undo")
+  tab.type("Daily commute", "60")
+  expect tab.value(commute) == "60"
+}
+
+test "the keyboard and the mouse still move a slider after a scroll" {
+  tab = open_phone("/")
+  expect swipe(tab, commute, thumb_at(tab, 150.0), 0.0, 40.0)
+  tab.press_in(commute, "right")
+  expect tab.value("Daily commute") == "37"
+  tab.point_at(commute, thumb_at(tab, 150.0), 12.0)
+  tab.pointer_down()
+  expect tab.value("Daily commute") == "150"
+  tab.point_at(commute, thumb_at(tab, 100.0), 60.0)
+  tab.pointer_up()
+  expect tab.value("Daily commute") == "100"
+  tab.click("Undo")
+  expect tab.value("Daily commute") == "37"
+}
+
+test "a finger reads a chart by sliding sideways" {
+  tab = open_phone("/")
+  chart = css("#tipping .chart")
+  tab.finger_down(chart, 20.0, 50.0)
+  tab.finger_move(chart, tab.bounding_box(chart).width / 2.0, 50.0)
+  expect tab.texts(css(".caption")) == ["At 100 miles: Plug-in hybrid saves $8,603 over 10 years"]
+  tab.finger_up()
+  expect tab.texts(css(".caption")) == ["At 36 miles: Plug-in hybrid saves $2,551 over 10 years"]
 }
