@@ -1,4 +1,11 @@
-import test_tabs { open_tab }
+import test_tabs { BrowserTab, css, open_tab }
+import ../link
+import ../rules/comparison { Comparison }
+
+const cents_advice = "Enter cents, such as 13 for $0.13."
+const percent_advice = "Enter a percent, such as 90."
+
+fn verdict(tab: BrowserTab) -> Text { tab.texts(css("#verdict h2"))[0] }
 
 test "an entry that would be misread is refused" with test_tabs {
   (topic, field, entry, kept) = each(
@@ -33,4 +40,58 @@ test "a comma is read only where the page would write one" (number: u16) {
     expect read_entry(entry, :car(:first, :price))
       == if entry == Int(number).with_commas() { some(Int(number)) } else { none }
   }
+}
+
+test "a price in dollars or a share as a fraction is refused, with advice" with test_tabs {
+  (field, entry, advice, kept, unit) = each(
+    ("Electricity at home", "0.13", cents_advice, "13", "¢/kWh"),
+    ("Electricity at home", ".13", cents_advice, "13", "¢/kWh"),
+    ("Electricity at home", "0.04", cents_advice, "13", "¢/kWh"),
+    ("Electricity at home", "0.99", cents_advice, "13", "¢/kWh"),
+    ("Electricity at work", "0.2", cents_advice, "42", "¢/kWh"),
+    ("Electricity elsewhere", "0.5", cents_advice, "42", "¢/kWh"),
+    ("Share charged at home", "0.9", percent_advice, "90", "%"),
+    ("Winter range loss", "0.25", percent_advice, "25", "%"),
+  )
+
+  tab = open_tab("/")
+  tab.click("Energy")
+  tab.type(field, entry)
+  expect verdict(tab) == "Plug-in hybrid saves $2,551 over 10 years"
+  expect tab.texts(css(".entry [role=alert]")) == [advice]
+  if each(false, true) { tab.press("enter") } else { tab.focus("Fuel price") }
+  expect tab.value(field) == kept and tab.is_disabled("Undo")
+  expect tab.is_visible("{advice} {field} is still {kept}{unit}.")
+}
+
+test "0, 1 and anything above are taken" with test_tabs {
+  (field, entry, saving) = each(
+    ("Electricity at home", "0", "Plug-in hybrid saves $7,239"),
+    ("Electricity at home", "1", "Plug-in hybrid saves $6,878"),
+    ("Electricity at home", "13.5", "Plug-in hybrid saves $2,371"),
+    ("Share charged at home", "1", "Gasoline car saves $7,790"),
+  )
+
+  tab = open_tab("/")
+  tab.click("Energy")
+  tab.type(field, entry)
+  tab.press("enter")
+  expect tab.value(field) == entry and verdict(tab) == "{saving} over 10 years"
+}
+
+test "half a cent can still be linked, slid to and saved" with test_tabs {
+  is_linked = each(false, true)
+  half_a_cent = Comparison {}.having(:home(:home_price), 5)
+  tab = open_tab(if is_linked { "/#{link.write(half_a_cent)}" } else { "/" })
+  tab.click("Energy")
+  if not is_linked {
+    tab.type("Electricity at home slider", "5")
+    tab.reload()
+    tab.click("Energy")
+  }
+
+  tab.focus("Electricity at home")
+  tab.focus("Fuel price")
+  expect tab.value("Electricity at home") == "0.5" and not tab.has_text(css("body"), "Enter cents")
+  expect verdict(tab) == "Plug-in hybrid saves $7,058 over 10 years"
 }
