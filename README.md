@@ -87,6 +87,7 @@ These rules are in site/src/rules, and are proved for all allowed inputs, with t
 - A resale value above the price counts as the price, and one of $0 makes a car worthless from the day it's bought. Each gets a warning in place of the share. A resale value that equals the price loses 0%, even if both are $0.
 - A tie moves one input alone. So solving for a price leaves that car's resale value as it is.
 - Inputs move in steps, such as a mile or a cent, and finer entries are rounded. An entry is refused if it's outside the range, or has a $ or a % that isn't its field's. The ranges are in rules/inputs.stet.
+- In the three electricity prices and the two percentages, a typed number above 0 and below 1 is refused before it's rounded, with advice to enter cents or a percent. So a real price under 1¢ can't be typed. Sliders, ties, links and saved numbers still have their whole ranges. A refused entry leaves the number as it was before the typing began.
 - Fuel and electricity are compared as exact fractions, and rounded only to be shown. A sale price is worked out to a billionth of a dollar.
 - What the cheaper car saves is the difference of the two totals shown for that age, in the headline, both charts' readings and the table's "Gap". The exact costs decide which car is cheaper, and every tie. If only the shown totals are equal, the cheaper car saves "less than $1", and the Gap is $0.
 - Units are American, and there's no inflation or interest.

@@ -24,6 +24,7 @@ pub view Field(input: Input) {
   live unit = labels.unit(input)
   live allowed = labels.allowed_range(input)
   live is_invalid = @draft is some(draft) and draft.typed is none
+  live advice = if @draft is some(draft) { @unit.advice(draft.text) } else { none }
 
   // A link or another tab may change the value in the middle of the typing.
   task drop_stale_draft {
@@ -45,7 +46,9 @@ pub view Field(input: Input) {
   }
 
   fn finish_typing() {
-    if @is_invalid {
+    if @advice is some(advice) {
+      toasts.show("{advice} {@label} is still {@unit.show(@current)}.")
+    } else if @is_invalid {
       toasts.show("{@label} can be {@allowed}, so it’s still {@unit.show(@current)}.")
     }
 
@@ -74,7 +77,7 @@ pub view Field(input: Input) {
     <TieSlider solution={@solution} on.pick={pick(value)}/>
     <small class="ties">
       if @is_invalid {
-        <span class="danger" role="alert">"Enter {@allowed}."</span>
+        <span class="danger" role="alert">{@advice else "Enter {@allowed}."}</span>
       } else {
         <TieLinks solution={@solution} on.pick={pick(value)}/>
       }

@@ -29,8 +29,9 @@ test "a number is read with its field's own sign or with none, and with no other
   value = limits.low + pick % (limits.high - limits.low + 1)
   (before, after) = (each("", "$"), each("", "%"))
   is_own = unit.show(value).starts_with(before) and unit.show(value).ends_with(after)
+  is_under_a_cent = unit == :per_kwh and 0 < value < 10
   expect read_entry(" {before}{unit.digits(value)}{after} ", input)
-    == if is_own { some(value) } else { none }
+    == if is_own and not is_under_a_cent { some(value) } else { none }
 }
 
 test "a comma is read only where the page would write one" (number: u16) {

@@ -29,8 +29,22 @@ pub fn Unit.digits(self, value: Int) -> Text {
 
 // Reads what's typed in a field. Another unit's sign is refused, since $0.13 isn't 0.13¢.
 pub fn Unit.parse(self, text: Str) -> Int? {
+  if @advice(text) is none { numbers.parse(@without_sign(text), @places) } else { none }
+}
+
+// Someone who types 0.13 for cents or for a percent means 13. This is what to tell them.
+pub fn Unit.advice(self, text: Str) -> Text? {
+  if not numbers.is_fraction(@without_sign(text)) { return none }
+  match self {
+    :per_kwh => "Enter cents, such as 13 for $0.13."
+    :percent => "Enter a percent, such as 90."
+    else => none
+  }
+}
+
+fn Unit.without_sign(self, text: Str) -> Text {
   entry = text.trim().strip_prefix(@prefix) else text.trim()
-  numbers.parse(if self == :percent { entry.strip_suffix("%") else entry } else { entry }, @places)
+  if self == :percent { entry.strip_suffix("%") else entry } else { entry }
 }
 
 // A value as it's written in a sentence.

@@ -40,6 +40,14 @@ pub fn parse(text: Str, places: Int) -> Int? {
   with_extra_place / 10 + if with_extra_place % 10 >= 5 { 1 } else { 0 }
 }
 
+// Whether it's a number above 0 and below 1 as it's written, whatever it would round to.
+pub fn is_fraction(text: Str) -> Bool {
+  (whole, some(fraction)) = text.cut('.') else return false
+  whole.bytes.all(byte => byte == '0')
+    and fraction.bytes.all(byte => byte.is_digit())
+    and fraction.bytes.any(byte => byte != '0')
+}
+
 // A comma has to mark thousands, so that "3,5" isn't taken for 35, or "0,115" for 115.
 fn without_commas(text: Str) -> Text? {
   groups = text.split(',').list()
