@@ -38,3 +38,22 @@ test "a resale value at the price loses 0%, and one above it has only its warnin
   tab.type("Gasoline car: Resale value", resale)
   expect tab.texts(css(".paint-orange .resale")) == [note]
 }
+
+const rebate_line = "A rebate also moves what it sells for. "
+  + "To count one exactly, give resale values for the age when you’ll sell."
+
+test "each price warns of a rebate, until the resale values are for the years kept" {
+  tab = open_tab("/")
+  tab.click("Cars")
+  expect tab.count(css("small", text: rebate_line)) == 2
+  expect tab.texts(css("section > .entry:nth-child(3) + *")) == [rebate_line, rebate_line]
+  tab.type("Age for resale values", "10")
+  tab.type("Gasoline car: Resale value", "9,000")
+  tab.type("Plug-in hybrid: Resale value", "10,000")
+  expect not tab.is_visible(rebate_line)
+  expect tab.texts(css("#verdict h2")) == ["Plug-in hybrid saves $2,733 over 10 years"]
+  tab.type("Plug-in hybrid: Price", "30,000")
+  expect tab.texts(css("#verdict h2")) == ["Plug-in hybrid saves $10,233 over 10 years"]
+  tab.type("Years you’ll keep it", each("9.9", "10.1", "1"))
+  expect tab.count(css("small", text: rebate_line)) == 2
+}
