@@ -1,4 +1,8 @@
-import test_tabs { css, open_tab }
+import random
+import test_tabs { BrowserTab, css, open_tab }
+import ../link
+import ../rules/comparison { Comparison }
+import ../words/labels { Unit }
 
 with test_tabs
 
@@ -56,4 +60,27 @@ test "each price warns of a rebate, until the resale values are for the years ke
   expect tab.texts(css("#verdict h2")) == ["Plug-in hybrid saves $10,233 over 10 years"]
   tab.type("Years you’ll keep it", each("9.9", "10.1", "1"))
   expect tab.count(css("small", text: rebate_line)) == 2
+}
+
+fn total(tab: BrowserTab, side: Side) -> Int {
+  shown = tab.texts(css("#verdict .total"))[Int(side)]
+  Unit.dollars.parse(shown) else panic("a total is in dollars")
+}
+
+// A price below the resale value has a warning of its own, so no rebate here goes that far.
+test "a rebate takes just its own amount off a car's total, or else that car's price says so" {
+  set_time_limit(120s)
+  var rng = random.new(each(1..=4))
+  var pair = Comparison {}
+  pair.home.resale_year = 2 + rng.below(18)
+  pair.home.years_kept = pair.home.resale_year * 10 + each(-10, -1, 0, 1, 10)
+  tab = open_tab("/#{link.write(pair)}")
+  tab.click("Cars")
+  for side in Side.all {
+    (car, before) = (pair.car(side), total(tab, side))
+    rebate = 5000 + rng.below(car.price - car.resale - 5000)
+    tab.type("{labels.car_name(pair, side)}: Price", "{car.price - rebate}")
+    is_warned = tab.has_text(css("section.paint-{labels.paint(pair, side).name}"), rebate_line)
+    expect is_warned == (before - total(tab, side) != rebate)
+  }
 }
