@@ -84,6 +84,7 @@ These rules are in site/src/rules, and are proved for all allowed inputs, with t
 - Winter gets whole days, so that the miles shown add up exactly. Each added trip is then all mild or all winter, so very close cars can change places more than once as trips are added.
 - In winter a full battery costs the same and covers fewer miles. Fuel economy doesn't change.
 - Resale values are for an age that you choose, five years at first. A car loses the same share of its value each year, so the years can be solved for a tie too. That share is shown under the resale value, to the nearest whole percent.
+- The page can't tell what part of a price is a rebate. So taking one off also moves what the car sells for, at any age but the one for resale values: $7,500 off the example's hybrid raises its saving by $10,035. To count a rebate exactly, give resale values for the age when you'll sell. A line under each price says so whenever the two ages differ.
 - A resale value above the price counts as the price, and one of $0 makes a car worthless from the day it's bought. Each gets a warning in place of the share. A resale value that equals the price loses 0%, even if both are $0.
 - A tie moves one input alone. So solving for a price leaves that car's resale value as it is.
 - Inputs move in steps, such as a mile or a cent, and finer entries are rounded. An entry is refused if it's outside the range, or has a $ or a % that isn't its field's. The ranges are in rules/inputs.stet.

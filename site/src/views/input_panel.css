@@ -6,5 +6,5 @@ h2 { padding-bottom: 0.3rem; border-bottom: 2px solid var(--paint) }
 
 .key { display: block; margin-top: 0.75rem }
 
-/* This sits nearer to the resale value than to the next field. */
-.resale { margin-top: -0.85rem }
+/* Each of these sits nearer to its own field than to the next. */
+.rebate, .resale { margin-top: -0.85rem }

@@ -100,9 +100,20 @@ view CarFields(side: Side) {
     </div>
     for input in state.pair.inputs_of(side) key labels.short_label(input) {
       <Field input={input}/>
+      if input is :car(_, :price) { <RebateNote/> }
       if input is :car(_, :resale) { <ResaleNote car={car}/> }
     }
   </section>
+}
+
+// At any age but the resale value's own, what a car sells for depends on its price too.
+view RebateNote() {
+  if state.pair.home.years_kept != state.pair.home.resale_year * 10 {
+    <small class="rebate muted">
+      "A rebate also moves what it sells for. "
+      "To count one exactly, give resale values for the age when you’ll sell."
+    </small>
+  }
 }
 
 view ResaleNote(car: Car) {
