@@ -26,6 +26,55 @@ function expect(holds, what) {
   process.exitCode = 1;
 }
 
+// The functions from here to `screens` run in the page.
+
+// Each line of words that shows, except on a disabled button or behind a dialog.
+function linesOfWords() {
+  const top = document.querySelector("dialog[open]") ?? document.body;
+  const walker = document.createTreeWalker(top, NodeFilter.SHOW_TEXT), lines = [];
+  while (walker.nextNode()) {
+    const { data: words, parentElement: parent } = walker.currentNode;
+    if (!words.trim() || !parent.checkVisibility() || parent.closest(":disabled, .sr-only")) continue;
+    const range = new Range();
+    range.selectNode(walker.currentNode);
+    for (const box of range.getClientRects()) {
+      if (box.width > 6) lines.push({ words, box: box.toJSON() });
+    }
+  }
+  return lines;
+}
+
+// The fill of each mark that has no words, and so has only its color to say anything with.
+function fillsOfMarks() {
+  return [...document.querySelectorAll("main :is(span, div):empty")].map((mark) => {
+    const { backgroundColor, backgroundImage } = getComputedStyle(mark);
+    return { mark: mark.outerHTML, fill: `${backgroundColor} ${backgroundImage}` };
+  });
+}
+
+function press(words) {
+  const controls = [...document.querySelectorAll("button, summary, label")];
+  controls.find((control) => control.textContent.trim() === words).click();
+}
+
+function type(label, text, leaves) {
+  const field = document.querySelector(`[aria-label="${label}"]`);
+  field.value = text;
+  field.dispatchEvent(new InputEvent("input", { bubbles: true }));
+  if (leaves) field.dispatchEvent(new FocusEvent("blur"));
+}
+
+// The steps to each screen, which go on from the screen before.
+const screens = {
+  "the example": [],
+  "the table, and another tile": [[press, "Year by year"], [() => document.querySelectorAll(".tile")[1].click()]],
+  "skipped charges": [[press, "Energy"], [press, "Charge only when it pays"]],
+  "a refused entry": [[type, "Electricity at home", "0.13", true], [type, "Winter range loss", "0.25"]],
+  "the cars, and a warning": [[press, "Cars"], [type, "Gasoline car: Resale value", "0", true]],
+  "a damaged link": [[() => { location.hash = "damaged"; }]],
+  "a question": [[press, "Reset"]],
+};
+
 await withTab(async ({ send, run, visit }) => {
   // The window is tall enough for the whole page.
   const size = { width: 1280, height: 4000, deviceScaleFactor: 2, mobile: false };
@@ -42,7 +91,7 @@ await withTab(async ({ send, run, visit }) => {
 
   // Takes a picture, and keeps it in the page for `colorsIn`.
   async function look() {
-    await run(() => Promise.allSettled(document.getAnimations().map((moving) => moving.finished)));
+    await run(() => document.getAnimations().forEach((fade) => fade.finish()));
     const { data } = await send("Page.captureScreenshot", { optimizeForSpeed: true });
     await run(async (base64) => {
       const bytes = Uint8Array.from(atob(base64), (letter) => letter.charCodeAt(0));
@@ -101,8 +150,33 @@ await withTab(async ({ send, run, visit }) => {
     expect(showsOn(paper, fuel) && !fuel.includes(electric[0]), `${scheme}: the winter commute has a fuel part`);
   }
 
+  async function checkScreens(scheme) {
+    await visit();
+    for (const [screen, steps] of Object.entries(screens)) {
+      for (const step of steps) {
+        await run(...step);
+        await run(() => new Promise(requestAnimationFrame));
+      }
+
+      await setColors(scheme, "none");
+      const ordinary = await run(fillsOfMarks);
+      await setColors(scheme, "active");
+      await look();
+      const [marks, lines] = [await run(fillsOfMarks), await run(linesOfWords)];
+      expect(marks.length > 0 && lines.length > 0, `${scheme}, ${screen}: there's something to look at`);
+      for (const [index, { mark, fill }] of marks.entries()) {
+        const isUnfilled = ordinary[index].fill === "rgba(0, 0, 0, 0) none";
+        expect(isUnfilled || fill === ordinary[index].fill, `${scheme}, ${screen}: ${mark} keeps its fill`);
+      }
+      for (const { words, box } of lines) {
+        expect(canBeRead(await colorsIn(box)), `${scheme}, ${screen}: "${words}" can be read`);
+      }
+    }
+  }
+
   for (const scheme of ["light", "dark"]) {
     await setColors(scheme, "active");
     await checkExample(scheme);
+    await checkScreens(scheme);
   }
 });
