@@ -3,7 +3,7 @@
 A web page that compares what two cars cost to own, and finds the mileage, fuel price or share of home charging at which the cheaper one changes. It has no server. It's written in Stet, whose pages are experimental, and has been tried only in Chromium.
 
     stet run --watch    # serves the page, and needs Node 22.15 or later
-    stet test           # runs the tests
+    stet test --scripts # runs the tests, and the script in test/
     stet prove          # proves the claims
     stet release        # writes the site to site/dist
 
@@ -24,6 +24,7 @@ Replace the example's numbers under **Driving**, **Energy** and **Cars**. Either
 - **Where the answer changes** solves any input for a tie, and draws the saving across its range, with the car that saves named on each side of $0. An input can have more than one tie.
 - **Total cost over the years** shows what each car would have cost if you sold it at any age, and which is ahead by how much. Point at either chart to read it, or slide a finger sideways across it.
 - **Battery first, then fuel** splits each kind of day into whole electric and fuel miles, for winter and for the rest of the year. It says which charges are skipped, with two bars if nights at home and elsewhere differ. It also gives the price up to which charging costs no more than fuel, and what turning the switch on would save.
+- In high-contrast mode (forced colors), the tracks, bars and charts keep their colors, each car's name has its color beside it, and the chosen tile is highlighted.
 - Your numbers are saved in the browser. **Copy link** shares them, and opening a link leaves the saved ones alone unless you keep it. Changes to a link's numbers stay in the address, so they outlast a reload, and Back returns to them.
 - **Reset** and **Keep it as mine** ask first, and never replace your saved numbers until you press Replace. Cancel or Escape changes no number, no Undo step and no address, and going Back or to another link drops the question. Undo takes a Replace back, but only until a reload, a link or another tab's change.
 - **Keep it as mine** doesn't ask if what's saved at that moment, by any tab, is the example or the same as the link's. Saved text that can't be read counts as the example, which the page shows in its place.
@@ -70,7 +71,7 @@ These rules are in site/src/rules, and are proved for all allowed inputs, with t
 - **† The marked proofs assume** that a dearer car never loses fewer dollars, and that a higher resale value never makes it lose more. That's tested at every dollar from $0 to $150,000, for generated cars and extreme ones. Even without it, a tie is proved to be found if a different car is cheaper at each end of the range.
 - **The units are only tested,** and so is just how many charges are left when a car skips some. The miles and energy costs are compared with a slow model, which drives through a year one charge at a time and calls none of the rules. The bills are compared with sums done by hand.
 - **What the page writes and draws from these figures is only tested,** in either order of the cars. That includes the table's Gap, what the switch would save, and the words for ties and skipped charges.
-- **Typing, touch, Undo, saving, links and opening old numbers are only tested.**
+- **Typing, touch, Undo, saving, links and opening old numbers are only tested.** So is high-contrast mode, by test/forced_colors.mjs, since a page test can't turn it on. That mode and touch have only been emulated, in Chromium.
 
 ## Where the brief was silent
 

@@ -32,7 +32,7 @@ polyline {
 }
 
 .dot, .tie-mark { width: 13px; height: 13px; border-radius: 50%; translate: -50% -50% }
-.dot { border: 2px solid var(--card); background: var(--paint) }
+.dot { border: 2px solid var(--card); background: var(--paint); forced-color-adjust: none }
 .tie-mark { border: 2.5px solid var(--foreground); background: var(--card) }
 
 .tie-mark span {

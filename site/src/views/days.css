@@ -18,7 +18,15 @@ h3 small { display: block; font-weight: 400 }
 .electric { color: light-dark(#2563d4, #7aaaff) }
 .fuel { color: light-dark(#57514a, #b9b2a8) }
 
-.bar { display: flex; height: 1rem; border-radius: 4px; overflow: hidden; background: var(--border) }
+.bar {
+  display: flex;
+  height: 1rem;
+  border-radius: 4px;
+  overflow: hidden;
+  background: var(--border);
+  forced-color-adjust: none;
+}
+
 .bar .electric { background: currentColor }
 .bar .fuel { background: repeating-linear-gradient(135deg, currentColor 0 2px, transparent 2px 5px) }
 .season p { margin: 0 }

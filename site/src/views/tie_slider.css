@@ -3,7 +3,7 @@
 
 /* The track spans just the distance that the middle of the thumb travels. */
 .track { display: flex; gap: 2px; height: 7px; margin-inline: calc(var(--thumb) / 2) }
-.track span { border-radius: 3px; background: var(--paint) }
+.track span { border-radius: 3px; background: var(--paint); forced-color-adjust: none }
 
 input { appearance: none; width: 100%; height: 24px; min-height: 0; margin: 0; background: none; cursor: pointer }
 input::-webkit-slider-runnable-track { height: var(--thumb); background: none }

@@ -35,3 +35,9 @@ button.tile[aria-pressed="true"] { border-color: var(--foreground) }
   .tile strong { grid-column: 1 / 3 }
   .tile small { grid-area: 1 / 2 }
 }
+
+/* The tile's own colors would override those that the look gives a pressed button. */
+@media (forced-colors: active) {
+  button.tile[aria-pressed="true"] { border-color: CanvasText; background: Highlight; color: HighlightText }
+  button.tile[aria-pressed="true"] .muted { color: inherit }
+}

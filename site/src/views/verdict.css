@@ -16,5 +16,5 @@ h3 {
 dl { display: grid; grid-template-columns: auto 1fr; gap: 0.15rem 0.75rem; margin: 0.5rem 0 0 }
 dt { color: var(--muted-foreground); font-weight: 400 }
 dd { display: grid; grid-template-columns: 1fr 5rem; align-items: center; margin: 0; text-align: end }
-.bar { height: 0.55rem; border-radius: 2px; background: var(--paint) }
+.bar { height: 0.55rem; border-radius: 2px; background: var(--paint); forced-color-adjust: none }
 small { display: block; margin-top: 0.4rem; padding-top: 0.4rem; border-top: 1px solid var(--border) }
