@@ -187,3 +187,17 @@ test "a bar never says more electric miles than its charges last, and rounds the
   tab = open_tab("/#{link.write(Comparison { home: Household { winter_loss, trip_stops } })}")
   expect bars(tab, :trip, :winter) == words
 }
+
+test "a charge that lasts one mile is said to last 1 mile" {
+  tab = open_tab("/")
+  tab.click("Cars")
+  tab.type("Plug-in hybrid: Electric range", "1")
+  expect tab.has_text(css("#days"), "A charge lasts 1 mile, or 0.75 in winter.")
+}
+
+test "a year of one mile is said to be 1 mile" {
+  home = Household { commute_miles: 0, other_miles: 0, trips: 1, trip_miles: 1 }
+  tab = open_tab("/#{link.write(Comparison { home })}")
+  expect tab.texts(css("#days hgroup p")) == ["You drive 1 mile a year."]
+  expect tab.has_text(css("#days"), "covers 1 mile on its battery and 0 on fuel.")
+}
