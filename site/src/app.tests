@@ -275,3 +275,33 @@ test "both bills' bars are drawn to one scale" {
   teal = tab.bounding_box(css("#verdict .paint-teal dd:first-of-type .bar"))
   expect (orange.width / teal.width - 21_677.0 / 27_360.0).abs() < 0.001
 }
+
+// The hybrid's price of $2 puts a trip's tie at 1 mile.
+test "every unit on the page is singular for exactly 1, and plural for any other number" {
+  count = each(1, 2, 21)
+  first = Car { plugs_in: false, price: 0, resale: 0, upkeep: 0, mpg: 50 }
+  second = Car { ..first, plugs_in: true, price: 2, mpg: 800, range: count }
+  home = Household {
+    commute_miles: 0,
+    other_miles: 0,
+    trips: 1,
+    trip_miles: count,
+    fuel_price: 1000,
+    years_kept: 10,
+  }
+
+  tab = open_tab("/#{link.write(Comparison { home, first, second })}")
+  tab.click("Year by year")
+  tab.type(css("select"), "Length of a trip")
+  for sentence in tab.texts(css("main :is(p, li, h2, small, strong, td)")) {
+    words = sentence.words().list()
+    for i in 1..words.size {
+      if Unit.miles.parse(words[i - 1]) is none { continue }
+      noun = " " + words[i].replace(".", "").replace(",", "").replace(":", "")
+      unit = Unit.all.first_where(unit => noun == unit.one or noun == unit.many) else continue
+      expect noun == if words[i - 1] == "1" { unit.one } else { unit.many }
+    }
+  }
+
+  expect tab.is_visible("At 1 mile you’d drive 1 mile a year.")
+}
