@@ -225,10 +225,10 @@ test "the bills and the miles match the slow model, for numbers from all over th
 
     if car.plugs_in {
       on_battery = in_whole_miles(year.electric_miles)
-      electric = on_battery.with_commas()
+      electric = if on_battery == 1 { "1 mile" } else { "{on_battery.with_commas()} miles" }
       fuel = (in_whole_miles(year.electric_miles + year.fuel_miles) - on_battery).with_commas()
       expect tab.texts(css("#days .summary"))[i]
-        .contains("covers {electric} miles on its battery and {fuel} on fuel.")
+        .contains("covers {electric} on its battery and {fuel} on fuel.")
     }
   }
 }

@@ -5,7 +5,6 @@ import ../rules/inputs { Input }
 import ../rules/ties { Solution }
 import ../state
 import ../words/labels
-import ../words/numbers
 import ../words/tie_words
 import ./car_name { CarName }
 import ./chart { Area, Chart, Dot, Line, Rule, TieMark }
@@ -84,8 +83,8 @@ view Findings(pair: Comparison, solution: Solution) {
     if input is :home(:commute_miles | :other_miles | :trip_miles) {
       for i, tie in solution.ties if not tie.is_exact key i {
         nearest = tie.nearest(pair, input)
-        yearly = numbers.miles(pair.having(input, nearest).home.yearly_distance())
-        <li>"At {labels.unit(input).show(nearest)} you’d drive {yearly} miles a year."</li>
+        yearly = labels.show_distance(pair.having(input, nearest).home.yearly_distance())
+        <li>"At {labels.unit(input).show(nearest)} you’d drive {yearly} a year."</li>
       }
     }
   </ul>

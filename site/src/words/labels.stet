@@ -48,8 +48,12 @@ fn Unit.without_sign(self, text: Str) -> Text {
 }
 
 // A value as it's written in a sentence.
-pub fn Unit.show(self, value: Int) -> Text {
-  digits = @digits(value)
+pub fn Unit.show(self, value: Int) -> Text { @around(@digits(value)) }
+
+// The same for a distance that the rules have worked out, which is in hundredths of a mile.
+pub fn show_distance(distance: Int) -> Text { Unit.miles.around(numbers.miles(distance)) }
+
+fn Unit.around(self, digits: Str) -> Text {
   "{@prefix}{digits}{if digits == "1" { @one } else { @many }}"
 }
 
