@@ -2,17 +2,10 @@
 
 A web page that compares what two cars cost to own, and finds the mileage, fuel price or share of home charging at which the cheaper one changes. It has no server. It's written in Stet, whose pages are experimental, and has been tried only in Chromium.
 
-    stet run --watch    # serves the page, and needs Node 22.15 or later
-    stet test --scripts # runs the tests, and the script in test/
-    stet prove          # proves the claims
-    stet release        # writes the site to site/dist
-
-## An open question about whole miles
-
-May the whole miles that are written break the brief's rules? Rounded to the nearest mile, the example's winter commute would read "32 electric 5 fuel". That's 37 miles of a 36-mile day, and 32 on a charge that lasts 31.5. The ticket "Show whole miles" doesn't lift either rule, so the page keeps both, and departs from the ticket in just these two cases:
-
-- Where a bar's electric miles would round up past what its charges last, they go down, and fuel has the rest. That commute reads "31 electric 5 fuel", and 29.82 and 6.18 read 29 and 7.
-- Where both of a year's figures end in a half, only the electric one goes up. The example's 10,684.5 and 2,560.5 read 10,685 and 2,560, which make its 13,245 miles.
+    stet run --watch       # serves the page, and needs Node 22.15 or later
+    stet test --scripts    # runs the tests, and the script in test/
+    stet prove             # proves the claims
+    stet release           # writes the site to site/dist
 
 ## Using it
 
@@ -25,6 +18,7 @@ Replace the example's numbers under **Driving**, **Energy** and **Cars**. Either
 - **Total cost over the years** shows what each car would have cost if you sold it at any age, and which is ahead by how much. Point at either chart to read it, or slide a finger sideways across it.
 - **Battery first, then fuel** splits each kind of day into whole electric and fuel miles, for winter and for the rest of the year. It says which charges are skipped, with two bars if nights at home and elsewhere differ. It also gives the price up to which charging costs no more than fuel, and what turning the switch on would save.
 - In high-contrast mode (forced colors), the tracks, bars and charts keep their colors, each car's name has its color beside it, and the chosen tile is highlighted.
+- A printout has only the open tab's inputs.
 - Your numbers are saved in the browser. **Copy link** shares them, and opening a link leaves the saved ones alone unless you keep it. Changes to a link's numbers stay in the address, so they outlast a reload, and Back returns to them.
 - **Reset** and **Keep it as mine** ask first, and never replace your saved numbers until you press Replace. Cancel or Escape changes no number, no Undo step and no address, and going Back or to another link drops the question. Undo takes a Replace back, but only until a reload, a link or another tab's change.
 - **Keep it as mine** doesn't ask if what's saved at that moment, by any tab, is the example or the same as the link's. Saved text that can't be read counts as the example, which the page shows in its place.
@@ -79,7 +73,7 @@ These rules are in site/src/rules, and are proved for all allowed inputs, with t
 - The charges taken count as evenly spaced. So a day's electric miles are the smaller of its miles and that many times the season's range. Each charge supplies an equal part, even where one would have covered the day.
 - While "Charge only when it pays" is off, every charge is taken. While it's on, each plug-in car chooses for each kind of day, season and kind of night. It takes the cheapest of four ways, and the earliest of equal ones: all the charges, only the overnight one, only the others, or none.
 - The share charged at home weighs the two kinds of night exactly.
-- Electric and fuel miles are written as whole numbers, and fuel has whatever the electric miles leave. A year's electric miles are the nearest to its exact ones, with a half going up, and aren't added up from the bars. A bar's are rounded down, since they only have a fraction when its charges are used up. The bars' lengths and "A charge lasts" are exact.
+- Electric and fuel miles are written as whole numbers, and fuel has whatever the electric miles leave. A year's electric miles are the nearest to its exact ones, with a half going up, and aren't added up from the bars. So where both of a year's figures end in a half, only the electric one goes up. A bar's are rounded down, since they only have a fraction when its charges are used up. The bars' lengths and "A charge lasts" are exact.
 - Numbers that were saved or linked before work had its own price open with the switch off, and with their "Electricity elsewhere" as the price at work. An older copy of the page can't read the new ones.
 - A long trip counts as one day, even at 2,000 miles. It replaces one day's driving, and on the way it charges only at the stops entered.
 - Winter gets whole days, so that the miles shown add up exactly. Each added trip is then all mild or all winter, so very close cars can change places more than once as trips are added.
