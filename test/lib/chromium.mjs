@@ -21,16 +21,20 @@ export async function withTab(use) {
   const flags = ["--headless", "--hide-scrollbars", "--remote-debugging-pipe"];
   if (process.getuid() === 0) flags.push("--no-sandbox"); // Root can't have one.
   const browser = spawn(process.env.CHROME_PATH ?? "chromium", [...flags, `--user-data-dir=${profile}`], {
-    stdio: ["ignore", "ignore", "ignore", "pipe", "pipe"],
+    stdio: ["ignore", "ignore", "pipe", "pipe", "pipe"],
   });
+  // Chromium's helper processes can outlive it, and go on writing to the profile.
+  // They share its stderr, so with that as a pipe, "close" waits for the last of them.
+  browser.stderr.resume();
+  const closed = once(browser, "close");
 
   try {
     await use(await openTab(browser, `http://127.0.0.1:${server.address().port}/`));
   } finally {
-    browser.kill();
-    await once(browser, "close");
+    browser.kill("SIGINT"); // On SIGTERM it leaves its temporary files behind.
+    await closed;
     server.close();
-    fs.rmSync(profile, { recursive: true, maxRetries: 10 });
+    fs.rmSync(profile, { recursive: true });
   }
 }
 
