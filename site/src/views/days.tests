@@ -1,4 +1,5 @@
 import test_tabs { BrowserTab, css, open_tab }
+import ../helpers { verdict }
 import ../link
 import ../rules/comparison { Comparison }
 
@@ -53,8 +54,6 @@ fn bars(tab: BrowserTab, day: Day, season: Season) -> Text {
   block = "#days article:nth-child({Int(day) + 1}) .season:nth-child({Int(season) + 2})"
   tab.texts(css("{block} p"))[1..].join(" | ")
 }
-
-fn verdict(tab: BrowserTab) -> Text { tab.texts(css("#verdict h2"))[0] }
 
 const example_advice = "Charging costs no more than fuel up to 27.8¢/kWh, or 20.8¢/kWh in winter."
 
@@ -200,4 +199,67 @@ test "a year of one mile is said to be 1 mile" {
   tab = open_tab("/#{link.write(Comparison { home })}")
   expect tab.texts(css("#days hgroup p")) == ["You drive 1 mile a year."]
   expect tab.has_text(css("#days"), "covers 1 mile on its battery and 0 on fuel.")
+}
+
+test "a long commute with charges at work and on trips has its bill, its miles and its advice" {
+  tab = open_tab("/")
+  tab.type("Daily commute", "80")
+  tab.type("Charges on a commute", "2")
+  tab.type("Charging stops on a trip", "2")
+  tab.click("Energy")
+  tab.type("Electricity at work", "10")
+  tab.type("Electricity elsewhere", "50")
+  tab.type("Share charged at home", "70")
+  expect tab.texts(css("#verdict .paint-teal dd")) == ["$27,360", "$9,000", "$3,018", "$14,675"]
+  expect verdict(tab) == "Plug-in hybrid saves $8,362 over 10 years"
+  expect tab.has_text(css("#days"), "covers 21,499 miles on its battery and 3,186 on fuel.")
+  expect bars(tab, :trip, :winter) == "94 electric 306 fuel"
+  expect tab.is_visible("Charging only when it pays would save $3,611.")
+}
+
+test "two hybrids each choose their own charges, in either order" {
+  tab = open_tab("/")
+  tab.click("Cars")
+  tab.click("The first car plugs in")
+  tab.click("Energy")
+  tab.type("Electricity at home", "25")
+  tab.type("Share charged at home", "100")
+  tab.click("Charge only when it pays")
+  is_swapped = each(false, true)
+  if is_swapped { tab.click("Swap cars") }
+  (orange, teal) = if is_swapped { (2, 1) } else { (1, 2) }
+  summaries = tab.texts(css("#days .summary"))
+  expect summaries[orange - 1].starts_with("Plug-in hybrid (orange) covers 10,685 miles on its")
+  expect summaries[teal - 1].starts_with("Plug-in hybrid (teal) covers 7,386 miles on its")
+
+  // The only charges that are skipped are the teal car's, in winter.
+  expect tab.count(css(".skipped")) == 3
+  expect tab.texts(css(".kinds:nth-of-type({teal}) .season:last-child .skipped"))
+    == ["Doesn’t charge", "Doesn’t charge", "Doesn’t charge"]
+  expect tab.texts(css("#verdict .paint-orange .total")) == ["$43,986"]
+  expect tab.texts(css("#verdict .paint-teal .total")) == ["$48,189"]
+  expect verdict(tab) == "Plug-in hybrid (orange) saves $4,203 over 10 years"
+}
+
+test "a year that's all winter, with no day off, has just two bars" {
+  tab = open_tab("/")
+  tab.type("Commutes a week", "7")
+  tab.type("Long trips a year", "10")
+  tab.click("Energy")
+  tab.type("Length of winter", "12")
+  expect tab.texts(css("#days .when")) == ["Winter, 355 a year", "Winter, 10 a year"]
+  expect tab.texts(css("#days .miles")) == ["31 electric 5 fuel", "31 electric 369 fuel"]
+  expect tab.is_visible("You drive 16,780 miles a year.")
+  expect tab.has_text(css("#days"), "covers 11,498 miles on its battery and 5,282 on fuel.")
+  expect verdict(tab) == "Plug-in hybrid saves $2,600 over 10 years"
+}
+
+test "a hybrid with no range buys no electricity, and isn't said to skip a charge" {
+  tab = open_tab("/")
+  tab.click("Cars")
+  tab.type("Plug-in hybrid: Electric range", "0")
+  expect tab.has_text(css("#days"), "covers 0 miles on its battery and 13,245 on fuel.")
+  expect tab.count(css(".skipped")) == 0
+  expect tab.texts(css("#verdict .paint-teal dd"))[3] == "$0"
+  expect verdict(tab) == "Gasoline car saves $1,201 over 10 years"
 }

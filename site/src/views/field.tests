@@ -1,11 +1,10 @@
 import test_tabs { BrowserTab, css, open_tab }
+import ../helpers { verdict }
 import ../link
 import ../rules/comparison { Comparison }
 
 const cents_advice = "Enter cents, such as 13 for $0.13."
 const percent_advice = "Enter a percent, such as 90."
-
-fn verdict(tab: BrowserTab) -> Text { tab.texts(css("#verdict h2"))[0] }
 
 test "an entry that would be misread is refused" with test_tabs {
   (topic, field, entry, kept) = each(
@@ -118,4 +117,17 @@ test "an entry is taken to the nearest step, unless it's under one cent or one p
       }
     }
   }
+}
+
+test "a dollar sign gets the range, 0.9% gets advice, and fuel can be 0.99" with test_tabs {
+  tab = open_tab("/")
+  tab.click("Energy")
+  tab.type("Electricity at home", "$0.13")
+  expect tab.texts(css(".entry [role=alert]")) == ["Enter 0 to 80¢/kWh."]
+  tab.focus("Fuel price")
+  expect tab.is_visible("Electricity at home can be 0 to 80¢/kWh, so it’s still 13¢/kWh.")
+  tab.type("Share charged at home", "0.9%")
+  expect tab.texts(css(".entry [role=alert]")) == [percent_advice]
+  tab.type("Fuel price", "0.99")
+  expect verdict(tab) == "Gasoline car saves $8,038 over 10 years"
 }

@@ -1,5 +1,6 @@
 import random
 import test_tabs { BrowserTab, css, open_tab }
+import ../helpers { verdict }
 import ../link
 import ../rules/comparison { Comparison }
 import ../words/labels { Unit }
@@ -82,5 +83,18 @@ test "a rebate takes just its own amount off a car's total, or else that car's p
     tab.type("{labels.car_name(pair, side)}: Price", "{car.price - rebate}")
     is_warned = tab.has_text(css("section.paint-{labels.paint(pair, side).name}"), rebate_line)
     expect is_warned == (before - total(tab, side) != rebate)
+  }
+}
+
+test "a name is trimmed, two alike get their colors, and each naming is a step to undo" {
+  tab = open_tab("/")
+  tab.click("Cars")
+  tab.type("Name of the second car", " Prius ")
+  expect verdict(tab) == "Prius saves $2,551 over 10 years"
+  tab.type("Name of the first car", "Prius")
+  expect tab.texts(css("#verdict h3 b")) == ["Prius (orange)", "Prius (teal)"]
+  for second in ["Prius", "Plug-in hybrid"] {
+    tab.click("Undo")
+    expect tab.texts(css("#verdict h3 b")) == ["Gasoline car", second]
   }
 }

@@ -1,5 +1,6 @@
 // The expected ties come from a separate floating-point model of the example.
 import test_tabs { BrowserTab, css, open_tab }
+import ../helpers { verdict }
 import ../link
 import ../rules/car { Car, example_plug_in }
 import ../rules/comparison { Comparison }
@@ -93,4 +94,16 @@ fn first_track(tab: BrowserTab) -> List<Text> {
   List.filled_by(tab.count(css(zones)), i => {
     tab.attribute(css("{zones}:nth-child({i + 1})"), "class") else ""
   })
+}
+
+test "a price slides by $50, and can still be typed to the dollar" {
+  tab = open_tab("/")
+  tab.click("Cars")
+  tab.press_in("Plug-in hybrid: Price slider", "right")
+  expect tab.value("Plug-in hybrid: Price") == "37,550"
+  expect verdict(tab) == "Plug-in hybrid saves $2,487 over 10 years"
+  tab.type("Plug-in hybrid: Price", "37,512")
+  tab.press("enter")
+  expect tab.value("Plug-in hybrid: Price") == "37,512"
+  expect verdict(tab) == "Plug-in hybrid saves $2,536 over 10 years"
 }

@@ -1,4 +1,5 @@
 import test_tabs { css, open_tab }
+import ../helpers { verdict }
 import ../link
 
 with test_tabs
@@ -57,4 +58,21 @@ test "the sale is marked where it happens, and the gap is shaded for the cheaper
   // The orange car is cheaper from the first year, and the teal one from 4.7 years.
   expect (tab.attribute(css("#years polygon.paint-orange"), "points") else "").starts_with("10.00,")
   expect (tab.attribute(css("#years polygon.paint-teal"), "points") else "").starts_with("47.00,")
+}
+
+test "the bills and the chart's end follow the years kept, and the table's Gap doesn't" {
+  tab = open_tab("/")
+  tab.click("Year by year")
+  tab.click("Cars")
+  tab.type("Years you’ll keep it", "6.5")
+  expect tab.texts(css("#verdict .total")) == ["$33,723", "$33,041"]
+  expect tab.texts(css("#verdict small"))
+    == ["Bought for $31,000, and sold for $14,196", "Bought for $37,500, and sold for $16,026"]
+  for (years, saving, end) in [("6.5", "$682", "10 years"), ("20", "$9,905", "20 years")] {
+    tab.type("Years you’ll keep it", years)
+    expect verdict(tab) == "Plug-in hybrid saves {saving} over {years} years"
+    expect tab.texts(css("#years .tick.at-end")) == [end]
+    gaps = tab.texts(css("#years td:last-child"))
+    expect [gaps[3], gaps[4], gaps[19]] == ["$153", "$117", "$9,905"]
+  }
 }
