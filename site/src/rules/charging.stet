@@ -1,4 +1,5 @@
 // Which of one day's charges are worth taking.
+import ./miles
 
 // Of two ways that cost the same, the earlier is taken. The daytime charges are the one at work, or
 // all of a trip's stops.
@@ -56,7 +57,7 @@ pub data Drive {
 pub fn Drive.cost(self, way: Way) -> Int {
   claim never panics
 
-  electric = min(@distance, way.charges(@entered) * @range)
+  electric = miles.on_battery(@distance, way.charges(@entered), @range)
   overnight = way.overnight_parts(@entered)
   electric * (overnight * @overnight_rate + (@entered - overnight) * @daytime_rate)
     + (@distance - electric) * @entered * @fuel_rate

@@ -139,7 +139,8 @@ proof fn night_has_its_share(car: Car, home: Household, day: Day, season: Season
       == for_one_percent(car, home, day, season) * home.share_of(night)
 }
 
-// What's charged overnight for each percent of the nights, if every charge is taken.
+// What's charged overnight for each percent of the nights, if every charge is taken. Only a proof
+// uses this, so it has its own copy of `miles.on_battery`'s formula.
 spec fn for_one_percent(car: Car, home: Household, day: Day, season: Season) -> Int {
   opaque
 
@@ -154,11 +155,11 @@ fn used(car: Car, home: Household, day: Day, season: Season, night: Night) -> Us
   claim never panics
   claim terminates
 
-  spec shown = driving.split_day(car, home, day, season, night)
+  spec exact = driving.split_day(car, home, day, season, night)
   spec days = home.weight(day, season, night)
   spec drawn = result.overnight + result.daytime
-  claim result.fuel == shown.fuel * days
-  claim drawn == shown.electric * days * draw_of_a_mile(season, home) * home.energy_parts()
+  claim result.fuel == exact.fuel * days
+  claim drawn == exact.electric * days * draw_of_a_mile(season, home) * home.energy_parts()
 
   // Each charge that's taken supplies an equal part, and one that's skipped supplies none.
   spec taken = driving.way_taken(car, home, day, season, night)
@@ -169,7 +170,7 @@ fn used(car: Car, home: Household, day: Day, season: Season, night: Night) -> Us
     :no_charge => drawn == 0
   }
 
-  spec each_part = shown.electric * days * draw_of_a_mile(season, home) * home.parts_per_charge(day)
+  spec each_part = exact.electric * days * draw_of_a_mile(season, home) * home.parts_per_charge(day)
   claim result.overnight == each_part * taken.overnight_parts(home.charges(day))
   claim if home.charges(day) == 1 { result.daytime == 0 }
 
@@ -179,7 +180,7 @@ fn used(car: Car, home: Household, day: Day, season: Season, night: Night) -> Us
 
   way = driving.way_taken(car, home, day, season, night)
   (distance, entered) = (home.distance(day), home.charges(day))
-  electric = min(distance, way.charges(entered) * driving.range_in(season, car, home))
+  electric = miles.on_battery(distance, way.charges(entered), driving.range_in(season, car, home))
   weight = home.weight(day, season, night)
   whole = electric * weight * draw_of_a_mile(season, home)
   one_part = whole * home.parts_per_charge(day)

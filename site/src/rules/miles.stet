@@ -23,28 +23,44 @@ pub fn Split.times(self, count: Int) -> Split {
   Split { electric: @electric * count, fuel: @fuel * count }
 }
 
-// A stretch is the driving between one charge and the next.
-pub fn split_stretch(distance: Distance, range: Distance) -> Split {
+// The rule for a day's electric miles: each charge that's taken gives the range again. The bars get
+// it through `split_drive`. The choice of charges and the bill call it directly, and it's inline,
+// since the solver runs them thousands of times for each step of a slider.
+pub inline fn on_battery(distance: Distance, charges: Int, range: Distance) -> Distance {
+  require charges >= 0
+
+  min(distance, charges * range)
+}
+
+pub fn split_drive(distance: Distance, charges: Int, range: Distance) -> Split {
+  require charges >= 0
+  claim result.electric == min(distance, charges * range)
+  claim result.electric + result.fuel == distance
+
+  electric = on_battery(distance, charges, range)
+  Split { electric, fuel: distance - electric }
+}
+
+// A stretch is the driving between one charge and the next. The page never works one out. This is
+// here to state the range rule, which the lemma below carries over to a whole drive.
+fn split_stretch(distance: Distance, range: Distance) -> Split {
   claim result.electric <= range
   claim result.electric + result.fuel == distance
 
   // No fuel is burned until the battery is empty.
   claim result.fuel == 0 or result.electric == range
 
-  electric = min(distance, range)
-  Split { electric, fuel: distance - electric }
+  split_drive(distance, 1, range)
 }
 
-// Splits a drive whose charges are evenly spaced, if it takes any. Where the distance doesn't
-// divide evenly, some stretches are a hundredth of a mile longer than the rest.
-pub fn split_drive(distance: Distance, charges: Int, range: Distance) -> Split {
-  require charges >= 0
-  claim result.electric == min(distance, charges * range)
-  claim result.electric + result.fuel == distance
+// The charges are evenly spaced. Where the distance doesn't divide evenly, some stretches are a
+// hundredth of a mile longer than the rest.
+pub proof fn a_drive_adds_up_its_stretches(distance: Distance, charges: Int, range: Distance) {
+  require charges > 0
 
-  if charges == 0 { return Split { fuel: distance } }
-  (length, longer_count) = (distance / charges, distance % charges)
-  shorter = split_stretch(length, range).times(charges - longer_count)
-  longer = split_stretch(length + 1, range).times(longer_count)
-  shorter.plus(longer)
+  spec longer_count = distance % charges
+  spec shorter = split_stretch(distance / charges, range)
+  spec longer = split_stretch(distance / charges + 1, range)
+  claim split_drive(distance, charges, range)
+    == shorter.times(charges - longer_count).plus(longer.times(longer_count))
 }

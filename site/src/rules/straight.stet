@@ -238,6 +238,7 @@ spec fn Miles.priced(self, drive: Drive) -> Int {
   @overnight * drive.overnight_rate + @daytime * drive.daytime_rate + @fuel * drive.fuel_rate
 }
 
+// This checks `Drive.cost`, so it has its own copy of `miles.on_battery`'s formula.
 spec fn miles_of(drive: Drive, way: Way) -> Miles {
   opaque
 
