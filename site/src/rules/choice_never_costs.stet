@@ -1,10 +1,11 @@
 // The proof that giving a car more ways to charge never makes it cost more, exactly or as shown.
 import ./car { Car }
 import ./charging { Drive, Way }
-import ./costs { Costs }
+import ./costs
 import ./driving
 import ./energy
 import ./household { Age, Day, Household, Night, Season }
+import ./money { Costs }
 
 spec fn is_no_dearer(after: Costs, before: Costs) -> Bool {
   after.total() * before.divisor <= before.total() * after.divisor

@@ -1,9 +1,10 @@
 // Two cars, and the family that's choosing between them.
 import json { Json }
 import ./car { Car, example_gasoline, example_plug_in }
-import ./costs { Costs }
+import ./costs
 import ./household { Age, Household }
 import ./inputs { CarInput, HomeInput, Input, Side }
+import ./money { Costs }
 
 pub data Comparison {
   home: Household = Household {},
@@ -161,7 +162,7 @@ fn saving(first: Costs, second: Costs) -> Saving? {
 
   // The car that's named never shows the higher total, and rounding moves its saving by under $1.
   claim if result is some(found) {
-    whole = costs.per_dollar * first.divisor * second.divisor
+    whole = money.per_dollar * first.divisor * second.divisor
     found.dollars >= 0 and -whole < found.dollars * whole - lead(first, second).abs() < whole
   }
 
@@ -177,7 +178,7 @@ fn saving(first: Costs, second: Costs) -> Saving? {
 // Both totals round a half up, so rounding can't put them in the other order.
 proof fn totals_follow_the_lead(first: Costs, second: Costs) {
   spec shown_lead = second.bill().total - first.bill().total
-  spec whole = costs.per_dollar * first.divisor * second.divisor
+  spec whole = money.per_dollar * first.divisor * second.divisor
   claim -whole < shown_lead * whole - lead(first, second) < whole
   claim if lead(first, second) >= 0 { shown_lead >= 0 }
   claim if lead(first, second) <= 0 { shown_lead <= 0 }
@@ -190,7 +191,7 @@ proof fn totals_follow_the_lead(first: Costs, second: Costs) {
 proof fn total_is_near(own: Costs, other_divisor: Int) {
   require other_divisor > 0
 
-  spec whole = costs.per_dollar * own.divisor * other_divisor
+  spec whole = money.per_dollar * own.divisor * other_divisor
   claim -whole < (own.bill().total * whole - own.total() * other_divisor) * 2 <= whole
 }
 

@@ -3,57 +3,10 @@ import ./car { Car }
 import ./driving { Weighted }
 import ./energy { Energy }
 import ./household { Age, Household }
-import ./miles { Percent }
+import ./money { Costs, Money, per_dollar }
+import ./resale { value_at }
 
-// Money is counted in parts of a dollar that are small enough to price a millionth of a kWh.
-pub const per_dollar = 100_000_000_000
-const largest_divisor = 80_000 * household.most_energy_parts
-
-// No cost comes to $100 million. This shows that costs can be added up and compared.
-pub type Money = i128 where 0 <= it <= i128(100_000_000) * per_dollar * largest_divisor
-
-// Fuel's cost has to be divided by the mpg, and electricity's by what winter leaves of the range
-// and by a day's charges. Rounding either would make up ties. So each amount is kept as a fraction,
-// over `divisor`.
-pub data Costs {
-  lost_value: Money,
-  upkeep: Money,
-  fuel: Money,
-  electricity: Money,
-  divisor: Int where 1 <= it <= largest_divisor,
-}
-
-pub fn Costs.total(self) -> i128 { @lost_value + @upkeep + @fuel + @electricity }
-
-fn Costs.dollar(self) -> i128 { per_dollar * @divisor }
-
-fn Costs.to_dollars(self, amount: i128) -> Int { Int((amount + @dollar() / 2) / @dollar()) }
-
-// The same costs in whole dollars, as the page shows them.
-pub data Bill { lost_value: Int, upkeep: Int, fuel: Int, electricity: Int, total: Int }
-
-// Rounds the running total and not each line, so that the lines still add up.
-pub fn Costs.bill(self) -> Bill {
-  spec dollar = per_dollar * @divisor
-  claim -dollar < (result.total * dollar - @total()) * 2 <= dollar  // A half goes up.
-  claim result.total == result.lost_value + result.upkeep + result.fuel + result.electricity
-  claim (result.lost_value * dollar - @lost_value).abs() < dollar
-  claim (result.upkeep * dollar - @upkeep).abs() < dollar
-  claim (result.fuel * dollar - @fuel).abs() < dollar
-  claim (result.electricity * dollar - @electricity).abs() < dollar
-
-  lost_value = @to_dollars(@lost_value)
-  with_upkeep = @to_dollars(@lost_value + @upkeep)
-  with_fuel = @to_dollars(@lost_value + @upkeep + @fuel)
-  total = @to_dollars(@total())
-  Bill {
-    lost_value,
-    upkeep: with_upkeep - lost_value,
-    fuel: with_fuel - with_upkeep,
-    electricity: total - with_fuel,
-    total,
-  }
-}
+part costs_by_day
 
 // What it has cost to buy the car, drive it and sell it at this age.
 pub fn costs_at(age: Age, car: Car, home: Household) -> Costs {
@@ -101,49 +54,30 @@ pub fn costs_at(age: Age, car: Car, home: Household) -> Costs {
   }
 }
 
-// What a car costs apart from its energy, in parts of a dollar.
-pub spec fn owning_cost(age: Age, car: Car, home: Household) -> Int {
-  opaque
+// This and `charging_cost` are over the divisor of Costs, which does their dividing.
+fn fuel_cost(yearly: Weighted, age: Age, home: Household) -> Money {
+  claim (result > 0) == (yearly > 0 and age > 0 and home.fuel_price > 0)
 
-  car.price * per_dollar - value_at(age, car, home) + car.upkeep * age * (per_dollar / 10)
+  i128(yearly * age * home.fuel_price * (100 - home.winter_loss))
+    * (home.energy_parts() * (per_dollar / 1_000_000))
 }
 
-pub spec fn divisor_of(car: Car, home: Household) -> Int {
-  opaque
+fn charging_cost(yearly: Energy, age: Age, car: Car, home: Household) -> Money {
+  claim never panics
 
-  claim result > 0
+  spec elsewhere = yearly.on_nights_away + yearly.at_stops
+  spec not_at_home = yearly.at_work * home.work_price + elsewhere * home.away_price
+  claim result == (yearly.at_home * home.home_price + not_at_home) * age * car.consumption * car.mpg
+  claim (result > 0)
+    == (age > 0
+      and ((yearly.at_home > 0 and home.home_price > 0)
+        or (yearly.at_work > 0 and home.work_price > 0)
+        or (elsewhere > 0 and home.away_price > 0)))
 
-  car.mpg * (100 - home.winter_loss) * home.energy_parts()
-}
-
-pub spec fn total_of(age: Age, car: Car, home: Household) -> Int {
-  opaque
-
-  owning_cost(age, car, home) * divisor_of(car, home) + age * energy.running_cost(car, home)
-}
-
-// A car is billed for each day just what it reckoned with when it chose that day's charges.
-pub proof fn total_adds_up_the_days(age: Age, car: Car, home: Household) {
-  spec parts = costs_at(age, car, home)
-  claim parts.divisor == divisor_of(car, home)
-  claim parts.total() == total_of(age, car, home)
-
-  prove parts.lost_value + parts.upkeep == owning_cost(age, car, home) * divisor_of(car, home)
-  energy_adds_up_the_days(age, car, home)
-}
-
-proof fn energy_adds_up_the_days(age: Age, car: Car, home: Household) {
-  spec yearly = energy.in_a_year(car, home)
-  claim fuel_cost(yearly.fuel, age, home) + charging_cost(yearly, age, car, home)
-    == age * energy.running_cost(car, home)
-
-  energy.year_costs_its_days(car, home)
-  both_lines_add_up(yearly, age, car, home)
-}
-
-proof fn both_lines_add_up(yearly: Energy, age: Age, car: Car, home: Household) {
-  claim fuel_cost(yearly.fuel, age, home) + charging_cost(yearly, age, car, home)
-    == age * yearly.cost(car, home)
+  priced = yearly.at_home * home.home_price
+    + yearly.at_work * home.work_price
+    + (yearly.on_nights_away + yearly.at_stops) * home.away_price
+  i128(priced) * (age * car.consumption * car.mpg)
 }
 
 // However cheap it is at home, and whatever share is entered, a family is never told that what it
@@ -167,61 +101,4 @@ pub fn saved_by_choosing(car: Car, home: Household) -> Int {
   choosing = Household { ..home, only_when_it_pays: true }
   costs_at(home.years_kept, car, home).bill().total
     - costs_at(home.years_kept, car, choosing).bill().total
-}
-
-// A car loses the same share of its value each year, at the rate that leaves its resale value in
-// the resale year. It never gains value. The result is in parts of a dollar.
-pub fn value_at(age: Age, car: Car, home: Household) -> Int {
-  claim never panics
-  claim terminates
-  claim 0 <= result <= car.price * per_dollar
-
-  if car.resale >= car.price { return car.price * per_dollar }
-
-  // Rounding to a billionth drops a float's error, so a resale value comes back exactly.
-  billionths = car.price * 1_000_000_000
-  share_kept = F64(car.resale) / F64(car.price)
-  value = F64(billionths) * share_kept.pow(F64(age) / F64(home.resale_year * 10))
-  value.round().to_int_clamped(0, billionths) * (per_dollar / 1_000_000_000)
-}
-
-// The share of its value that a car loses each year, and so in its first.
-pub fn yearly_loss(car: Car, home: Household) -> Percent {
-  claim never panics
-  claim if car.resale >= car.price { result == 0 }
-
-  // It's the nearest whole percent to what a year's bill counts as lost.
-  spec whole = car.price * per_dollar
-  claim (result * whole - (whole - value_at(10, car, home)) * 100).abs() * 2 <= whole
-
-  if car.price == 0 { return 0 }
-  one_percent = car.price * (per_dollar / 100)
-  lost = car.price * per_dollar - value_at(10, car, home)
-  (lost + one_percent / 2) / one_percent
-}
-
-// This and `charging_cost` are over the divisor of Costs, which does their dividing.
-pub fn fuel_cost(yearly: Weighted, age: Age, home: Household) -> Money {
-  claim (result > 0) == (yearly > 0 and age > 0 and home.fuel_price > 0)
-
-  i128(yearly * age * home.fuel_price * (100 - home.winter_loss))
-    * (home.energy_parts() * (per_dollar / 1_000_000))
-}
-
-fn charging_cost(yearly: Energy, age: Age, car: Car, home: Household) -> Money {
-  claim never panics
-
-  spec elsewhere = yearly.on_nights_away + yearly.at_stops
-  spec not_at_home = yearly.at_work * home.work_price + elsewhere * home.away_price
-  claim result == (yearly.at_home * home.home_price + not_at_home) * age * car.consumption * car.mpg
-  claim (result > 0)
-    == (age > 0
-      and ((yearly.at_home > 0 and home.home_price > 0)
-        or (yearly.at_work > 0 and home.work_price > 0)
-        or (elsewhere > 0 and home.away_price > 0)))
-
-  priced = yearly.at_home * home.home_price
-    + yearly.at_work * home.work_price
-    + (yearly.on_nights_away + yearly.at_stops) * home.away_price
-  i128(priced) * (age * car.consumption * car.mpg)
 }

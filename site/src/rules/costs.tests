@@ -1,4 +1,5 @@
 import ./car { example_gasoline, example_plug_in }
+import ./money { Bill }
 import ./slow_model
 
 // 13,245 miles at 28 mpg and $3.60 cost $1,702.93 a year. The car is worth 17,000² / 31,000. The
@@ -40,14 +41,6 @@ test "skipping the nights elsewhere takes $670 off the plug-in hybrid" {
     == 44_486
 }
 
-test "a car starts at its price, and is worth its resale value in the resale year" (
-  car: Car,
-  home: Household,
-) {
-  expect value_at(0, car, home) == car.price * per_dollar
-  expect value_at(home.resale_year * 10, car, home) == min(car.resale, car.price) * per_dollar
-}
-
 test "energy costs match a model that drives every day" (car: Car, home: Household, age: Age) {
   found = costs_at(age, car, home)
   year = slow_model.drive_year(car, home)
@@ -60,20 +53,6 @@ test "energy costs match a model that drives every day" (car: Car, home: Househo
 test "lost value matches a model that ages the car in steps" (car: Car, home: Household, age: Age) {
   found = costs_at(age, car, home)
   expect is_close(found, found.lost_value, slow_model.lost_dollars(age, car, home))
-}
-
-test "the yearly loss is the nearest percent to that model's first year" (
-  car: Car,
-  home: Household,
-) {
-  shown = F64(yearly_loss(car, home) * car.price) / 100.0
-  expect (shown - slow_model.lost_dollars(10, car, home)).abs() < F64(car.price) / 200.0 + 0.001
-}
-
-test "half a percent of yearly loss is rounded up" {
-  percent = each(1..=100)
-  car = Car { ..example_gasoline, price: 20_000, resale: 20_100 - 200 * percent }
-  expect yearly_loss(car, Household { resale_year: 1 }) == percent
 }
 
 fn is_close(found: Costs, amount: Money, dollars: F64) -> Bool {

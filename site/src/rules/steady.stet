@@ -11,13 +11,15 @@ import ./driving
 import ./energy
 import ./household { Household }
 import ./inputs { CarInput, HomeInput, Input, Side }
+import ./money
+import ./resale
 import ./straight { Case, Steps, Trio }
 
 fn value_lost(car: Car, home: Household) -> Int {
   claim never panics
   claim terminates
 
-  car.price * costs.per_dollar - costs.value_at(home.years_kept, car, home)
+  car.price * money.per_dollar - resale.value_at(home.years_kept, car, home)
 }
 
 // A dollar more of price never makes a car lose less, and a dollar more of resale value never makes

@@ -2,8 +2,8 @@
 import icons { Icon }
 import widgets/tabs
 import ../rules/car { Car }
-import ../rules/costs
 import ../rules/inputs { HomeInput, Side }
+import ../rules/resale
 import ../state
 import ../words/labels
 import ./car_name { CarName }
@@ -126,7 +126,7 @@ view ResaleNote(car: Car) {
     </p>
   } else {
     <small class="resale muted">
-      "Loses {costs.yearly_loss(car, state.pair.home)}% of its value a year."
+      "Loses {resale.yearly_loss(car, state.pair.home)}% of its value a year."
     </small>
   }
 }

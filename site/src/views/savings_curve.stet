@@ -1,8 +1,8 @@
 // What the teal car saves as one input moves across its range. Going by color and not by position
 // keeps the picture the same when the cars change places.
 import ../rules/comparison { Comparison }
-import ../rules/costs
 import ../rules/inputs { Input, Side }
+import ../rules/money
 import ../rules/ties { Tie, Zone }
 import ../words/labels
 import ./plot { Axis, Plot, Point }
@@ -15,7 +15,7 @@ pub fn upper_side(pair: Comparison) -> Side {
 }
 
 pub fn point(pair: Comparison, input: Input, value: Int) -> Point {
-  first_saves = F64(ties.gap_at(pair, input, value)) / F64(costs.per_dollar)
+  first_saves = F64(ties.gap_at(pair, input, value)) / F64(money.per_dollar)
   is_teal_first = upper_side(pair) == :first
   Point { at: F64(value), dollars: if is_teal_first { first_saves } else { -first_saves } }
 }

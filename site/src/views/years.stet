@@ -2,7 +2,6 @@
 import fields
 import extra/data_table
 import ../rules/comparison { Comparison }
-import ../rules/costs
 import ../rules/household { Age }
 import ../rules/inputs { Input, Side }
 import ../rules/ties { Solution }
