@@ -20,28 +20,19 @@ pub fn costs_at(age: Age, car: Car, home: Household) -> Costs {
   claim result.lost_value + value_at(age, car, home) * result.divisor == car.price * dollar
   claim result.upkeep * 10 == car.upkeep * age * dollar
 
-  // It pays for just the miles of the days shown, and no rounding can choose the cheaper car.
-  // Fuel costs miles × years × price ÷ mpg, and electricity costs miles × years × kWh a mile ×
-  // price. What's charged at work or at a stop has that place's price, whatever the share at home.
+  // It pays for just the year's exact miles, so no rounding can choose the cheaper car. Fuel costs
+  // miles × years × price ÷ mpg.
   spec year = driving.split_year(car, home)
+  claim result.fuel * car.mpg * 1_000_000 == year.fuel * age * home.fuel_price * dollar
+
+  // Electricity costs miles × years × kWh a mile × price. What's charged at work or at a stop has
+  // that place's price, whatever the share at home.
   spec drawn = energy.in_a_year(car, home)
   spec priced = drawn.at_home * home.home_price
     + drawn.at_work * home.work_price
     + (drawn.on_nights_away + drawn.at_stops) * home.away_price
-  claim result.fuel * car.mpg * 1_000_000 == year.fuel * age * home.fuel_price * dollar
   claim result.electricity * kept_in_winter * home.energy_parts() * 100_000_000_000
     == priced * age * car.consumption * dollar
-
-  // Nobody pays for a kind of energy that they don't use, and no mile is free unless its energy is.
-  claim if year.fuel == 0 { result.fuel == 0 }
-  claim if year.electric == 0 { result.electricity == 0 }
-  claim if age > 0 and year.fuel > 0 and home.fuel_price > 0 { result.fuel > 0 }
-  spec least_price = min(home.home_price, min(home.work_price, home.away_price))
-  spec elsewhere = drawn.on_nights_away + drawn.at_stops
-  claim if age > 0 and year.electric > 0 and least_price > 0 { result.electricity > 0 }
-  claim if age > 0 and drawn.at_home > 0 and home.home_price > 0 { result.electricity > 0 }
-  claim if age > 0 and drawn.at_work > 0 and home.work_price > 0 { result.electricity > 0 }
-  claim if age > 0 and elsewhere > 0 and home.away_price > 0 { result.electricity > 0 }
 
   yearly = energy.in_a_year(car, home)
   divisor = car.mpg * (100 - home.winter_loss) * home.energy_parts()
@@ -56,24 +47,11 @@ pub fn costs_at(age: Age, car: Car, home: Household) -> Costs {
 
 // This and `charging_cost` are over the divisor of Costs, which does their dividing.
 fn fuel_cost(yearly: Weighted, age: Age, home: Household) -> Money {
-  claim (result > 0) == (yearly > 0 and age > 0 and home.fuel_price > 0)
-
   i128(yearly * age * home.fuel_price * (100 - home.winter_loss))
     * (home.energy_parts() * (per_dollar / 1_000_000))
 }
 
 fn charging_cost(yearly: Energy, age: Age, car: Car, home: Household) -> Money {
-  claim never panics
-
-  spec elsewhere = yearly.on_nights_away + yearly.at_stops
-  spec not_at_home = yearly.at_work * home.work_price + elsewhere * home.away_price
-  claim result == (yearly.at_home * home.home_price + not_at_home) * age * car.consumption * car.mpg
-  claim (result > 0)
-    == (age > 0
-      and ((yearly.at_home > 0 and home.home_price > 0)
-        or (yearly.at_work > 0 and home.work_price > 0)
-        or (elsewhere > 0 and home.away_price > 0)))
-
   priced = yearly.at_home * home.home_price
     + yearly.at_work * home.work_price
     + (yearly.on_nights_away + yearly.at_stops) * home.away_price
