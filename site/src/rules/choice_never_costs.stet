@@ -67,15 +67,16 @@ proof fn years_are_no_dearer(age: Age, car: Car, wider: Household, home: Househo
 
 proof fn kind_is_no_dearer(car: Car, wider: Household, home: Household, ratio: Ratio, day: Day) {
   require offers_more(wider, home, ratio)
-  claim energy.kind_cost(car, wider, day) <= energy.kind_cost(car, home, day) * ratio
+  claim energy.yearly_cost_of_kind(car, wider, day)
+    <= energy.yearly_cost_of_kind(car, home, day) * ratio
 
-  days_are_no_dearer(car, wider, home, ratio, day, :mild, :at_home)
-  days_are_no_dearer(car, wider, home, ratio, day, :mild, :elsewhere)
-  days_are_no_dearer(car, wider, home, ratio, day, :winter, :at_home)
-  days_are_no_dearer(car, wider, home, ratio, day, :winter, :elsewhere)
+  like_days_are_no_dearer(car, wider, home, ratio, day, :mild, :at_home)
+  like_days_are_no_dearer(car, wider, home, ratio, day, :mild, :elsewhere)
+  like_days_are_no_dearer(car, wider, home, ratio, day, :winter, :at_home)
+  like_days_are_no_dearer(car, wider, home, ratio, day, :winter, :elsewhere)
 }
 
-proof fn days_are_no_dearer(
+proof fn like_days_are_no_dearer(
   car: Car,
   wider: Household,
   home: Household,
@@ -85,16 +86,16 @@ proof fn days_are_no_dearer(
   night: Night,
 ) {
   require offers_more(wider, home, ratio)
-  claim energy.days_cost(car, wider, day, season, night)
-    <= energy.days_cost(car, home, day, season, night) * ratio
+  claim energy.cost_of_like_days(car, wider, day, season, night)
+    <= energy.cost_of_like_days(car, home, day, season, night) * ratio
 
-  day_is_no_dearer(car, wider, home, ratio, day, season, night)
+  one_day_is_no_dearer(car, wider, home, ratio, day, season, night)
   prove energy.scale(wider, day, season, night)
     == energy.scale(home, day, season, night) * if day == :commute { 1 } else { ratio }
 }
 
 // The way that the car took before is still one of its choices.
-proof fn day_is_no_dearer(
+proof fn one_day_is_no_dearer(
   car: Car,
   wider: Household,
   home: Household,
@@ -104,8 +105,9 @@ proof fn day_is_no_dearer(
   night: Night,
 ) {
   require offers_more(wider, home, ratio)
-  claim energy.day_cost(car, wider, day, season, night)
-    <= energy.day_cost(car, home, day, season, night) * if day == :commute { ratio } else { 1 }
+  claim energy.cost_of_one_day(car, wider, day, season, night)
+    <= energy.cost_of_one_day(car, home, day, season, night)
+      * if day == :commute { ratio } else { 1 }
 
   before = driving.drive(car, home, day, season, night)
   after = driving.drive(car, wider, day, season, night)

@@ -201,7 +201,7 @@ pub proof fn order_changes_no_saving(pair: Comparison, age: Age) {
 
   spec first = costs.costs_at(age, pair.first, pair.home)
   spec second = costs.costs_at(age, pair.second, pair.home)
-  same_gap(first, second)
+  swap_negates_lead(first, second)
   prove pair.saving_at(age) == saving(first, second)
   prove pair.swapped().saving_at(age) == saving(second, first)
 }
@@ -216,10 +216,11 @@ pub proof fn order_changes_no_cost(pair: Comparison, side: Side, age: Age) {
 
   spec first = pair.costs(:first)
   spec second = pair.costs(:second)
-  same_gap(first, second)
+  swap_negates_lead(first, second)
 }
 
-proof fn same_gap(first: Costs, second: Costs) {
+// The gap is the lead divided, so that changes its sign too.
+proof fn swap_negates_lead(first: Costs, second: Costs) {
   claim lead(second, first) == -lead(first, second)
   claim divide_away_from_zero(lead(second, first), second.divisor * first.divisor)
     == -divide_away_from_zero(lead(first, second), first.divisor * second.divisor)

@@ -5,25 +5,42 @@ part of energy
 pub spec fn running_cost(car: Car, home: Household) -> Int {
   opaque
 
-  kind_cost(car, home, :commute) + kind_cost(car, home, :other) + kind_cost(car, home, :trip)
+  yearly_cost_of_kind(car, home, :commute)
+    + yearly_cost_of_kind(car, home, :other)
+    + yearly_cost_of_kind(car, home, :trip)
 }
 
-pub spec fn kind_cost(car: Car, home: Household, day: Day) -> Int {
+// The part that comes from one kind of day, in both seasons and after both kinds of night.
+pub spec fn yearly_cost_of_kind(car: Car, home: Household, day: Day) -> Int {
   opaque
 
-  days_cost(car, home, day, :mild, :at_home)
-    + days_cost(car, home, day, :mild, :elsewhere)
-    + days_cost(car, home, day, :winter, :at_home)
-    + days_cost(car, home, day, :winter, :elsewhere)
+  cost_of_like_days(car, home, day, :mild, :at_home)
+    + cost_of_like_days(car, home, day, :mild, :elsewhere)
+    + cost_of_like_days(car, home, day, :winter, :at_home)
+    + cost_of_like_days(car, home, day, :winter, :elsewhere)
 }
 
-pub spec fn days_cost(car: Car, home: Household, day: Day, season: Season, night: Night) -> Int {
+// The part from the days that share a kind, a season and a night, and so take the same charges.
+pub spec fn cost_of_like_days(
+  car: Car,
+  home: Household,
+  day: Day,
+  season: Season,
+  night: Night,
+) -> Int {
   opaque
 
-  scale(home, day, season, night) * day_cost(car, home, day, season, night)
+  scale(home, day, season, night) * cost_of_one_day(car, home, day, season, night)
 }
 
-pub spec fn day_cost(car: Car, home: Household, day: Day, season: Season, night: Night) -> Int {
+// Just one of those days, in the unit of `Drive.cost`.
+pub spec fn cost_of_one_day(
+  car: Car,
+  home: Household,
+  day: Day,
+  season: Season,
+  night: Night,
+) -> Int {
   opaque
 
   driving.drive(car, home, day, season, night)
@@ -114,13 +131,13 @@ proof fn three_costs_add_up(
 
 proof fn kind_costs_its_days(car: Car, home: Household, day: Day) {
   spec days = on_days(day, car, home)
-  claim kind_cost(car, home, day) == days.cost(car, home, day)
+  claim yearly_cost_of_kind(car, home, day) == days.cost(car, home, day)
 
   // It holds of each season and night, and costs add up.
-  days_cost_what_they_use(car, home, day, :mild, :at_home)
-  days_cost_what_they_use(car, home, day, :mild, :elsewhere)
-  days_cost_what_they_use(car, home, day, :winter, :at_home)
-  days_cost_what_they_use(car, home, day, :winter, :elsewhere)
+  like_days_cost_what_they_use(car, home, day, :mild, :at_home)
+  like_days_cost_what_they_use(car, home, day, :mild, :elsewhere)
+  like_days_cost_what_they_use(car, home, day, :winter, :at_home)
+  like_days_cost_what_they_use(car, home, day, :winter, :elsewhere)
   four_costs_add_up(
     used(car, home, day, :mild, :at_home),
     used(car, home, day, :winter, :at_home),
@@ -154,7 +171,7 @@ proof fn four_costs_add_up(
       + winter_away.cost(car, home, day, :elsewhere)
 }
 
-proof fn days_cost_what_they_use(
+proof fn like_days_cost_what_they_use(
   car: Car,
   home: Household,
   day: Day,
@@ -162,7 +179,7 @@ proof fn days_cost_what_they_use(
   night: Night,
 ) {
   spec days = used(car, home, day, season, night)
-  claim days_cost(car, home, day, season, night) == days.cost(car, home, day, night)
+  claim cost_of_like_days(car, home, day, season, night) == days.cost(car, home, day, night)
 
   split = driving.split_day(car, home, day, season, night)
   drive = driving.drive(car, home, day, season, night)
@@ -170,7 +187,7 @@ proof fn days_cost_what_they_use(
   on_fuel = split.fuel * drive.entered * drive.fuel_rate
   overnight = split.electric * parts
   daytime = split.electric * (drive.entered - parts)
-  prove day_cost(car, home, day, season, night)
+  prove cost_of_one_day(car, home, day, season, night)
     == on_fuel + overnight * drive.overnight_rate + daytime * drive.daytime_rate
   draws_in_scale(car, home, day, season, night)
   rates_match_prices(days, split.fuel, overnight, daytime, car, home, day, season, night)

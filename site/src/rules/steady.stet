@@ -69,6 +69,7 @@ pub fn charges_alike_at(pair: Comparison, input: Input, low: Int, high: Int) -> 
     and driving.charge_alike(before.second, before.home, after.second, after.home)
 }
 
+// The lead that the running code works out.
 pub spec fn lead_of(pair: Comparison) -> Int {
   comparison.lead(pair.costs(:first), pair.costs(:second))
 }
@@ -90,9 +91,9 @@ pub proof fn lead_moves_one_way(pair: Comparison, input: Input, low: Int, middle
     high: pair.having(input, high),
   }
 
-  lead_in_totals(sweep.low)
-  lead_in_totals(sweep.middle)
-  lead_in_totals(sweep.high)
+  totals_give_the_lead(sweep.low)
+  totals_give_the_lead(sweep.middle)
+  totals_give_the_lead(sweep.high)
 
   // The three differ in nothing else.
   changes_one_input(pair, input, low, middle)
@@ -106,7 +107,12 @@ pub proof fn lead_moves_one_way(pair: Comparison, input: Input, low: Int, middle
   } else if low < middle < high {
     steps = Steps { to_middle: middle - low, to_high: high - middle }
     lead_is_straight(sweep, steps)
-    straight.middle_is_between(steps, lead(sweep.low), lead(sweep.middle), lead(sweep.high))
+    straight.middle_is_between(
+      steps,
+      lead_from_totals(sweep.low),
+      lead_from_totals(sweep.middle),
+      lead_from_totals(sweep.high),
+    )
   }
 }
 
@@ -124,14 +130,15 @@ spec fn divisor(pair: Comparison, side: Side) -> Int {
   costs.divisor_of(pair.car(side), pair.home)
 }
 
-spec fn lead(pair: Comparison) -> Int {
+// The same number, from the totals that add up the days. The lemmas below can take this one apart.
+spec fn lead_from_totals(pair: Comparison) -> Int {
   opaque
 
   total(pair, :second) * divisor(pair, :first) - total(pair, :first) * divisor(pair, :second)
 }
 
-proof fn lead_in_totals(pair: Comparison) {
-  claim lead_of(pair) == lead(pair)
+proof fn totals_give_the_lead(pair: Comparison) {
+  claim lead_of(pair) == lead_from_totals(pair)
 
   costs.total_adds_up_the_days(pair.home.years_kept, pair.first, pair.home)
   costs.total_adds_up_the_days(pair.home.years_kept, pair.second, pair.home)
@@ -188,7 +195,11 @@ proof fn lead_is_straight(sweep: Sweep, steps: Steps) {
     sweep.keeps_charges(:first) and sweep.keeps_charges(:second)
   }
 
-  claim steps.line_up(lead(sweep.low), lead(sweep.middle), lead(sweep.high))
+  claim steps.line_up(
+    lead_from_totals(sweep.low),
+    lead_from_totals(sweep.middle),
+    lead_from_totals(sweep.high),
+  )
 
   half_of_lead_is_straight(sweep, steps, :first)
   half_of_lead_is_straight(sweep, steps, :second)
@@ -406,9 +417,9 @@ proof fn lead_follows_loss(before: Comparison, after: Comparison, side: Side, fi
   spec more_lost =
     value_lost(after.car(side), before.home) - value_lost(before.car(side), before.home)
   spec setback = if side == :first {
-    lead(before) - lead(after)
+    lead_from_totals(before) - lead_from_totals(after)
   } else {
-    lead(after) - lead(before)
+    lead_from_totals(after) - lead_from_totals(before)
   }
 
   claim if more_lost >= 0 { setback >= 0 }

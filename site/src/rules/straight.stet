@@ -107,47 +107,47 @@ pub proof fn running_cost_is_straight(trio: Trio) {
     energy.running_cost(trio.high.car, trio.high.home),
   )
 
-  kind_cost_is_straight(trio, :commute)
-  kind_cost_is_straight(trio, :other)
-  kind_cost_is_straight(trio, :trip)
+  kind_is_straight(trio, :commute)
+  kind_is_straight(trio, :other)
+  kind_is_straight(trio, :trip)
 }
 
-proof fn kind_cost_is_straight(trio: Trio, day: Day) {
+proof fn kind_is_straight(trio: Trio, day: Day) {
   require trio.has_no_bend()
   claim trio.steps.line_up(
-    energy.kind_cost(trio.low.car, trio.low.home, day),
-    energy.kind_cost(trio.middle.car, trio.middle.home, day),
-    energy.kind_cost(trio.high.car, trio.high.home, day),
+    energy.yearly_cost_of_kind(trio.low.car, trio.low.home, day),
+    energy.yearly_cost_of_kind(trio.middle.car, trio.middle.home, day),
+    energy.yearly_cost_of_kind(trio.high.car, trio.high.home, day),
   )
 
-  days_cost_is_straight(trio, day, :mild, :at_home)
-  days_cost_is_straight(trio, day, :mild, :elsewhere)
-  days_cost_is_straight(trio, day, :winter, :at_home)
-  days_cost_is_straight(trio, day, :winter, :elsewhere)
+  like_days_are_straight(trio, day, :mild, :at_home)
+  like_days_are_straight(trio, day, :mild, :elsewhere)
+  like_days_are_straight(trio, day, :winter, :at_home)
+  like_days_are_straight(trio, day, :winter, :elsewhere)
 }
 
-proof fn days_cost_is_straight(trio: Trio, day: Day, season: Season, night: Night) {
+proof fn like_days_are_straight(trio: Trio, day: Day, season: Season, night: Night) {
   require trio.has_no_bend()
   claim trio.steps.line_up(
-    energy.days_cost(trio.low.car, trio.low.home, day, season, night),
-    energy.days_cost(trio.middle.car, trio.middle.home, day, season, night),
-    energy.days_cost(trio.high.car, trio.high.home, day, season, night),
+    energy.cost_of_like_days(trio.low.car, trio.low.home, day, season, night),
+    energy.cost_of_like_days(trio.middle.car, trio.middle.home, day, season, night),
+    energy.cost_of_like_days(trio.high.car, trio.high.home, day, season, night),
   )
 
   if trio.only_share_moves() {
     share_moves_only_the_scale(trio, day, season, night)
   } else {
     rates_move_no_mile(trio, day, season, night)
-    day_cost_is_straight(trio, day, season, night)
+    one_day_is_straight(trio, day, season, night)
   }
 }
 
 proof fn share_moves_only_the_scale(trio: Trio, day: Day, season: Season, night: Night) {
   require trio.only_share_moves()
 
-  spec cost = energy.day_cost(trio.low.car, trio.low.home, day, season, night)
-  claim energy.day_cost(trio.middle.car, trio.middle.home, day, season, night) == cost
-  claim energy.day_cost(trio.high.car, trio.high.home, day, season, night) == cost
+  spec cost = energy.cost_of_one_day(trio.low.car, trio.low.home, day, season, night)
+  claim energy.cost_of_one_day(trio.middle.car, trio.middle.home, day, season, night) == cost
+  claim energy.cost_of_one_day(trio.high.car, trio.high.home, day, season, night) == cost
   claim trio.steps.line_up(
     energy.scale(trio.low.home, day, season, night),
     energy.scale(trio.middle.home, day, season, night),
@@ -200,14 +200,14 @@ proof fn rates_move_no_mile(trio: Trio, day: Day, season: Season, night: Night) 
   )
 }
 
-proof fn day_cost_is_straight(trio: Trio, day: Day, season: Season, night: Night) {
+proof fn one_day_is_straight(trio: Trio, day: Day, season: Season, night: Night) {
   require trio.only_rates_move()
   require driving.way_taken(trio.low.car, trio.low.home, day, season, night)
     == driving.way_taken(trio.high.car, trio.high.home, day, season, night)
   claim trio.steps.line_up(
-    energy.day_cost(trio.low.car, trio.low.home, day, season, night),
-    energy.day_cost(trio.middle.car, trio.middle.home, day, season, night),
-    energy.day_cost(trio.high.car, trio.high.home, day, season, night),
+    energy.cost_of_one_day(trio.low.car, trio.low.home, day, season, night),
+    energy.cost_of_one_day(trio.middle.car, trio.middle.home, day, season, night),
+    energy.cost_of_one_day(trio.high.car, trio.high.home, day, season, night),
   )
 
   low = trio.low.drive(day, season, night)

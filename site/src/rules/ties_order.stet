@@ -118,7 +118,7 @@ proof fn same_ties_from(pair: Comparison, input: Input, from: Int) {
   }
 }
 
-proof fn same_saving(pair: Comparison, input: Input, value: Int) {
+proof fn swap_negates_gap(pair: Comparison, input: Input, value: Int) {
   require input.allows(value)
   claim gap_at(pair.swapped(), input.swapped(), value) == -gap_at(pair, input, value)
   claim gap_at(pair.swapped(), input.swapped(), value).abs() == gap_at(pair, input, value).abs()
@@ -136,7 +136,7 @@ pub proof fn order_changes_no_solution(pair: Comparison, input: Input) {
   prove every value in input.limits().low..=input.limits().high {
     cheaper_at(pair.swapped(), input.swapped(), value) == cheaper_at(pair, input, value)?.other()
   } by {
-    same_saving(pair, input, value)
+    swap_negates_gap(pair, input, value)
   }
 
   same_zones_from(pair, input, input.limits().low)
@@ -147,6 +147,6 @@ pub proof fn order_changes_no_nearest_value(pair: Comparison, input: Input, tie:
   require input.allows(tie.from) and input.allows(tie.to)
   claim tie.nearest(pair.swapped(), input.swapped()) == tie.nearest(pair, input)
 
-  same_saving(pair, input, tie.from)
-  same_saving(pair, input, tie.to)
+  swap_negates_gap(pair, input, tie.from)
+  swap_negates_gap(pair, input, tie.to)
 }
