@@ -1,9 +1,11 @@
 // The proof that each input that's marked steady really is, so that the solver may search it by
-// halving. Marking any other input steady makes this proof fail.
+// halving. Marking any other input steady makes this proof fail. The page runs nothing in this
+// file.
 //
 // While both cars take the same charges, no steady input moves a day's miles, and no cost of a mile
 // is rounded. So the lead is a straight line in each of them, or for a price or a resale value, in
 // what that car loses.
+import ./bends { can_bend, charges_alike_at }
 import ./car { Car }
 import ./comparison { Comparison }
 import ./costs
@@ -15,6 +17,7 @@ import ./money
 import ./resale
 import ./straight { Case, Steps, Trio }
 
+// This and `loses_steadily_at` are plain functions so that steady.tests can run them.
 fn value_lost(car: Car, home: Household) -> Int {
   claim never panics
   claim terminates
@@ -51,30 +54,12 @@ pub spec fn has_steady_resale_curve(pair: Comparison, input: Input) -> Bool {
   }
 }
 
-// Whether moving the input could change which charges a car takes.
-pub fn can_bend(pair: Comparison, input: Input) -> Bool {
-  pair.home.only_when_it_pays and input.sways_charging()
-}
-
-// Whether each car takes the same charges at both of these values of a steady input.
-pub fn charges_alike_at(pair: Comparison, input: Input, low: Int, high: Int) -> Bool {
-  require input.allows(low) and input.allows(high)
-  claim never panics
-  claim terminates
-  claim result or can_bend(pair, input)
-
-  if not can_bend(pair, input) { return true }
-  (before, after) = (pair.having(input, low), pair.having(input, high))
-  driving.charge_alike(before.first, before.home, after.first, after.home)
-    and driving.charge_alike(before.second, before.home, after.second, after.home)
-}
-
 // The lead that the running code works out.
 pub spec fn lead_of(pair: Comparison) -> Int {
   comparison.lead(pair.costs(:first), pair.costs(:second))
 }
 
-// Between two such values, the lead that decides the cheaper car never turns back.
+// Between two values at which the cars charge alike, the lead never turns back.
 pub proof fn lead_moves_one_way(pair: Comparison, input: Input, low: Int, middle: Int, high: Int) {
   require input.limits().is_steady and has_steady_resale_curve(pair, input)
   require input.limits().low <= low <= middle <= high <= input.limits().high
@@ -453,6 +438,3 @@ proof fn running_cost_stays(one: Case, twin: Case, field: CarInput) {
   steps = Steps { to_middle: 1, to_high: 1 }
   straight.running_cost_is_straight(Trio { steps, low: one, middle: twin, high: one })
 }
-
-// The values that the solver skips have an answer too.
-pub proof fn has_an_answer(pair: Comparison) { claim pair.cheaper() returns _ }

@@ -1,7 +1,8 @@
 // Solves one input for a tie, while all the others stay as they are.
+import ./bends { can_bend, charges_alike_at }
 import ./comparison { Comparison }
 import ./inputs { Input, Side }
-import ./steady { can_bend, charges_alike_at, has_steady_resale_curve }
+import ./steady { has_steady_resale_curve }
 
 part ties_halving
 part ties_order
