@@ -6,7 +6,7 @@ import ./rules/car { Car }
 import ./rules/comparison { Comparison }
 import ./rules/household { Household }
 import ./rules/slow_model
-import ./words/labels { Unit }
+import ./words/units { Unit }
 
 with test_tabs
 

@@ -1,7 +1,8 @@
 // The frame that both charts share. Only the shapes are SVG, stretched to fit. The words are HTML,
 // so they're the same size on any screen.
-import ../words/labels { Paint, Unit }
+import ../words/labels { Paint }
 import ../words/numbers
+import ../words/units { Unit }
 import ./plot { Plot, Point }
 
 // `on.point` has the value that's under the pointer, or none once it leaves.

@@ -7,8 +7,8 @@ import ../rules/driving
 import ../rules/household { Day, Household, Night, Season }
 import ../rules/inputs { Side }
 import ../state
-import ../words/labels { Unit }
 import ../words/numbers
+import ../words/units { Unit }
 import ./car_name { CarName }
 
 pub view Days() {
@@ -17,7 +17,7 @@ pub view Days() {
   <section id="days" class="card stack">
     <hgroup>
       <h2>"Battery first, then fuel"</h2>
-      <p>"You drive {labels.show_distance(home.yearly_distance())} a year."</p>
+      <p>"You drive {units.show_distance(home.yearly_distance())} a year."</p>
     </hgroup>
     for side in Side.all {
       <CarDays side={side} car={state.pair.car(side)} home={home}/>
@@ -35,9 +35,9 @@ view CarDays(side: Side, car: Car, home: Household) {
 
   <p class="summary">
     <CarName side={side}/>
-    " covers {labels.show_distance(year.electric)} on its battery"
+    " covers {units.show_distance(year.electric)} on its battery"
     " and {numbers.miles(year.fuel)} on fuel."
-    " A charge lasts {labels.show_distance(driving.range_in(:mild, car, home))},"
+    " A charge lasts {units.show_distance(driving.range_in(:mild, car, home))},"
     " or {numbers.miles(driving.range_in(:winter, car, home))} in winter."
   </p>
   <Advice car={car} home={home}/>

@@ -3,7 +3,8 @@ import test_tabs { BrowserTab, css, open_tab }
 import ../helpers { verdict }
 import ../link
 import ../rules/comparison { Comparison }
-import ../words/labels { Unit }
+import ../words/labels
+import ../words/units { Unit }
 
 with test_tabs
 

@@ -6,6 +6,7 @@ import ../rules/ties { Solution }
 import ../state
 import ../words/labels
 import ../words/tie_words
+import ../words/units
 import ./car_name { CarName }
 import ./chart { Area, Chart, Dot, Line, Rule, TieMark }
 import ./savings_curve
@@ -83,7 +84,7 @@ view Findings(pair: Comparison, solution: Solution) {
     if input is :home(:commute_miles | :other_miles | :trip_miles) {
       for i, tie in solution.ties if not tie.is_exact key i {
         nearest = tie.nearest(pair, input)
-        yearly = labels.show_distance(pair.having(input, nearest).home.yearly_distance())
+        yearly = units.show_distance(pair.having(input, nearest).home.yearly_distance())
         <li>"At {labels.unit(input).show(nearest)} you’d drive {yearly} a year."</li>
       }
     }

@@ -2,8 +2,9 @@
 import ../rules/comparison { Comparison }
 import ../rules/inputs { Side }
 import ../state
-import ../words/labels { Unit }
+import ../words/labels
 import ../words/numbers { dollars }
+import ../words/units { Unit }
 import ./car_name { CarName }
 
 pub view Verdict() {

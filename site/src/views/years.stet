@@ -6,9 +6,10 @@ import ../rules/household { Age }
 import ../rules/inputs { Input, Side }
 import ../rules/ties { Solution }
 import ../state
-import ../words/labels { Unit }
+import ../words/labels
 import ../words/numbers { dollars }
 import ../words/tie_words
+import ../words/units { Unit }
 import ./car_name { CarName }
 import ./chart { Area, Chart, Dot, Line, Rule, TieMark }
 import ./plot { Axis, Plot, Point }

@@ -2,7 +2,8 @@
 import ../rules/comparison { Comparison }
 import ../rules/inputs { Input }
 import ../rules/ties { Tie }
-import ./labels { Unit }
+import ./labels
+import ./units { Unit }
 
 // Words that follow "Tie", such as "near $2.97/gal".
 pub fn place(pair: Comparison, input: Input, tie: Tie) -> Text {
