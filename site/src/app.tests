@@ -220,7 +220,8 @@ test "the bills and the miles match the slow model, for numbers from all over th
     ]
     lines = tab.texts(css("#verdict article:nth-child({i + 1}) dd"))
     for line, amount in amounts {
-      expect Unit.dollars.parse(lines[line]) is some(shown) and (F64(shown) - amount).abs() < 1.0
+      expect Unit.dollars.parse(lines[line]) is some(shown)
+        and (F64(shown.value) - amount).abs() < 1.0
     }
 
     if car.plugs_in {

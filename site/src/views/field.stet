@@ -2,18 +2,16 @@
 import widgets/toasts
 import ../rules/inputs { Input }
 import ../state
+import ../words/entries { Entry }
 import ../words/labels
 import ./tie_slider { TieLinks, TieSlider }
 
-// What's being typed, what it reads as if it's allowed, and the value from before the typing began.
-data Draft { text: Text, typed: Int?, value_before: Int }
+// What's being typed, what it reads as, and the value from before the typing began.
+data Draft { text: Text, entry: Entry, value_before: Int }
 
 // Typing 500 passes through 50, which mustn't be left behind if 500 is refused.
-fn Draft.value(self) -> Int { @typed else @value_before }
-
-fn read_entry(text: Str, input: Input) -> Int? {
-  number = try labels.unit(input).parse(text)
-  if input.allows(number) { number } else { none }
+fn Draft.value(self) -> Int {
+  if @entry is :taken(value) { value } else { @value_before }
 }
 
 pub view Field(input: Input) {
@@ -22,9 +20,10 @@ pub view Field(input: Input) {
   live solution = state.solution(input)
   live label = labels.label(state.pair, input)
   live unit = labels.unit(input)
-  live allowed = labels.allowed_range(input)
-  live is_invalid = @draft is some(draft) and draft.typed is none
-  live advice = if @draft is some(draft) { @unit.advice(draft.text) } else { none }
+  live refusal = match @draft?.entry {
+    some(:refused(reason)) => some(reason.message(state.pair, input))
+    else => none
+  }
 
   // A link or another tab may change the value in the middle of the typing.
   task drop_stale_draft {
@@ -35,7 +34,7 @@ pub view Field(input: Input) {
 
   fn type_in(text: Str) {
     value_before = @draft?.value_before else @current
-    next = Draft { text, typed: read_entry(text, input), value_before }
+    next = Draft { text, entry: entries.read(text, input), value_before }
     state.set(input, next.value())
     @draft = next
   }
@@ -46,12 +45,7 @@ pub view Field(input: Input) {
   }
 
   fn finish_typing() {
-    if @advice is some(advice) {
-      toasts.show("{advice} {@label} is still {@unit.show(@current)}.")
-    } else if @is_invalid {
-      toasts.show("{@label} can be {@allowed}, so it’s still {@unit.show(@current)}.")
-    }
-
+    if @refusal is some(refusal) { toasts.show(refusal.afterward) }
     @draft = none
     state.finish_step()
   }
@@ -65,7 +59,7 @@ pub view Field(input: Input) {
           inputmode="decimal"
           autocomplete="off"
           aria-label={@label}
-          aria-invalid={@is_invalid}
+          aria-invalid={@refusal is not none}
           value={@draft?.text else @unit.digits(@current)}
           on.input={type_in(value)}
           on.blur={finish_typing()}
@@ -76,8 +70,8 @@ pub view Field(input: Input) {
     </label>
     <TieSlider solution={@solution} on.pick={pick(value)}/>
     <small class="ties">
-      if @is_invalid {
-        <span class="danger" role="alert">{@advice else "Enter {@allowed}."}</span>
+      if @refusal is some(refusal) {
+        <span class="danger" role="alert">{refusal.while_typing}</span>
       } else {
         <TieLinks solution={@solution} on.pick={pick(value)}/>
       }

@@ -66,7 +66,7 @@ test "each price warns of a rebate, until the resale values are for the years ke
 
 fn total(tab: BrowserTab, side: Side) -> Int {
   shown = tab.texts(css("#verdict .total"))[Int(side)]
-  Unit.dollars.parse(shown) else panic("a total is in dollars")
+  Unit.dollars.parse(shown)?.value else panic("a total is in dollars")
 }
 
 // A price below the resale value has a warning of its own, so no rebate here goes that far.

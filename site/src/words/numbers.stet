@@ -27,8 +27,11 @@ pub fn short_dollars(amount: Int) -> Text {
 // This rounds nothing. The rules round electric and fuel miles together, so that they add up.
 pub fn miles(distance: Int) -> Text { trimmed(distance, 2) }
 
+// A number that was typed. It's a fraction if it's above 0 and below 1, whatever `value` rounds to.
+pub data Number { value: Int, is_fraction: Bool }
+
 // Reads "31,000", "3.5" or ".75". Extra decimals are rounded, since fuel is sold at $3.599.
-pub fn parse(text: Str, places: Int) -> Int? {
+pub fn parse(text: Str, places: Int) -> Number? {
   (before_point, after_point) = text.cut('.')
   whole = try without_commas(before_point)
   fraction = after_point else ""
@@ -37,16 +40,13 @@ pub fn parse(text: Str, places: Int) -> Int? {
 
   digits = whole + fraction.pad_end(places + 1, fill: '0').first_bytes(places + 1)
   with_extra_place = try digits.parse_digits(10)
-  with_extra_place / 10 + if with_extra_place % 10 >= 5 { 1 } else { 0 }
+  Number {
+    value: with_extra_place / 10 + if with_extra_place % 10 >= 5 { 1 } else { 0 },
+    is_fraction: is_zero(whole) and not is_zero(fraction),
+  }
 }
 
-// Whether it's a number above 0 and below 1 as it's written, whatever it would round to.
-pub fn is_fraction(text: Str) -> Bool {
-  (whole, some(fraction)) = text.cut('.') else return false
-  whole.bytes.all(byte => byte == '0')
-    and fraction.bytes.all(byte => byte.is_digit())
-    and fraction.bytes.any(byte => byte != '0')
-}
+fn is_zero(digits: Str) -> Bool { digits.bytes.all(digit => digit == '0') }
 
 // A comma has to mark thousands, so that "3,5" isn't taken for 35, or "0,115" for 115.
 fn without_commas(text: Str) -> Text? {

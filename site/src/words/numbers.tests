@@ -5,11 +5,11 @@ test "numbers are written with commas, and exactly" {
 }
 
 test "numbers are read as people type them" {
-  expect parse("31,000", 0) == 31_000
-  expect parse(".75", 2) == 75
-  expect parse("3.", 2) == 300
-  expect parse("3.599", 2) == 360
-  expect parse("3.594", 2) == 359
+  expect parse("31,000", 0)?.value == 31_000
+  expect parse(".75", 2)?.value == 75
+  expect parse("3.", 2)?.value == 300
+  expect parse("3.599", 2)?.value == 360
+  expect parse("3.594", 2)?.value == 359
 }
 
 test "anything else isn't a number" {
@@ -19,6 +19,6 @@ test "anything else isn't a number" {
 
 test "what's written reads back" (value: u32) {
   places = each(0, 1, 2)
-  expect parse(fixed(value, places), places) == Int(value)
-  expect parse(trimmed(value, places), places) == Int(value)
+  expect parse(fixed(value, places), places)?.value == Int(value)
+  expect parse(trimmed(value, places), places)?.value == Int(value)
 }

@@ -1,5 +1,5 @@
 // The units of the page's inputs, and how a value is written and read with its unit.
-import ./numbers
+import ./numbers { Number }
 
 // `places` is how many decimals an input's whole number stands for. `beside` goes after a field,
 // and `one` or `many` after a value in a sentence.
@@ -25,20 +25,8 @@ pub fn Unit.digits(self, value: Int) -> Text {
   if self == :per_gallon { numbers.fixed(value, @places) } else { numbers.trimmed(value, @places) }
 }
 
-// Reads what's typed in a field. Another unit's sign is refused, since $0.13 isn't 0.13¢.
-pub fn Unit.parse(self, text: Str) -> Int? {
-  if @advice(text) is none { numbers.parse(@without_sign(text), @places) } else { none }
-}
-
-// Someone who types 0.13 for cents or for a percent means 13. This is what to tell them.
-pub fn Unit.advice(self, text: Str) -> Text? {
-  if not numbers.is_fraction(@without_sign(text)) { return none }
-  match self {
-    :per_kwh => "Enter cents, such as 13 for $0.13."
-    :percent => "Enter a percent, such as 90."
-    else => none
-  }
-}
+// Reads a number with this unit's sign or with none. Another's won't do, since $0.13 isn't 0.13¢.
+pub fn Unit.parse(self, text: Str) -> Number? { numbers.parse(@without_sign(text), @places) }
 
 fn Unit.without_sign(self, text: Str) -> Text {
   entry = text.trim().strip_prefix(@prefix) else text.trim()

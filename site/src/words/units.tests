@@ -5,6 +5,6 @@ test "a value is shown with its unit" {
 }
 
 test "a value can be typed with its unit's sign" {
-  expect Unit.dollars.parse(" $31,000 ") == 31_000
-  expect Unit.percent.parse("90%") == 90
+  expect Unit.dollars.parse(" $31,000 ")?.value == 31_000
+  expect Unit.percent.parse("90%")?.value == 90
 }
