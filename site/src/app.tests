@@ -1,20 +1,19 @@
 // The figures here are worked out in the comments of rules/costs.tests.
 import random
 import test_tabs { css, open_tab }
-import ./link
+import ./helpers { example_verdict, open_comparison, verdict }
 import ./rules/car { Car }
 import ./rules/comparison { Comparison }
 import ./rules/household { Household }
+import ./rules/random_inputs
 import ./rules/slow_model
 import ./words/units { Unit }
 
 with test_tabs
 
-const example_headline = "Plug-in hybrid saves $2,551 over 10 years"
-
 test "the first screen has the example's verdict and both bills" {
   tab = open_tab("/")
-  expect tab.texts(css("#verdict h2")) == [example_headline]
+  expect verdict(tab) == example_verdict
   expect tab.texts(css("#verdict .total")) == ["$47,707", "$45,156"]
   expect tab.texts(css("#verdict .paint-orange dd")) == ["$21,677", "$9,000", "$17,030", "$0"]
   expect tab.texts(css("#verdict .paint-teal dd")) == ["$27,360", "$9,000", "$2,426", "$6,370"]
@@ -24,9 +23,9 @@ test "the first screen has the example's verdict and both bills" {
 
 // The totals are $47,706.71 and $43,994.26.
 test "a saving is the difference of the totals shown" {
-  tab = open_tab("/#{link.write(Comparison {}.having(:home(:home_share), 100))}")
+  tab = open_comparison(Comparison {}.having(:home(:home_share), 100))
   expect tab.texts(css("#verdict .total")) == ["$47,707", "$43,994"]
-  expect tab.texts(css("#verdict h2")) == ["Plug-in hybrid saves $3,713 over 10 years"]
+  expect verdict(tab) == "Plug-in hybrid saves $3,713 over 10 years"
 }
 
 test "the headline, both charts and the table give one saving, in either order of the cars" {
@@ -39,7 +38,7 @@ test "the headline, both charts and the table give one saving, in either order o
   tab.click("Year by year")
   expect tab.texts(css("#verdict .paint-orange .total")) == ["$47,849"]
   expect tab.texts(css("#verdict .paint-teal .total")) == ["$45,380"]
-  expect tab.texts(css("#verdict h2")) == ["Plug-in hybrid saves $2,469 over 10 years"]
+  expect verdict(tab) == "Plug-in hybrid saves $2,469 over 10 years"
   expect tab.texts(css(".caption")) == ["At 36 miles: Plug-in hybrid saves $2,469 over 10 years"]
   expect tab.texts(css("#years .ahead")) == ["Plug-in hybrid is ahead by $2,469."]
   expect tab.texts(css("#years tbody tr:nth-child(10) td:last-child")) == ["$2,469"]
@@ -54,7 +53,7 @@ test "the exact costs name the cheaper car when the totals shown are equal" {
   if each(false, true) { tab.click("Swap cars") }
   headline = "Plug-in hybrid saves less than $1 over 10 years"
   expect tab.texts(css("#verdict .total")) == ["$47,707", "$47,707"]
-  expect tab.texts(css("#verdict h2")) == [headline]
+  expect verdict(tab) == headline
   expect tab.texts(css(".caption")) == ["At 36 miles: {headline}"]
   expect tab.texts(css("#years .ahead")) == ["Plug-in hybrid is ahead by less than $1."]
 }
@@ -65,7 +64,7 @@ test "cheap fuel turns the verdict, whether it's typed or slid" {
   tab.click("Energy")
   (target, text) = each(("Fuel price", "2"), ("Fuel price slider", "200"))
   tab.type(target, text)
-  expect tab.texts(css("#verdict h2")) == ["Gasoline car saves $3,940 over 10 years"]
+  expect verdict(tab) == "Gasoline car saves $3,940 over 10 years"
   tab.press("enter")
   expect tab.value("Fuel price") == "2.00" and tab.value("Fuel price slider") == "200"
 }
@@ -76,7 +75,7 @@ test "a second charge has the price at work, in either order of the cars" {
   tab.type("Charges on a commute", "2")
   tab.click("Energy")
   if each(false, true) { tab.click("Swap cars") }
-  expect tab.texts(css("#verdict h2")) == ["Plug-in hybrid saves $755 over 10 years"]
+  expect verdict(tab) == "Plug-in hybrid saves $755 over 10 years"
   expect tab.texts(css("#verdict .paint-teal dd"))[2..] == ["$3,456", "$21,844"]
   expect tab.texts(css("#verdict .paint-teal .total")) == ["$61,660"]
   expect tab.texts(css(".entry .ties"))[2..5]
@@ -91,7 +90,7 @@ test "a free charge at work supplies half of a commute that one charge would cov
   tab.type("Share charged at home", "100")
   tab.type("Electricity at work", "0")
   expect tab.texts(css("#verdict .paint-teal dd"))[3] == "$3,140"
-  expect tab.texts(css("#verdict h2")) == ["Plug-in hybrid saves $6,152 over 10 years"]
+  expect verdict(tab) == "Plug-in hybrid saves $6,152 over 10 years"
 }
 
 test "the price at work can be solved for a tie" {
@@ -101,7 +100,7 @@ test "the price at work can be solved for a tie" {
   tab.click("Energy")
   expect tab.value("Electricity at work") == "42" and tab.is_visible("At public chargers")
   tab.type("Electricity at work", "0")
-  expect tab.texts(css("#verdict h2")) == ["Plug-in hybrid saves $15,854 over 10 years"]
+  expect verdict(tab) == "Plug-in hybrid saves $15,854 over 10 years"
   expect tab.texts(css(".entry .ties"))[2] == "Tie near 44.1¢/kWh"
 }
 
@@ -109,25 +108,25 @@ test "the bills, the ties and the charts follow the switch" {
   tab = open_tab("/")
   tab.click("Energy")
   tab.click("Charge only when it pays")
-  expect tab.texts(css("#verdict h2")) == ["Plug-in hybrid saves $3,221 over 10 years"]
+  expect verdict(tab) == "Plug-in hybrid saves $3,221 over 10 years"
   expect tab.texts(css("#verdict .total")) == ["$47,707", "$44,486"]
   expect tab.texts(css(".tile strong"))[1..] == ["Tie near $2.75/gal", "Tie near 24%"]
   expect tab.texts(css(".caption")) == ["At 36 miles: Plug-in hybrid saves $3,221 over 10 years"]
   expect tab.has_text(css("#years .readout"), "Plug-in hybrid $44,486")
   tab.type("Share charged at home", "50")
-  expect tab.texts(css("#verdict h2")) == ["Plug-in hybrid saves $1,256 over 10 years"]
+  expect verdict(tab) == "Plug-in hybrid saves $1,256 over 10 years"
   tab.click("Charge only when it pays")
-  expect tab.texts(css("#verdict h2")) == ["Gasoline car saves $2,097 over 10 years"]
+  expect verdict(tab) == "Gasoline car saves $2,097 over 10 years"
 }
 
 test "the fuel price can have two ties, in either order of the cars" {
   var pair = Comparison { home: Household { only_when_it_pays: true, home_share: 100 } }
   pair.first.mpg = 500
   pair.second = Car { ..pair.second, price: 31_000, resale: 17_000, upkeep: 850 }
-  tab = open_tab("/#{link.write(pair)}")
+  tab = open_comparison(pair)
   tab.click("Solve for Fuel price")
   if each(false, true) { tab.click("Swap cars") }
-  expect tab.texts(css("#verdict h2")) == ["Plug-in hybrid saves $2,402 over 10 years"]
+  expect verdict(tab) == "Plug-in hybrid saves $2,402 over 10 years"
   expect tab.texts(css(".tile[aria-pressed=true] strong"))
     == ["Tie near $0.60/gal", "Tie near $2.38/gal"]
   expect tab.texts(css(".findings b")) == ["Plug-in hybrid", "Gasoline car", "Plug-in hybrid"]
@@ -138,7 +137,7 @@ test "a refused entry leaves the value that was there before the typing began" {
   tab.type("Daily commute", "50")
   tab.type("Daily commute", each("500", "", "50x"))
   expect tab.is_visible("Enter 0 to 200 miles.")
-  expect tab.texts(css("#verdict h2")) == [example_headline]
+  expect verdict(tab) == example_verdict
   tab.focus("Long trips a year")
   expect tab.value("Daily commute") == "36"
   expect tab.is_visible("Daily commute can be 0 to 200 miles, so it’s still 36 miles.")
@@ -154,7 +153,7 @@ test "two cars with the same numbers cost the same" {
   tab.type("Twin: Price", "31,000")
   tab.type("Twin: Resale value", "$17000")
   tab.type("Twin: Fuel economy", "28")
-  expect tab.texts(css("#verdict h2")) == ["Both cars cost the same over 10 years"]
+  expect verdict(tab) == "Both cars cost the same over 10 years"
 }
 
 test "a resale value above the price is counted as the price, and says so" {
@@ -173,7 +172,7 @@ test "the whole page draws with every input at an end of its range" {
     pair = pair.having(input, if is_highest { input.limits().high } else { input.limits().low })
   }
 
-  tab = open_tab("/#{link.write(pair)}")
+  tab = open_comparison(pair)
   choices = tab.texts(css("option"))
   expect choices.size == 26
   for choice in choices {
@@ -191,7 +190,7 @@ test "the dearest car that can be entered has an exact bill" {
     pair = pair.having(input, if is_less_dearer { input.limits().low } else { input.limits().high })
   }
 
-  tab = open_tab("/#{link.write(pair)}")
+  tab = open_comparison(pair)
   expect tab.texts(css("#verdict .paint-teal dd"))
     == ["$150,000", "$200,000", "$5,226,400", "$3,881,520"]
   expect tab.texts(css("#verdict .total")) == ["$7,014,000", "$9,457,920"]
@@ -203,12 +202,8 @@ test "the bills and the miles match the slow model, for numbers from all over th
   var rng = random.new(each(1..=20))
   var pair = Comparison { home: Household { only_when_it_pays: each(false, true) } }
   pair.first.plugs_in = rng.below(2) == 0
-  for input in copy pair.inputs() {
-    limits = input.limits()
-    pair = pair.having(input, limits.low + rng.below(limits.high - limits.low + 1))
-  }
-
-  tab = open_tab("/#{link.write(pair)}")
+  random_inputs.draw(edit pair, pair.inputs(), edit rng)
+  tab = open_comparison(pair)
   (home, years) = (pair.home, F64(pair.home.years_kept) / 10.0)
   for i, car in [pair.first, pair.second] {
     year = slow_model.drive_year(car, home)
@@ -291,7 +286,7 @@ test "every unit on the page is singular for exactly 1, and plural for any other
     years_kept: 10,
   }
 
-  tab = open_tab("/#{link.write(Comparison { home, first, second })}")
+  tab = open_comparison(Comparison { home, first, second })
   tab.click("Year by year")
   tab.type(css("select"), "Length of a trip")
   for sentence in tab.texts(css("main :is(p, li, h2, small, strong, td)")) {

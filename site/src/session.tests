@@ -1,7 +1,7 @@
 // Drives the page through generated sessions, beside a model of what the person has entered.
 import random
 import test_tabs { open_tab }
-import ./link
+import ./helpers { link_to }
 import ./rules/comparison { Comparison }
 import ./rules/household { Household }
 
@@ -28,7 +28,7 @@ test "what was entered is still there, whatever is done in between" with test_ta
         expect tab.is_enabled("Undo") == can_undo
       }
       :open_link => {
-        tab.visit("/#{link.write(Comparison { home: Household { commute_miles: miles } })}")
+        tab.visit(link_to(Comparison { home: Household { commute_miles: miles } }))
         linked = miles
       }
       :keep => {

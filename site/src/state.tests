@@ -1,12 +1,14 @@
 import codec
-import test_tabs { BrowserTab, css, open_blank_tab, open_tab }
+import test_tabs { BrowserTab, css, open_tab }
+import ./helpers { verdict, verdict_selector }
 
 with test_tabs
 
 test "swapping the cars moves their columns, and changes no figure or drawing" {
   tab = open_tab("/")
   tab.type(css("select"), "Plug-in hybrid: Price")
-  figures = css("#verdict h2, .entry .ties, .tile strong, .findings li, .caption, #days .miles")
+  figures =
+    css("{verdict_selector}, .entry .ties, .tile strong, .findings li, .caption, #days .miles")
   texts = tab.texts(figures)
   lines = ["#tipping polyline.paint-teal", "#years polyline.paint-teal"]
   drawings = lines.map(line => tab.attribute(css(line), "points"))
@@ -23,7 +25,7 @@ test "swapping two hybrids changes no finding, whichever input is solved" {
   tab = open_tab("/")
   tab.click("Cars")
   tab.click("The first car plugs in")
-  figures = css("#verdict h2, .tile strong, .findings li, .caption, #years .tie-mark")
+  figures = css("{verdict_selector}, .tile strong, .findings li, .caption, #years .tie-mark")
   for choice in tab.texts(css("option")) {
     tab.type(css("select"), choice)
     (texts, ties) = (tab.texts(figures), tab.texts(css(".paint-teal .entry .ties")))
@@ -151,7 +153,7 @@ test "old numbers pay their price elsewhere at work, which then stays put" {
 
   tab.click("Energy")
   expect tab.value("Electricity at work") == "30" and not tab.is_checked("Charge only when it pays")
-  expect tab.texts(css("#verdict h2")) == ["Plug-in hybrid saves $5,578 over 10 years"]
+  expect verdict(tab) == "Plug-in hybrid saves $5,578 over 10 years"
   tab.type("Electricity elsewhere", "50")
   expect tab.value("Electricity at work") == "30"
   tab.reload()

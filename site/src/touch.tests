@@ -1,7 +1,7 @@
 // What a finger does to the page, on a phone.
 import random
 import test_tabs { BrowserTab, css, open_blank_tab }
-import ./link
+import ./helpers { link_to, verdict }
 import ./rules/comparison { Comparison }
 import ./words/labels
 
@@ -33,8 +33,6 @@ fn swipe(tab: BrowserTab, target: Str, x: F64, right: F64, up: F64) -> Bool {
   tab.finger_up()
   tab.bounding_box(css("h1")).y != top
 }
-
-fn verdict(tab: BrowserTab) -> Text { tab.texts(css("#verdict h2"))[0] }
 
 test "a swipe up from a slider scrolls the page, and leaves the number that was typed" {
   tab = open_phone("/")
@@ -70,14 +68,14 @@ test "a sideways drag moves the slider as it goes, and is one step to undo" {
 test "a scroll changes nothing, whichever control it starts on and however it slants" {
   set_time_limit(120s)
   pair = Comparison {}
-  (topic, address, others) = each(
-    ("Driving", "/", ["Swap cars", css("button.link", text: "Tie near 21 miles"), css("select")]),
-    ("Energy", "/#{link.write(pair)}", ["Charge only when it pays", "Keep it as mine", "Cars"]),
-    ("Cars", "/", ["The first car plugs in", css("#tipping .chart"), css("#years .chart")]),
+  (topic, others) = each(
+    ("Driving", ["Swap cars", css("button.link", text: "Tie near 21 miles"), css("select")]),
+    ("Energy", ["Charge only when it pays", "Keep it as mine", "Cars"]),
+    ("Cars", ["The first car plugs in", css("#tipping .chart"), css("#years .chart")]),
   )
 
   var rng = random.new(1)
-  tab = open_phone(address)
+  tab = open_phone(if topic == "Energy" { link_to(pair) } else { "/" })
   tab.click(topic)
   fields = pair.inputs().map(input => labels.label(pair, input))
   sliders = fields.map(field => "{field} slider").filter(slider => tab.count(slider) > 0)

@@ -2,6 +2,7 @@ import random
 import ./car { Car, example_gasoline, example_plug_in }
 import ./household { Household }
 import ./inputs { CarInput }
+import ./random_inputs
 
 fn between(value: Int) -> Tie { Tie { from: value, to: value + 1, is_exact: false } }
 
@@ -241,12 +242,8 @@ test "it agrees for each of the example's inputs" {
 fn close_race(seed: Int) -> Comparison {
   var rng = random.new(seed)
   var pair = Comparison { home: Household { only_when_it_pays: true }, first: example_plug_in }
-  for input in copy pair.inputs() {
-    if input is :car(_, :price | :resale) { continue }
-    limits = input.limits()
-    pair = pair.having(input, limits.low + rng.below(limits.high - limits.low + 1))
-  }
-
+  chosen = pair.inputs().filter(input => input is not :car(_, :price | :resale))
+  random_inputs.draw(edit pair, chosen, edit rng)
   tie = solve(pair, :car(:second, :upkeep)).ties.first() else return pair
   pair.having(:car(:second, :upkeep), tie.from)
 }

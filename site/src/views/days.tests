@@ -1,6 +1,5 @@
 import test_tabs { BrowserTab, css, open_tab }
-import ../helpers { verdict }
-import ../link
+import ../helpers { open_comparison, open_household, verdict }
 import ../rules/comparison { Comparison }
 
 with test_tabs
@@ -43,8 +42,7 @@ test "days that never happen aren't shown" {
 }
 
 fn open_choosing(home: Household) -> BrowserTab {
-  pair = Comparison { home: Household { ..home, only_when_it_pays: true } }
-  tab = open_tab("/#{link.write(pair)}")
+  tab = open_household(Household { ..home, only_when_it_pays: true })
   tab.click("Energy")
   tab
 }
@@ -72,7 +70,7 @@ test "the example is told what charging is worth, and then to skip its nights el
 
 // At 28 mpg, a mile on fuel costs what it does at 37.815¢/kWh, or at 28.361¢ in winter.
 test "each car has its own prices, and no saving of $0 is offered" {
-  tab = open_tab("/#{link.write(Comparison { home: Household { home_share: 100 } })}")
+  tab = open_household(Household { home_share: 100 })
   tab.click("Cars")
   tab.click("The first car plugs in")
   expect tab.texts(css(".advice"))
@@ -135,7 +133,7 @@ test "a mile that costs the same either way is driven on the battery" {
 
 // The bars' whole miles would add up to 10,462.
 test "a year is rounded from its exact miles, and a charge keeps its decimals" {
-  tab = open_tab("/#{link.write(Comparison { home: Household { winter_loss: 30 } })}")
+  tab = open_household(Household { winter_loss: 30 })
   expect tab.texts(css("#days .summary"))[1]
     == "Plug-in hybrid covers 10,498 miles on its battery and 2,747 on fuel. "
       + "A charge lasts 42 miles, or 29.4 in winter."
@@ -160,7 +158,7 @@ test "a year of 2,204.496 electric miles isn't rounded twice" {
 
 test "a day with two charges has whole miles too" {
   home = Household { winter_loss: 40, commute_miles: 80, commute_charges: 2, trip_stops: 1 }
-  tab = open_tab("/#{link.write(Comparison { home })}")
+  tab = open_household(home)
   expect bars(tab, :commute, :winter) == "50 electric 30 fuel"
   expect bars(tab, :trip, :winter) == "50 electric 350 fuel"
   expect tab.has_text(css("#days"), "covers 20,147 miles on its battery and 4,538 on fuel.")
@@ -169,7 +167,7 @@ test "a day with two charges has whole miles too" {
 
 test "a charge that rounds to no miles isn't said to be skipped" {
   pair = Comparison { home: Household { winter_loss: 80 } }.having(:car(:second, :range), 1)
-  tab = open_tab("/#{link.write(pair)}")
+  tab = open_comparison(pair)
   expect tab.has_text(css("#days"), "covers 267 miles on its battery and 12,978 on fuel.")
   expect tab.has_text(css("#days"), "or 0.2 in winter.")
   expect bars(tab, :commute, :winter) == "0 electric 36 fuel"
@@ -183,7 +181,7 @@ test "a bar never says more electric miles than its charges last, and rounds the
     (29, 2, "89 electric 311 fuel"),
     (25, 1, "63 electric 337 fuel"),
   )
-  tab = open_tab("/#{link.write(Comparison { home: Household { winter_loss, trip_stops } })}")
+  tab = open_household(Household { winter_loss, trip_stops })
   expect bars(tab, :trip, :winter) == words
 }
 
@@ -196,7 +194,7 @@ test "a charge that lasts one mile is said to last 1 mile" {
 
 test "a year of one mile is said to be 1 mile" {
   home = Household { commute_miles: 0, other_miles: 0, trips: 1, trip_miles: 1 }
-  tab = open_tab("/#{link.write(Comparison { home })}")
+  tab = open_household(home)
   expect tab.texts(css("#days hgroup p")) == ["You drive 1 mile a year."]
   expect tab.has_text(css("#days"), "covers 1 mile on its battery and 0 on fuel.")
 }

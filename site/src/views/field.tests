@@ -1,6 +1,5 @@
-import test_tabs { BrowserTab, css, open_tab }
-import ../helpers { verdict }
-import ../link
+import test_tabs { css, open_tab }
+import ../helpers { example_verdict, link_to, verdict }
 import ../rules/comparison { Comparison }
 
 const cents_advice = "Enter cents, such as 13 for $0.13."
@@ -35,7 +34,7 @@ test "a price in dollars or a share as a fraction is refused, with advice" with 
   tab = open_tab("/")
   tab.click("Energy")
   tab.type(field, entry)
-  expect verdict(tab) == "Plug-in hybrid saves $2,551 over 10 years"
+  expect verdict(tab) == example_verdict
   expect tab.texts(css(".entry [role=alert]")) == [advice]
   if each(false, true) { tab.press("enter") } else { tab.focus("Fuel price") }
   expect tab.value(field) == kept and tab.is_disabled("Undo")
@@ -60,7 +59,7 @@ test "0, 1 and anything above are taken" with test_tabs {
 test "half a cent can still be linked, slid to and saved" with test_tabs {
   is_linked = each(false, true)
   half_a_cent = Comparison {}.having(:home(:home_price), 5)
-  tab = open_tab(if is_linked { "/#{link.write(half_a_cent)}" } else { "/" })
+  tab = open_tab(if is_linked { link_to(half_a_cent) } else { "/" })
   tab.click("Energy")
   if not is_linked {
     tab.type("Electricity at home slider", "5")

@@ -1,7 +1,6 @@
 import random
 import test_tabs { BrowserTab, css, open_tab }
-import ../helpers { verdict }
-import ../link
+import ../helpers { open_comparison, verdict }
 import ../rules/comparison { Comparison }
 import ../words/labels
 import ../words/units { Unit }
@@ -57,9 +56,9 @@ test "each price warns of a rebate, until the resale values are for the years ke
   tab.type("Gasoline car: Resale value", "9,000")
   tab.type("Plug-in hybrid: Resale value", "10,000")
   expect not tab.is_visible(rebate_line)
-  expect tab.texts(css("#verdict h2")) == ["Plug-in hybrid saves $2,733 over 10 years"]
+  expect verdict(tab) == "Plug-in hybrid saves $2,733 over 10 years"
   tab.type("Plug-in hybrid: Price", "30,000")
-  expect tab.texts(css("#verdict h2")) == ["Plug-in hybrid saves $10,233 over 10 years"]
+  expect verdict(tab) == "Plug-in hybrid saves $10,233 over 10 years"
   tab.type("Years you’ll keep it", each("9.9", "10.1", "1"))
   expect tab.count(css("small", text: rebate_line)) == 2
 }
@@ -76,7 +75,7 @@ test "a rebate takes just its own amount off a car's total, or else that car's p
   var pair = Comparison {}
   pair.home.resale_year = 2 + rng.below(18)
   pair.home.years_kept = pair.home.resale_year * 10 + each(-10, -1, 0, 1, 10)
-  tab = open_tab("/#{link.write(pair)}")
+  tab = open_comparison(pair)
   tab.click("Cars")
   for side in Side.all {
     (car, before) = (pair.car(side), total(tab, side))

@@ -1,7 +1,6 @@
 // The expected ties come from a separate floating-point model of the example.
 import test_tabs { BrowserTab, css, open_tab }
-import ../helpers { verdict }
-import ../link
+import ../helpers { open_comparison, verdict }
 import ../rules/car { Car, example_plug_in }
 import ../rules/comparison { Comparison }
 import ../rules/household { Household }
@@ -47,7 +46,7 @@ test "pressing a tie moves the input there, even from a half-typed entry" {
   tab.type("Gasoline car: Yearly upkeep", "12")
   tab.click("Tie near $645")
   expect tab.value("Gasoline car: Yearly upkeep") == "645"
-  expect tab.texts(css("#verdict h2")) == ["Plug-in hybrid saves $1 over 10 years"]
+  expect verdict(tab) == "Plug-in hybrid saves $1 over 10 years"
 }
 
 // The totals are $47,706.71 and $47,706.89.
@@ -55,7 +54,7 @@ test "a saving that doesn't show in the totals is less than $1" {
   tab = open_tab("/")
   tab.click("Cars")
   tab.click("Tie near $39,530")
-  expect tab.texts(css("#verdict h2")) == ["Gasoline car saves less than $1 over 10 years"]
+  expect verdict(tab) == "Gasoline car saves less than $1 over 10 years"
 }
 
 test "both ties in the years are shown, each by its nearer end, and color the slider" {
@@ -81,7 +80,7 @@ test "a stretch where the cars cost the same is gray, and is worded as a stretch
     second: Car { ..example_plug_in, name: "Big battery", range: 60 },
   }
 
-  tab = open_tab("/#{link.write(pair)}")
+  tab = open_comparison(pair)
   expect tab.texts(css(".entry:first-child button")) == ["Tie from 0 to 31 miles"]
   expect first_track(tab) == ["paint-gray", "paint-teal"]
   expect tab.texts(css(".findings li"))

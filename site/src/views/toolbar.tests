@@ -1,4 +1,5 @@
 import test_tabs { BrowserTab, open_tab, role }
+import ../helpers { link_to }
 import ../rules/comparison { Comparison }
 
 with test_tabs
@@ -7,7 +8,7 @@ const reset_question = "Replace these numbers with the example?"
 const keep_question = "Replace your saved numbers with this link's?"
 
 fn link_with_commute(miles: Int) -> Text {
-  "/#{link.write(Comparison {}.having(:home(:commute_miles), miles))}"
+  link_to(Comparison {}.having(:home(:commute_miles), miles))
 }
 
 test "a copied link shows the same numbers on another device" {

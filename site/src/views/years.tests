@@ -1,6 +1,5 @@
 import test_tabs { css, open_tab }
-import ../helpers { verdict }
-import ../link
+import ../helpers { open_comparison, verdict }
 
 with test_tabs
 
@@ -34,7 +33,7 @@ test "the tie is marked at 4.6 years, and pointing reads off any year" {
 }
 
 test "neither of two cars that cost the same is ahead" {
-  tab = open_tab("/#{link.write(Comparison { first: Comparison {}.second })}")
+  tab = open_comparison(Comparison { first: Comparison {}.second })
   expect tab.texts(css("#years .ahead")) == ["Both cost the same."]
 }
 
