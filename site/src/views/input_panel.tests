@@ -29,6 +29,14 @@ test "a resale value of $0 gets a warning instead, and still loses the whole pri
   expect tab.texts(css("#verdict dd"))[0] == "$31,000"
 }
 
+test "a resale value above the price is counted as the price, and says so" {
+  tab = open_tab("/")
+  tab.click("Cars")
+  tab.type("Gasoline car: Price", "10000")
+  expect tab.is_visible("That’s more than its price, so it’s counted as its price.")
+  expect tab.texts(css("#verdict dd"))[0] == "$0"
+}
+
 test "a resale value at the price loses 0%, and one above it has only its warning" {
   (price, resale, note) = each(
     ("31,000", "31,000", "Loses 0% of its value a year."),

@@ -106,3 +106,14 @@ test "a price slides by $50, and can still be typed to the dollar" {
   expect tab.value("Plug-in hybrid: Price") == "37,512"
   expect verdict(tab) == "Plug-in hybrid saves $2,536 over 10 years"
 }
+
+test "the price at work can be solved for a tie" {
+  tab = open_tab("/")
+  tab.type("Daily commute", "80")
+  tab.type("Charges on a commute", "2")
+  tab.click("Energy")
+  expect tab.value("Electricity at work") == "42" and tab.is_visible("At public chargers")
+  tab.type("Electricity at work", "0")
+  expect verdict(tab) == "Plug-in hybrid saves $15,854 over 10 years"
+  expect tab.texts(css(".entry .ties"))[2] == "Tie near 44.1¢/kWh"
+}

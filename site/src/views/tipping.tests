@@ -1,4 +1,7 @@
 import test_tabs { css, open_tab }
+import ../helpers { open_comparison, verdict }
+import ../rules/car { Car }
+import ../rules/household { Household }
 
 with test_tabs
 
@@ -80,4 +83,17 @@ test "both ties are shown when a commute has two" {
     "Gasoline car is cheaper from 58 to 200 miles.",
   ]
   expect tab.count(css("#tipping .tie-mark")) == 2
+}
+
+test "the fuel price can have two ties, in either order of the cars" {
+  var pair = Comparison { home: Household { only_when_it_pays: true, home_share: 100 } }
+  pair.first.mpg = 500
+  pair.second = Car { ..pair.second, price: 31_000, resale: 17_000, upkeep: 850 }
+  tab = open_comparison(pair)
+  tab.click("Solve for Fuel price")
+  if each(false, true) { tab.click("Swap cars") }
+  expect verdict(tab) == "Plug-in hybrid saves $2,402 over 10 years"
+  expect tab.texts(css(".tile[aria-pressed=true] strong"))
+    == ["Tie near $0.60/gal", "Tie near $2.38/gal"]
+  expect tab.texts(css(".findings b")) == ["Plug-in hybrid", "Gasoline car", "Plug-in hybrid"]
 }
