@@ -2,7 +2,7 @@
 import ./car { Car }
 import ./driving { Weighted }
 import ./energy { Energy }
-import ./household { Age, Household }
+import ./household { Age, Household, one_year }
 import ./money { Costs, Money, per_dollar }
 import ./resale { value_at }
 
@@ -18,7 +18,7 @@ pub fn costs_at(age: Age, car: Car, home: Household) -> Costs {
   claim result.divisor == car.mpg * kept_in_winter * home.energy_parts()
   claim car.plugs_in or result.electricity == 0
   claim result.lost_value + value_at(age, car, home) * result.divisor == car.price * dollar
-  claim result.upkeep * 10 == car.upkeep * age * dollar
+  claim result.upkeep * 10 == car.upkeep * age * dollar  // An age is in tenths of a year.
 
   // It pays for just the year's exact miles, so no rounding can choose the cheaper car. Fuel costs
   // miles × years × price ÷ mpg.
@@ -38,7 +38,7 @@ pub fn costs_at(age: Age, car: Car, home: Household) -> Costs {
   divisor = car.mpg * (100 - home.winter_loss) * home.energy_parts()
   Costs {
     lost_value: i128(car.price * per_dollar - value_at(age, car, home)) * divisor,
-    upkeep: i128(car.upkeep * age * divisor) * (per_dollar / 10),
+    upkeep: i128(car.upkeep * age * divisor) * (per_dollar / one_year),
     fuel: fuel_cost(yearly.fuel, age, home),
     electricity: charging_cost(yearly, age, car, home),
     divisor,

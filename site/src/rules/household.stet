@@ -11,6 +11,8 @@ const weeks_per_year = 52
 // A car's age, in tenths of a year.
 pub type Age = Int where 0 <= it <= 200
 
+pub const one_year: Age = 10
+
 // The defaults are the example that a first visit shows.
 pub data Household {
   commute_miles: Int where 0 <= it <= 200 = 36,

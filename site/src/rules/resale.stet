@@ -1,6 +1,6 @@
 // What a car is worth as it ages.
 import ./car { Car }
-import ./household { Age, Household }
+import ./household { Age, Household, one_year }
 import ./miles { Percent }
 import ./money { per_dollar }
 
@@ -16,7 +16,7 @@ pub fn value_at(age: Age, car: Car, home: Household) -> Int {
   // Rounding to a billionth drops a float's error, so a resale value comes back exactly.
   billionths = car.price * 1_000_000_000
   share_kept = F64(car.resale) / F64(car.price)
-  value = F64(billionths) * share_kept.pow(F64(age) / F64(home.resale_year * 10))
+  value = F64(billionths) * share_kept.pow(F64(age) / F64(home.resale_year * one_year))
   value.round().to_int_clamped(0, billionths) * (per_dollar / 1_000_000_000)
 }
 
@@ -27,10 +27,10 @@ pub fn yearly_loss(car: Car, home: Household) -> Percent {
 
   // It's the nearest whole percent to what a year's bill counts as lost.
   spec whole = car.price * per_dollar
-  claim (result * whole - (whole - value_at(10, car, home)) * 100).abs() * 2 <= whole
+  claim (result * whole - (whole - value_at(one_year, car, home)) * 100).abs() * 2 <= whole
 
   if car.price == 0 { return 0 }
   one_percent = car.price * (per_dollar / 100)
-  lost = car.price * per_dollar - value_at(10, car, home)
+  lost = car.price * per_dollar - value_at(one_year, car, home)
   (lost + one_percent / 2) / one_percent
 }

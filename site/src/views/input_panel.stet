@@ -2,6 +2,7 @@
 import icons { Icon }
 import widgets/tabs
 import ../rules/car { Car }
+import ../rules/household { one_year }
 import ../rules/inputs { HomeInput, Side }
 import ../rules/resale
 import ../state
@@ -108,7 +109,7 @@ view CarFields(side: Side) {
 
 // At any age but the resale value's own, what a car sells for depends on its price too.
 view RebateNote() {
-  if state.pair.home.years_kept != state.pair.home.resale_year * 10 {
+  if state.pair.home.years_kept != state.pair.home.resale_year * one_year {
     <small class="rebate muted">
       "A rebate also moves what it sells for. "
       "To count one exactly, give resale values for the age when you’ll sell."

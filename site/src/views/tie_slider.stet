@@ -5,6 +5,9 @@ import ../state
 import ../words/labels
 import ../words/tie_words
 
+// At $1 a step, the arrow keys would hardly move a price. A typed one is still kept to the dollar.
+const dollars_per_step = 50
+
 // A browser moves a slider as soon as a finger lands on it, though that finger may go on to scroll.
 // So a finger picks no value until it has gone sideways.
 type Finger = landed(x: F64, y: F64) | sliding(value_before: Int) | scrolling
@@ -63,7 +66,7 @@ pub view TieSlider(solution: Solution, on.pick: Int) {
       aria-valuetext={unit.show(@current)}
       min={input.limits().low}
       max={input.limits().high}
-      step={if unit == :dollars { 50 } else { 1 }}
+      step={if unit == :dollars { dollars_per_step } else { 1 }}
       value={@current}
       on.input={slide(value, event.handle)}
       on.change={state.finish_step()}

@@ -2,7 +2,7 @@
 import fields
 import extra/data_table
 import ../rules/comparison { Comparison }
-import ../rules/household { Age }
+import ../rules/household { Age, one_year }
 import ../rules/inputs { Input, Side }
 import ../rules/ties { Solution }
 import ../state
@@ -15,6 +15,7 @@ import ./chart { Area, Chart, Dot, Line, Rule, TieMark }
 import ./plot { Axis, Plot, Point }
 
 const years_kept = Input.home(:years_kept)
+const five_years = 5 * one_year
 
 fn point(pair: Comparison, side: Side, age: Age) -> Point {
   Point { at: F64(age), dollars: F64(pair.dollars_at(age, side)) }
@@ -63,7 +64,7 @@ pub view Years() {
 view YearsChart(pair: Comparison, solution: Solution, age: Age, on.point: Int?) {
   // The chart runs to the next five years after both the sale and the last tie.
   latest = max(pair.home.years_kept, solution.ties.last()?.to else 0)
-  end = min((latest / 50 + 1) * 50, years_kept.limits().high)
+  end = min((latest / five_years + 1) * five_years, years_kept.limits().high)
   highest = max(pair.dollars_at(end, :first), pair.dollars_at(end, :second))
   plot = Plot { across: Axis.exact(0, end), up: Axis.covering(0, highest) }
 
@@ -104,12 +105,17 @@ pub data YearRow { year: Int, first: Int, second: Int, difference: Int }
 pub YearRow is fields.Fields
 
 fn year_row(pair: Comparison, year: Int) -> YearRow {
-  (first, second) = (pair.dollars_at(year * 10, :first), pair.dollars_at(year * 10, :second))
-  YearRow { year, first, second, difference: (first - second).abs() }
+  age = year * one_year
+  YearRow {
+    year,
+    first: pair.dollars_at(age, :first),
+    second: pair.dollars_at(age, :second),
+    difference: pair.saving_at(age)?.dollars else 0,  // There's none if they cost the same.
+  }
 }
 
 view YearsTable(pair: Comparison) {
-  live rows = List.filled_by(years_kept.limits().high / 10, i => year_row(pair, i + 1))
+  live rows = List.filled_by(years_kept.limits().high / one_year, i => year_row(pair, i + 1))
   live columns = [
     data_table.column("year", "Age"),
     data_table.column("first", labels.car_name(pair, :first)),

@@ -35,6 +35,8 @@ test "the tie is marked at 4.6 years, and pointing reads off any year" {
 test "neither of two cars that cost the same is ahead" {
   tab = open_comparison(Comparison { first: Comparison {}.second })
   expect tab.texts(css("#years .ahead")) == ["Both cost the same."]
+  tab.click("Year by year")
+  expect tab.texts(css("#years td:last-child")) == List.filled(20, "$0")
 }
 
 test "the table has both totals for each of twenty years" {
