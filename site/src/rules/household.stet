@@ -34,22 +34,11 @@ pub data Household {
   resale_year: Int where 1 <= it <= 20 = 5,  // When the cars have their resale values
 }
 
-pub table Day | label: Str {
-  commute     | "Commuting days"
-  other       | "Other days"
-  trip        | "Long trips"
-}
-
-pub table Season | label: Str {
-  mild           | "Mild"
-  winter         | "Winter"
-}
+pub type Day = commute | other | trip
+pub type Season = mild | winter
 
 // Where the car spends the night before a day.
-pub table Night | label: Str {
-  at_home       | "Nights at home"
-  elsewhere     | "Nights elsewhere"
-}
+pub type Night = at_home | elsewhere
 
 pub fn Household.share_of(self, night: Night) -> Percent {
   if night == :at_home { @home_share } else { 100 - @home_share }

@@ -7,6 +7,7 @@ import ../rules/driving
 import ../rules/household { Day, Household, Night, Season }
 import ../rules/inputs { Side }
 import ../state
+import ../words/labels
 import ../words/numbers
 import ../words/units { Unit }
 import ./car_name { CarName }
@@ -46,7 +47,7 @@ view CarDays(side: Side, car: Car, home: Household) {
       charges = home.charges(day).with_noun("charge", "charges")
       <article>
         <h3>
-          "{day.label} "
+          "{labels.day_name(day)} "
           <small class="muted">"{numbers.miles(home.distance(day))} mi on {charges}"</small>
         </h3>
         for season in Season.all if home.days_in(day, season) > 0 {
@@ -77,13 +78,13 @@ view SeasonDays(car: Car, home: Household, day: Day, season: Season) {
   <div class="season">
     <p class="when">
       if season == :winter { <Icon name={icons.snowflake}/> } else { <Icon name={icons.sun}/> }
-      "{season.label}, {home.days_in(day, season)} a year"
+      "{labels.season_name(season)}, {home.days_in(day, season)} a year"
     </p>
     if ways.first() == ways.last() {
       <SplitBar car={car} home={home} day={day} season={season} night={nights[0]}/>
     } else {
       for night in nights {
-        <p class="night">{night.label}</p>
+        <p class="night">{labels.night_name(night)}</p>
         <SplitBar car={car} home={home} day={day} season={season} night={night}/>
       }
     }

@@ -1,5 +1,6 @@
-// What the page calls each car and each input.
+// What the page calls each input, each kind of day and each car.
 import ../rules/comparison { Comparison }
+import ../rules/household { Day, Night, Season }
 import ../rules/inputs { CarInput, HomeInput, Input, Side }
 import ./units { Unit }
 
@@ -64,6 +65,22 @@ pub table hint(input: Input) -> Str {
   :car(_, :upkeep)        => "Servicing, fees and so on"
   :car(_, :mpg)           => "While it runs on fuel"
   else                    => ""
+}
+
+pub table day_name(day: Day) -> Str {
+  :commute => "Commuting days"
+  :other   => "Other days"
+  :trip    => "Long trips"
+}
+
+pub table season_name(season: Season) -> Str {
+  :mild   => "Mild"
+  :winter => "Winter"
+}
+
+pub table night_name(night: Night) -> Str {
+  :at_home   => "Nights at home"
+  :elsewhere => "Nights elsewhere"
 }
 
 // A car keeps its color when the two change places. Gray is for neither car.
