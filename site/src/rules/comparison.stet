@@ -147,6 +147,9 @@ pub fn Comparison.saving_at(self, age: Age) -> Saving? {
     found.dollars == @costs(found.side.other()).bill().total - @costs(found.side).bill().total
   }
 
+  // The proof about the cars' order starts from this.
+  claim result == saving(costs.costs_at(age, @first, @home), costs.costs_at(age, @second, @home))
+
   saving(costs.costs_at(age, @first, @home), costs.costs_at(age, @second, @home))
 }
 
@@ -202,8 +205,6 @@ pub proof fn order_changes_no_saving(pair: Comparison, age: Age) {
   spec first = costs.costs_at(age, pair.first, pair.home)
   spec second = costs.costs_at(age, pair.second, pair.home)
   swap_negates_lead(first, second)
-  prove pair.saving_at(age) == saving(first, second)
-  prove pair.swapped().saving_at(age) == saving(second, first)
 }
 
 pub proof fn order_changes_no_cost(pair: Comparison, side: Side, age: Age) {

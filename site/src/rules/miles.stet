@@ -56,11 +56,14 @@ fn split_stretch(distance: Distance, range: Distance) -> Split {
 // The charges are evenly spaced. Where the distance doesn't divide evenly, some stretches are a
 // hundredth of a mile longer than the rest.
 pub proof fn a_drive_adds_up_its_stretches(distance: Distance, charges: Int, range: Distance) {
-  require charges > 0
+  require charges > 0 and charges * range <= Int.max_value()
+  claim split_drive(distance, charges, range) returns _
 
   spec longer_count = distance % charges
   spec shorter = split_stretch(distance / charges, range)
-  spec longer = split_stretch(distance / charges + 1, range)
-  claim split_drive(distance, charges, range)
-    == shorter.times(charges - longer_count).plus(longer.times(longer_count))
+  spec longer = split_stretch(distance.ceil_div(charges), range)
+  spec whole = split_drive(distance, charges, range)
+  claim whole.electric
+    == shorter.electric * (charges - longer_count) + longer.electric * longer_count
+  claim whole.fuel == shorter.fuel * (charges - longer_count) + longer.fuel * longer_count
 }
