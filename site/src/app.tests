@@ -11,6 +11,21 @@ import ./words/units { Unit }
 
 with test_tabs
 
+test "README.md's example runs as shown" {
+  tab = open_tab("/")
+  tab.type("Daily commute", "30")
+  tab.click("Cars")
+  tab.type("Plug-in hybrid: Price", "36,000")
+  tab.click("Energy")
+  tab.type("Fuel price", "3.20")
+  expect tab.texts(css("#verdict .total")) == ["$44,032", "$41,979"]
+  expect verdict(tab) == "Plug-in hybrid saves $2,053 over 10 years"
+  tab.click(css("button.link", text: "Tie near $2.63/gal"))
+  expect verdict(tab) == "Gasoline car saves $1 over 10 years"
+  tab.click("Solve for Fuel price")
+  expect tab.is_visible("Plug-in hybrid is cheaper from $2.64 to $10.00/gal.")
+}
+
 test "the headline, both charts and the table give one saving, in either order of the cars" {
   tab = open_tab("/")
   tab.click("Energy")
